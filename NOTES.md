@@ -1,0 +1,41 @@
+# Notes
+
+## Open questions
+The brief is silent on these. Each says what the app does today.
+
+- **How long is a turn, and an extension?** The writer sets both for each verse, from 1 to 90 days. A day is 24 hours, counted from the moment that the turn began, with weekends included.
+- **Who sets the price?** The writer, in US dollars. The app records a sale, and takes no payment.
+- **Is a publisher one person?** No. It's a company, and any of its editors decides for it.
+- **May a writer take a verse back during a turn?** No, since the publisher was promised those days. The writer can empty the rest of the line-up, and the verse comes back when the turn ends.
+- **May a publisher have a second look?** Yes, if the writer lines them up again. That's a new turn, with an extension of its own.
+
+## Rules that must always hold
+
+### Turns
+1. An unsold verse is visible to at most one publisher at a time: the one whose turn it is.
+2. Nobody buys a verse after their turn has ended, or before it has begun, even from an old screen. A turn is over at the very moment of its deadline.
+3. When a publisher passes, the next one's turn starts at once, and is a full one.
+4. When a turn runs out, the next starts at that deadline, whether or not anyone is looking or the server is running.
+5. A publisher can extend a turn once, and only while it's running.
+6. Nobody but its publisher can cut a turn short or make it longer.
+7. A verse's words and terms don't change while a publisher has it.
+8. A verse is sold once, at its asking price. After that it's never changed or deleted.
+9. The record of a verse's past turns is never rewritten.
+
+### Who may see and do what
+| Who | Sees | Does |
+|-|-|-|
+| A visitor | Nothing | Signs in, or joins |
+| A newcomer | Nothing | Waits for an admin to give them a role |
+| A writer | Their own verses, where each one is, when it will run out of buyers, and their sales. The list of publishers | Adds verses, lines up publishers and sends a verse out. Edits or deletes one that's neither out nor sold |
+| A publisher's editor | The verses that are on offer to their publisher now, and those that it has bought | Buys, passes or extends |
+| An admin of the studio | Every verse and sale, and everyone's account | Adds publishers, invites people and gives roles. Writes verses of their own |
+
+10. Only its writer changes a verse's words, terms or line-up. An admin can't.
+11. A publisher is never told who else is in a line-up, who has passed, or what became of a verse after their turn.
+12. Only an admin decides who the publishers are, and who speaks for each.
+
+## Other rules that a user would notice
+- A verse that has run out of buyers comes back to its writer, and stays there until they send it out again.
+- A writer can add, remove and reorder the publishers who are still waiting, at any time before a sale.
+- A publisher is in a line-up at most once at a time.
