@@ -1,0 +1,49 @@
+// The bar around the screens that need an account.
+import avatar { Avatar }
+import icons { Icon }
+import router
+import widgets/menus
+import ../../src/account
+import ./layout { Layout }
+
+pub view Shell(children: view()) in Layout {
+  live name = await Server.account.my_name()
+  live is_admin = await Server.account.is_admin()
+
+  // This also notices a turn that runs out while the screen is open.
+  task live { await Server.follow_changes() }
+
+  <div class="shell">
+    <header>
+      <a class="brand" href="/"><Icon name={icons.feather}/>"First Look"</a>
+      <nav>
+        <a href="/publishers" aria-current={current("publishers")}>
+          <Icon name={icons.store}/>
+          "Publishers"
+        </a>
+        if @is_admin {
+          <a href="/people" aria-current={current("people")}><Icon name={icons.users}/>"People"</a>
+        }
+      </nav>
+      <AccountMenu name={@name}/>
+    </header>
+    <main class="flow">children()</main>
+  </div>
+}
+
+fn current(section: Str) -> Literal? {
+  if (router.segments().first() else "") == section { "page" } else { none }
+}
+
+view AccountMenu(name: Str) {
+  <div class="row">
+    <menus.Menu class="ghost" aria-label="Account">
+      view label() {
+        <Avatar name={name}/>
+        <span class="wide-only">{name}</span>
+      }
+      <menus.MenuLink href="/account">"Change password"</menus.MenuLink>
+      <menus.MenuItem on.click={Server.sign_out("/")}>"Sign out"</menus.MenuItem>
+    </menus.Menu>
+  </div>
+}

@@ -1,0 +1,45 @@
+import test_tabs { css }
+import server/scenarios
+import ./account { joined, signed_in }
+import ./main { play }
+
+test "an admin adds publishers, which are listed by name, and pauses one"
+    with scenarios, test_tabs {
+  play(() => {
+    tab = signed_in("admin").open_tab("/publishers")
+    expect tab.is_visible("No publishers yet")
+    for name in ["Birch", "alder"] {
+      tab.click("Add a publisher")
+      tab.type("Name", name)
+      tab.click("Save")
+    }
+
+    tab.click("Edit Birch")
+    tab.type("What they're looking for", "Short and dry")
+    tab.click("Pause this publisher")
+    tab.click("Save")
+    expect tab.texts(css(".publisher h2")) == ["alder", "Birch"]
+    expect tab.texts(css(".publisher .badge")) == ["Paused"] and tab.is_visible("Short and dry")
+  })
+}
+
+test "no two publishers share a name" with scenarios, test_tabs {
+  play(() => {
+    admin = signed_in("admin")
+    _ = admin.send(Server.publishers.add(Profile { name: "Alder", wants: "" }))
+    tab = admin.open_tab("/publishers")
+    tab.click("Add a publisher")
+    tab.type("Name", " ALDER")
+    tab.click("Save")
+    expect tab.is_visible("There's already a publisher with that name.")
+  })
+}
+
+test "only an admin adds a publisher" with scenarios, test_tabs {
+  play(() => {
+    ann = joined("ann")
+    expect not ann.open_tab("/publishers").is_visible("Add a publisher")
+    expect ann.send(Server.publishers.add(Profile { name: "Alder", wants: "" })) fails e
+      and e.kind is :forbidden
+  })
+}
