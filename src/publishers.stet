@@ -2,6 +2,7 @@
 import calls { Edit }
 import unicode
 import server/backend { Staff, Tx, User }
+import ./access
 import ./state { Publisher, State, UserName, Wants }
 
 pub data Profile { name: UserName, wants: Wants, is_paused: Bool = false }
@@ -12,7 +13,8 @@ fn Profile.new(saved: Publisher) -> Profile {
 }
 
 // Gives the publishers in the order of their names.
-export query list(_user: User, db: State) -> List<Listed> {
+export query list(user: User, db: State) -> List<Listed> {
+  access.check_in_studio(db, user)
   listed = db.publishers.all().map(row => Listed { id: row.key(), profile: Profile(row.value()) })
   listed.sorted_by(it => unicode.name_key(it.profile.name))
 }

@@ -1,7 +1,13 @@
 import test_tabs { css }
 import server/scenarios
-import ./account { joined, signed_in }
+import ./account { signed_in }
 import ./main { play }
+import ./people { invited }
+
+// Returns the new publisher's id.
+pub fn add_publisher(name: Str, wants: Str = "") -> Text {
+  signed_in("admin").send(Server.publishers.add(Profile { name, wants }))
+}
 
 test "an admin adds publishers, which are listed by name, and pauses one"
     with scenarios, test_tabs {
@@ -25,9 +31,8 @@ test "an admin adds publishers, which are listed by name, and pauses one"
 
 test "no two publishers share a name" with scenarios, test_tabs {
   play(() => {
-    admin = signed_in("admin")
-    _ = admin.send(Server.publishers.add(Profile { name: "Alder", wants: "" }))
-    tab = admin.open_tab("/publishers")
+    _ = add_publisher("Alder")
+    tab = signed_in("admin").open_tab("/publishers")
     tab.click("Add a publisher")
     tab.type("Name", " ALDER")
     tab.click("Save")
@@ -37,7 +42,7 @@ test "no two publishers share a name" with scenarios, test_tabs {
 
 test "only an admin adds a publisher" with scenarios, test_tabs {
   play(() => {
-    ann = joined("ann")
+    (ann, _) = invited("ann")
     expect not ann.open_tab("/publishers").is_visible("Add a publisher")
     expect ann.send(Server.publishers.add(Profile { name: "Alder", wants: "" })) fails e
       and e.kind is :forbidden

@@ -18,6 +18,9 @@ pub type State {
   // By user id. Show these to others, and not email addresses.
   pub names: store.Table<Text, UserName> = store.Table(),
   pub publishers: store.Table<Text, Publisher> = store.Table(),  // by id
+
+  // The id of the publisher that each editor speaks for, by user id.
+  pub editors: store.Table<Text, Text> = store.Table(),
 }
 
 pub State is store.Tables
@@ -38,17 +41,17 @@ pub const store_options: saved_state.Options = saved_state.Options {
 pub State is saved_state.Stored {
   keeps_members = true
   keeps_jobs = true
-  staff_role = Role.staff.rank()  // The lowest rank for an export that takes `Staff`.
+  staff_role = Role.admin.rank()  // The lowest rank for an export that takes `Staff`.
 
   // This runs after every change, whichever mutation, job or sign-up made it. If a rule is broken,
   // nothing is saved. state.tests breaks each one on purpose.
   fn rules(before: State, after: State, edit tx: saved_state.Tx) {
-    State { names, publishers } = after
+    State { names, publishers, editors } = after
 
     only_own_name = names.all_changes(before.names, (member_id, _, _) => member_id == tx.user_id)
     tx.guard_rule(
-      "only staff can set someone else's name",
-      only_own_name or tx.role >= Role.staff.rank(),
+      "only an admin can set someone else's name",
+      only_own_name or tx.role >= Role.admin.rank(),
     )
 
     publishers_stay = publishers.all_changes(before.publishers, (_, _, publisher) => {
@@ -56,5 +59,10 @@ pub State is saved_state.Stored {
     })
 
     tx.guard_rule("only an admin changes a publisher, and nobody removes one", publishers_stay)
+
+    admin_chooses = editors.all_changes(before.editors, (_, _, _) => tx.role >= Role.admin.rank())
+    tx.guard_rule("only an admin says who speaks for a publisher", admin_chooses)
   }
 }
+
+pub fn State.publisher_name(self, id: Str) -> Text { @publishers.get(id)?.name else "" }

@@ -11,10 +11,10 @@ fn is_allowed(user_id: Str, role: Int = 0, make_edit: fn(edit State)) -> Bool {
   tx.broken_rule is none  // It's an Error, whose text() is the rule's message, or else its name.
 }
 
-test "only staff can set someone else's name" {
+test "only an admin can set someone else's name" {
   expect is_allowed("ann", current => current.names.put("ann", "Ann"))
   expect not is_allowed("bo", current => current.names.put("ann", "Ann"))
-  expect is_allowed("bo", Role.staff.rank(), current => current.names.put("ann", "Ann"))
+  expect is_allowed("bo", Role.admin.rank(), current => current.names.put("ann", "Ann"))
 }
 
 test "only an admin changes a publisher, and nobody removes one" {
@@ -22,4 +22,9 @@ test "only an admin changes a publisher, and nobody removes one" {
   expect is_allowed("ann", admin, current => current.publishers.put("larch", larch))
   expect not is_allowed("bo", current => current.publishers.put(each("alder", "larch"), larch))
   expect not is_allowed("ann", admin, current => current.publishers.remove("alder"))
+}
+
+test "only an admin says who speaks for a publisher" {
+  expect is_allowed("ann", Role.admin.rank(), current => current.editors.put("bo", "alder"))
+  expect not is_allowed("bo", Role.editor.rank(), current => current.editors.put("bo", "alder"))
 }

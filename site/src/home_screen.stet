@@ -1,9 +1,18 @@
-// The first screen.
+// The first screen, which depends on what the person is to the studio.
+import icons
 import ../../src/account
+import ./parts { Empty }
 import ./shell { Shell }
 
 view Home() at "/" in Shell {
-  live name = await Server.account.my_name()
+  live me = await Server.account.me()
 
-  <h1>"Welcome, {@name}"</h1>
+  if @me.role is :newcomer {
+    <Empty icon={icons.hourglass} title="Welcome, {@me.name}">
+      <p>"Ask the studio to add you as a writer, or as an editor at your publisher."</p>
+      <p>"This page will change as soon as they have."</p>
+    </Empty>
+  } else {
+    <h1>"Welcome, {@me.name}"</h1>
+  }
 }

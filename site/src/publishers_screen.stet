@@ -10,7 +10,8 @@ import ./shell { Shell }
 
 view PublishersScreen() at "/publishers" in Shell {
   live listed = await Server.publishers.list()
-  live is_admin = await Server.account.is_admin()
+  live me = await Server.account.me()
+  live is_admin = @me.role is :admin
   var is_adding = false
 
   <title>"Publishers"</title>

@@ -7,8 +7,7 @@ import ../../src/account
 import ./layout { Layout }
 
 pub view Shell(children: view()) in Layout {
-  live name = await Server.account.my_name()
-  live is_admin = await Server.account.is_admin()
+  live me = await Server.account.me()
 
   // This also notices a turn that runs out while the screen is open.
   task live { await Server.follow_changes() }
@@ -17,15 +16,17 @@ pub view Shell(children: view()) in Layout {
     <header>
       <a class="brand" href="/"><Icon name={icons.feather}/>"First Look"</a>
       <nav>
-        <a href="/publishers" aria-current={current("publishers")}>
-          <Icon name={icons.store}/>
-          "Publishers"
-        </a>
-        if @is_admin {
+        if @me.role is :writer | :admin {
+          <a href="/publishers" aria-current={current("publishers")}>
+            <Icon name={icons.store}/>
+            "Publishers"
+          </a>
+        }
+        if @me.role is :admin {
           <a href="/people" aria-current={current("people")}><Icon name={icons.users}/>"People"</a>
         }
       </nav>
-      <AccountMenu name={@name}/>
+      <AccountMenu name={@me.name}/>
     </header>
     <main class="flow">children()</main>
   </div>
