@@ -1,0 +1,162 @@
+// A verse's way from one publisher to the next. These are plain functions of dates and decisions.
+//
+// A saved Journey may be behind the clock, since a turn runs out without anyone's doing anything.
+// So ask `as_of` where a verse is, and don't trust a saved `stage`.
+import server/change_time { ChangeTime }
+
+pub type Usd = Decimal(2)
+pub type Price = Usd where 0.01 <= it <= 100_000.00, "Enter a price from $0.01 to $100,000."
+pub type Days = Int where 1 <= it <= 90, "Enter a number of days from 1 to 90."
+pub type Note = Text where it.char_count() <= 500, "Keep the note to 500 characters."
+
+// What every publisher in the line-up is offered.
+pub data Terms { price: Price, days: Days = 14, extra_days: Days = 7 }
+
+// A turn includes the moment that it starts, and not the moment that it ends.
+pub data Turn { publisher_id: Text, starts: Moment, ends: Moment, is_extended: Bool = false }
+
+pub type Ending = ran_out | passed(Note)
+
+// If the publisher passed, the turn's `ends` is when they did.
+pub data PastTurn { turn: Turn, ending: Ending }
+
+pub data Sale { turn: Turn, at: Moment, editor_id: Text }
+
+// A verse is with its writer before it's first sent out, and after it has run out of buyers.
+// There's room for only one turn here, so two publishers can't have a verse at once.
+pub type Stage = with_writer | offered(Turn) | sold(Sale)
+
+pub data Journey {
+  terms: Terms,
+  past: List<PastTurn> = [],  // oldest first
+  stage: Stage = :with_writer,
+  waiting: List<Text> = [],  // the ids of the publishers who are still to come, in order
+}
+
+pub fn Terms.turn_length(self) -> Duration {
+  claim result.seconds() == @days * 86_400
+
+  24h * @days
+}
+
+pub fn Terms.extension(self) -> Duration {
+  claim result.seconds() == @extra_days * 86_400
+
+  24h * @extra_days
+}
+
+// ## Where a verse is
+
+// The journey once every turn that has run out by `now` has been handed on.
+pub fn Journey.as_of(self, now: ChangeTime) -> Journey {
+  // No publisher keeps a verse past their deadline, and none loses it any sooner.
+  claim if result.stage is :offered(turn) { now < turn.ends }
+  claim if not @is_overdue(now) { result == self }
+
+  // Whole turns are counted from that deadline, and go to those who are waiting, in their order.
+  claim if @stage is :offered(first) and first.ends <= now {
+    place = (now - first.ends) / @terms.turn_length()
+    starts = first.ends + @terms.turn_length() * place
+    if @waiting.get(place) is some(publisher_id) {
+      result.stage == :offered(Turn { publisher_id, starts, ends: starts + @terms.turn_length() })
+    } else {
+      result.stage is :with_writer
+    }
+  }
+
+  // Time alone sells nothing, and changes neither the terms nor what has already happened.
+  claim (result.stage is :sold(_)) == (@stage is :sold(_))
+  claim result.terms == @terms
+  claim result.past.starts_with(@past)
+
+  var journey = self
+  while journey.stage is :offered(turn) and turn.ends <= now {
+    invariant if @stage is :offered(first) {
+      is_on_schedule(journey, first, @waiting, journey.past.size - @past.size, now)
+    }
+
+    journey.hand_on(PastTurn { turn, ending: :ran_out })
+  }
+
+  journey
+}
+
+// Whether `journey` is where it should be once `count` turns have run out, beginning with `first`.
+spec fn is_on_schedule(
+  journey: Journey,
+  first: Turn,
+  waiting: [Text],
+  count: Int,
+  now: Moment,
+) -> Bool {
+  length = journey.terms.turn_length()
+  :offered(turn) =
+    journey.stage else return first.ends.micros() + length.micros() * waiting.size <= now.micros()
+
+  if count == 0 { return turn == first and journey.waiting == waiting }
+  1 <= count <= waiting.size
+    and journey.waiting == waiting[count..]
+    and turn.starts.micros() == first.ends.micros() + length.micros() * (count - 1)
+    and turn.starts <= now
+    and turn
+      == Turn { publisher_id: waiting[count - 1], starts: turn.starts, ends: turn.starts + length }
+}
+
+pub fn Journey.is_overdue(self, now: ChangeTime) -> Bool {
+  @stage is :offered(turn) and turn.ends <= now
+}
+
+// The turn that's running at `now`, if there is one.
+pub fn Journey.turn_at(self, now: ChangeTime) -> Turn? {
+  if @as_of(now).stage is :offered(turn) { turn } else { none }
+}
+
+// The next turn starts at the moment that this one ended.
+fn Journey.hand_on(edit self, take ended: PastTurn) {
+  @start_next_turn(ended.turn.ends)
+  @past.push(ended)
+}
+
+fn Journey.start_next_turn(edit self, starts: Moment) {
+  @stage = if @waiting.is_empty() {
+    :with_writer
+  } else {
+    :offered(Turn { publisher_id: @waiting.remove(0), starts, ends: starts + @terms.turn_length() })
+  }
+}
+
+// ## What's still to come
+
+// The turns of those who are waiting, if everyone uses all of their days and nobody extends. For a
+// verse that's with its writer, they're the turns that sending it out at `now` would give.
+pub fn Journey.forecast(self, now: ChangeTime) -> List<Turn> {
+  current = @as_of(now)
+  var turns = List<Turn>(), starts = if current.stage is :offered(turn) { turn.ends } else { now }
+  for publisher_id in current.waiting {
+    ends = starts + @terms.turn_length()
+    turns.push(Turn { publisher_id, starts, ends })
+    starts = ends
+  }
+
+  turns
+}
+
+// When the verse will run out of buyers, on the same footing. It's none unless the verse is out.
+pub fn Journey.runs_out(self, now: ChangeTime) -> Moment? {
+  current = @as_of(now)
+  :offered(turn) = current.stage else return none
+  turn.ends + @terms.turn_length() * current.waiting.size
+}
+
+// The latest that it can run out, which is if everyone who still can extend does.
+pub fn Journey.runs_out_at_latest(self, now: ChangeTime) -> Moment? {
+  extensions = @forecast(now).size + if (try @turn_at(now)).is_extended { 0 } else { 1 }
+  (try @runs_out(now)) + @terms.extension() * extensions
+}
+
+// The date that a writer is told is the one on which the verse does come back, if nobody acts.
+pub proof fn runs_out_when_forecast(journey: Journey, now: ChangeTime, later: ChangeTime) {
+  claim if now <= later and journey.runs_out(now) is some(forecast) {
+    (journey.as_of(now).as_of(later).stage is :with_writer) == (forecast <= later)
+  }
+}
