@@ -2,6 +2,9 @@
 //
 // A saved Journey may be behind the clock, since a turn runs out without anyone's doing anything.
 // So ask `as_of` where a verse is, and don't trust a saved `stage`.
+part decisions
+
+import calls
 import server/change_time { ChangeTime }
 
 pub type Usd = Decimal(2)
@@ -69,7 +72,7 @@ pub fn Journey.as_of(self, now: ChangeTime) -> Journey {
   claim result.terms == @terms
   claim result.past.starts_with(@past)
 
-  var journey = self
+  var journey = copy self
   while journey.stage is :offered(turn) and turn.ends <= now {
     invariant if @stage is :offered(first) {
       is_on_schedule(journey, first, @waiting, journey.past.size - @past.size, now)

@@ -1,0 +1,127 @@
+// What a publisher can decide in their turn, and what a writer can do to a line-up. Each of these
+// first brings the journey up to date, so none can act on a turn that has run out.
+part of journey
+
+// ## A publisher's decisions
+
+pub fn Journey.buy(edit self, publisher_id: Str, editor_id: Str, now: ChangeTime) {
+  spec running = (old self).turn_at(now)
+  claim succeeds == (running?.publisher_id == publisher_id)
+  claim if succeeds {
+    running is some(turn) and @stage == :sold(Sale { turn, at: now, editor_id })
+  }
+
+  // Nobody buys a verse late, or buys one that's already sold.
+  claim if succeeds { @stage is :sold(sale) and sale.at < sale.turn.ends }
+  claim if old @stage is :sold(_) { fails and self == old self }
+
+  turn = @catch_up_to_turn_of(publisher_id, now)
+  @stage = :sold(Sale { turn, at: now, editor_id })
+  @waiting = []
+}
+
+pub fn Journey.pass(edit self, publisher_id: Str, note: Note, now: ChangeTime) {
+  spec was = (old self).as_of(now)
+  claim succeeds == ((old self).turn_at(now)?.publisher_id == publisher_id)
+
+  // The next publisher has the verse at once, and for all of their days.
+  claim if succeeds {
+    if was.waiting.first() is some(next) {
+      @turn_at(now) == Turn { publisher_id: next, starts: now, ends: now + 24h * @terms.days }
+        and @waiting == was.waiting[1..]
+    } else {
+      @stage is :with_writer
+    }
+  }
+
+  turn = @catch_up_to_turn_of(publisher_id, now)
+  @hand_on(PastTurn { turn: Turn { ..turn, ends: now }, ending: :passed(note) })
+}
+
+pub fn Journey.extend(edit self, publisher_id: Str, now: ChangeTime) {
+  spec running = (old self).turn_at(now)
+  claim succeeds == (running?.publisher_id == publisher_id and running?.is_extended == false)
+
+  // The extra days are added to the deadline, so nothing is lost by asking early.
+  claim if succeeds {
+    running is some(turn)
+      and @stage
+        == :offered(Turn { ..turn, ends: turn.ends + 24h * @terms.extra_days, is_extended: true })
+  }
+
+  turn = @catch_up_to_turn_of(publisher_id, now)
+  if turn.is_extended {
+    fail calls.invalid("This turn has already been extended once.")
+  }
+
+  @stage = :offered(Turn { ..turn, ends: turn.ends + @terms.extension(), is_extended: true })
+}
+
+pub const turn_has_ended = "Your turn with this verse has ended, so it's no longer on offer to you."
+
+fn Journey.catch_up_to_turn_of(edit self, publisher_id: Str, now: ChangeTime) -> Turn {
+  self = @as_of(now)
+  if @stage is :offered(turn) and turn.publisher_id == publisher_id { return turn }
+  fail calls.invalid(turn_has_ended)
+}
+
+// ## A writer's decisions
+
+pub fn Journey.send_out(edit self, now: ChangeTime) {
+  spec was = (old self).as_of(now)
+  claim succeeds == (was.stage is :with_writer and not was.waiting.is_empty())
+
+  // However long a verse has been back, none of that time counts against the next publisher.
+  claim if succeeds {
+    @turn_at(now)
+      == Turn { publisher_id: was.waiting[0], starts: now, ends: now + 24h * @terms.days }
+  }
+
+  @catch_up_while_unsold(now)
+  if @stage is :offered(_) {
+    fail calls.invalid("This verse is already out with a publisher.")
+  }
+
+  if @waiting.is_empty() { fail calls.invalid("Line up at least one publisher first.") }
+  @start_next_turn(now)
+}
+
+pub fn Journey.line_up(edit self, publisher_id: Str, now: ChangeTime) {
+  @catch_up_while_unsold(now)
+  if @waiting.has(publisher_id) or @is_with(publisher_id) {
+    fail calls.invalid("That publisher is already in the line-up.")
+  }
+
+  @waiting.push(publisher_id)
+}
+
+pub fn Journey.drop_from_line(edit self, publisher_id: Str, now: ChangeTime) {
+  @catch_up_while_unsold(now)
+  _ = @waiting.remove(@place_in_line(publisher_id))
+}
+
+// Puts a publisher just ahead of `next_id`, or last if that's none.
+pub fn Journey.move_in_line(edit self, publisher_id: Str, next_id: Text?, now: ChangeTime) {
+  @catch_up_while_unsold(now)
+  if next_id == publisher_id { return }
+  moved = @waiting.remove(@place_in_line(publisher_id))
+  @waiting.insert(if next_id is some(next) { @place_in_line(next) } else { @waiting.size }, moved)
+}
+
+fn Journey.place_in_line(self, publisher_id: Str) -> Size {
+  if @is_with(publisher_id) {
+    fail calls.invalid("That publisher's turn has already begun, so the line-up wasn't changed.")
+  }
+
+  @waiting.find(publisher_id)
+    else fail calls.invalid("That publisher is no longer waiting, so the line-up wasn't changed.")
+}
+
+fn Journey.is_with(self, publisher_id: Str) -> Bool {
+  @stage is :offered(turn) and turn.publisher_id == publisher_id
+}
+
+fn Journey.catch_up_while_unsold(edit self, now: ChangeTime) {
+  self = @as_of(now)
+  if @stage is :sold(_) { fail calls.invalid("This verse has been sold.") }
+}
