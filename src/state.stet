@@ -1,9 +1,13 @@
 // What the server saves, and the rules that it follows. Rows are held in memory, and each change is
 // synced to a log on disk before the reply is sent.
 import server/members
+import server/private_rows { Private }
 import server/saved_state
 import server/store
+import ../share/occasion { Occasion }
+import ./journey { Journey }
 import ./roles { Role }
+import ./verse_rules { Actor }
 
 // A form shows the message that follows each `where`.
 pub type UserName = Text
@@ -14,6 +18,23 @@ pub type Wants = Text where it.char_count() <= 300, "Keep this to 300 characters
 // A company that buys verses. One that's paused can't be added to a line-up.
 pub data Publisher { name: UserName, wants: Wants, is_paused: Bool = false }
 
+pub type Title = Text
+  where not it.is_blank() and it.char_count() <= 80, "Enter a title of up to 80 characters."
+
+pub type Lines = Text
+  where not it.is_blank() and it.char_count() <= 1_000, "Enter a verse of up to 1,000 characters."
+
+pub data Words { title: Title, occasion: Occasion, text: Lines }
+
+// The words are what a publisher pays for, so only access.stet can look inside them.
+pub data Verse { writer_id: Text, words: Private<Words>, journey: Journey }
+
+pub data VerseIndexes { writer: store.Index<Text> }
+
+pub VerseIndexes is store.Indexes<Text, Verse> {
+  fn add_keys(edit self, _id: Text, verse: Verse) { @writer.add(verse.writer_id) }
+}
+
 pub type State {
   // By user id. Show these to others, and not email addresses.
   pub names: store.Table<Text, UserName> = store.Table(),
@@ -21,6 +42,7 @@ pub type State {
 
   // The id of the publisher that each editor speaks for, by user id.
   pub editors: store.Table<Text, Text> = store.Table(),
+  pub verses: store.Table<Text, Verse, store.InMemory, VerseIndexes> = store.Table(),  // by id
 }
 
 pub State is store.Tables
@@ -44,9 +66,9 @@ pub State is saved_state.Stored {
   staff_role = Role.admin.rank()  // The lowest rank for an export that takes `Staff`.
 
   // This runs after every change, whichever mutation, job or sign-up made it. If a rule is broken,
-  // nothing is saved. state.tests breaks each one on purpose.
+  // nothing is saved. The tests break each one on purpose.
   fn rules(before: State, after: State, edit tx: saved_state.Tx) {
-    State { names, publishers, editors } = after
+    State { names, publishers, editors, verses } = after
 
     only_own_name = names.all_changes(before.names, (member_id, _, _) => member_id == tx.user_id)
     tx.guard_rule(
@@ -62,7 +84,70 @@ pub State is saved_state.Stored {
 
     admin_chooses = editors.all_changes(before.editors, (_, _, _) => tx.role >= Role.admin.rank())
     tx.guard_rule("only an admin says who speaks for a publisher", admin_chooses)
+
+    // The rules about verses are also proved, for every mutation and job.
+    actor = Actor { user_id: tx.user_id, publisher_id: before.editors.get(tx.user_id), now: tx.now }
+    kept_ownership = tx.keeps_rule(
+      "only its writer adds or deletes a verse, and not while it's out",
+      verses.all_changes(
+        before.verses,
+        (_, was, verse) => verse_rules.only_writer_adds_or_deletes(was, verse, actor),
+      ),
+    )
+    proved require kept_ownership
+
+    kept_offer = tx.keeps_rule(
+      "only its writer edits a verse, and not while it's out",
+      all_edits(before, after, (was, verse) => verse_rules.offer_stays_the_same(was, verse, actor)),
+    )
+    proved require kept_offer
+
+    kept_sale = tx.keeps_rule(
+      "a verse is sold once, to the publisher whose turn it is",
+      all_edits(
+        before,
+        after,
+        (was, verse) => verse_rules.is_sold_once_and_in_turn(was, verse, actor),
+      ),
+    )
+    proved require kept_sale
+
+    kept_holder = tx.keeps_rule(
+      "only whoever has a verse can move it on",
+      all_edits(before, after, (was, verse) => verse_rules.only_holder_moves_it(was, verse, actor)),
+    )
+    proved require kept_holder
+
+    kept_turns = tx.keeps_rule(
+      "the next publisher gets a full turn at once, and can extend it once",
+      all_edits(before, after, (was, verse) => verse_rules.turns_are_full(was, verse, actor)),
+    )
+    proved require kept_turns
+
+    kept_line = tx.keeps_rule(
+      "only its writer arranges a line-up",
+      all_edits(
+        before,
+        after,
+        (was, verse) => verse_rules.only_writer_arranges_line(was, verse, actor),
+      ),
+    )
+    proved require kept_line
+
+    kept_past = tx.keeps_rule(
+      "past turns are never rewritten",
+      all_edits(before, after, (was, verse) => verse_rules.keeps_past_turns(was, verse, actor)),
+    )
+    proved require kept_past
   }
+}
+
+// Whether `holds` is true of each verse that a change has edited, as it was and as it is.
+fn all_edits(before: State, after: State, holds: pure fn(Verse, Verse) -> Bool) -> Bool {
+  after.verses.all_changes(before.verses, (_, old_verse, new_verse) => {
+    (some(was), some(verse)) = (old_verse, new_verse) else return true
+    holds(was, verse)
+  })
 }
 
 pub fn State.publisher_name(self, id: Str) -> Text { @publishers.get(id)?.name else "" }

@@ -1,0 +1,83 @@
+// What may become of a verse in one change. `State.rules` holds every mutation and job to these.
+//
+// They say again, from the outside, what decisions.stet does. Keep the two apart, so that one slip
+// can't change both.
+import server/change_time { ChangeTime }
+import ./journey { Journey, Turn }
+import ./state { Verse }
+
+// Who is making a change, and when. A job has no user, and only an editor has a publisher.
+pub data Actor { user_id: Text, publisher_id: Text?, now: ChangeTime }
+
+pub fn only_writer_adds_or_deletes(before: Verse?, after: Verse?, actor: Actor) -> Bool {
+  match (before, after) {
+    (none, some(added)) => added.writer_id == actor.user_id and added.journey.stage is :with_writer
+    (some(deleted), none) => is_in_writers_hands(deleted, actor)
+    else => before?.writer_id == after?.writer_id
+  }
+}
+
+pub fn offer_stays_the_same(before: Verse, after: Verse, actor: Actor) -> Bool {
+  is_in_writers_hands(before, actor)
+    or (after.words == before.words and after.journey.terms == before.journey.terms)
+}
+
+fn is_in_writers_hands(verse: Verse, actor: Actor) -> Bool {
+  verse.writer_id == actor.user_id and verse.journey.as_of(actor.now).stage is :with_writer
+}
+
+pub fn is_sold_once_and_in_turn(before: Verse, after: Verse, actor: Actor) -> Bool {
+  if before.journey.stage is :sold(_) { return after == before }
+  :sold(sale) = after.journey.stage else return true
+  before.journey.turn_at(actor.now) == sale.turn
+    and sale.turn.publisher_id == actor.publisher_id
+    and sale.at == actor.now
+    and sale.at < sale.turn.ends
+}
+
+// A running turn is its publisher's to change, and a verse that's at rest is its writer's.
+pub fn only_holder_moves_it(before: Verse, after: Verse, actor: Actor) -> Bool {
+  was = before.journey.as_of(actor.now)
+  if after.journey.stage == was.stage { return true }
+  match was.stage {
+    :offered(turn) => turn.publisher_id == actor.publisher_id
+    :with_writer => before.writer_id == actor.user_id
+    :sold(_) => false
+  }
+}
+
+pub fn turns_are_full(before: Verse, after: Verse, actor: Actor) -> Bool {
+  was = before.journey.as_of(actor.now)
+  if after.journey.stage == was.stage { return true }
+  match after.journey.stage {
+    :offered(turn) => is_next_turn(was, turn, actor.now) or is_first_extension(was, turn)
+    :with_writer => was.waiting.is_empty()
+    :sold(_) => true
+  }
+}
+
+fn is_next_turn(was: Journey, turn: Turn, now: Moment) -> Bool {
+  publisher_id = was.waiting.first() else return false
+  turn == Turn { publisher_id, starts: now, ends: now + 24h * was.terms.days }
+}
+
+fn is_first_extension(was: Journey, turn: Turn) -> Bool {
+  :offered(running) = was.stage else return false
+  ends = running.ends + 24h * was.terms.extra_days
+  not running.is_extended and turn == Turn { ..running, ends, is_extended: true }
+}
+
+// Anyone else's change takes a publisher out of the line only by giving them their turn.
+pub fn only_writer_arranges_line(before: Verse, after: Verse, actor: Actor) -> Bool {
+  (was, journey) = (before.journey.as_of(actor.now), after.journey)
+  if before.writer_id == actor.user_id or journey.stage is :sold(_) { return true }
+  if journey.past.size > was.past.size and not was.waiting.is_empty() {
+    journey.waiting == was.waiting[1..]
+  } else {
+    journey.waiting == was.waiting
+  }
+}
+
+pub fn keeps_past_turns(before: Verse, after: Verse, actor: Actor) -> Bool {
+  after.journey.past.starts_with(before.journey.as_of(actor.now).past)
+}

@@ -1,0 +1,98 @@
+// These break each rule about verses on purpose. The mutations never do, so nothing else would
+// notice if one were weakened. Each goes through `State.rules`, and names the rule that refused.
+import server/private_rows { Private }
+import server/saved_state
+import ./journey { PastTurn, Sale, day, turn, with_alder }
+import ./state { State, Words }
+
+fn sample(text: Str = "Many happy returns") -> Verse {
+  words = Words { title: "Returns", occasion: :birthday, text }
+  Verse { writer_id: "ann", words: Private("ann", words), journey: with_alder() }
+}
+
+// Returns the name of the rule that's broken, or "". Al is Alder's editor, and Bea is Birch's.
+fn broken_by(user_id: Str, on_day: Int, before: Verse?, after: Verse?) -> Text {
+  var start = State {}, tx = saved_state.fake_tx(user_id, day(on_day))
+  start.editors.put("al", "alder")
+  start.editors.put("bea", "birch")
+  if before is some(verse) { start.verses.put("1", verse) }
+  var end = copy start
+  if after is some(verse) { end.verses.put("1", verse) } else { end.verses.remove("1") }
+  saved_state.run_rules(start, end, edit tx)
+  if tx.broken_rule is some(rule) { "{rule.text()}" } else { "" }
+}
+
+// The same for an edit of the sample's journey, which starts as it stands on that day.
+fn broken_by_edit(user_id: Str, on_day: Int, make_edit: fn(edit Journey)) -> Text {
+  var journey = with_alder().as_of(day(on_day))
+  make_edit(edit journey)
+  broken_by(user_id, on_day, sample(), Verse { ..sample(), journey })
+}
+
+test "only its writer adds or deletes a verse, and not while it's out" {
+  rule = "only its writer adds or deletes a verse, and not while it's out"
+  draft = Verse { ..sample(), journey: Journey { terms: with_alder().terms } }
+  expect broken_by("ann", 0, none, draft) == "" and broken_by("ann", 30, sample(), none) == ""
+  expect broken_by("bo", 0, none, draft) == rule
+  expect broken_by("ann", 0, none, sample()) == rule
+  expect broken_by("bo", 0, draft, none) == rule
+  expect broken_by("ann", 29, sample(), none) == rule
+  expect broken_by("ann", 0, draft, Verse { ..draft, writer_id: "bo" }) == rule
+}
+
+test "words and terms stay as they are while a verse is out" {
+  rule = "only its writer edits a verse, and not while it's out"
+  expect broken_by_edit("ann", 30, journey => { journey.terms.price = 1.00 }) == ""
+  expect broken_by_edit(each("ann", "al"), 1, journey => { journey.terms.price = 1.00 }) == rule
+  expect broken_by_edit("bo", 30, journey => { journey.terms.days = 1 }) == rule
+  expect broken_by("ann", 1, sample(), sample("Other words")) == rule
+}
+
+fn sold_to_alder(on_day: Int) -> Verse {
+  sale = Sale { turn: turn("alder", 0, 10), at: day(on_day), editor_id: "al" }
+  Verse { ..sample(), journey: Journey { ..with_alder(), stage: :sold(sale), waiting: [] } }
+}
+
+test "a verse is sold once, to the publisher whose turn it is" {
+  rule = "a verse is sold once, to the publisher whose turn it is"
+  expect broken_by("al", 9, sample(), sold_to_alder(9)) == ""
+  expect broken_by("al", 10, sample(), sold_to_alder(each(9, 10))) == rule
+  expect broken_by(each("ann", "bea"), 9, sample(), sold_to_alder(9)) == rule
+  expect broken_by(each("ann", "al"), 9, sold_to_alder(8), sample()) == rule
+  expect broken_by("ann", 40, sold_to_alder(8), none) != ""
+}
+
+test "only its publisher changes a turn, and only its writer sends a verse out" {
+  rule = "only whoever has a verse can move it on"
+  expect broken_by_edit("al", 2, journey => journey.pass("alder", "", day(2))) == ""
+  expect broken_by_edit(each("ann", "bea"), 2, journey => journey.pass("alder", "", day(2))) == rule
+  expect broken_by_edit("ann", 2, journey => journey.extend("alder", day(2))) == rule
+  unsent = Verse { ..sample(), journey: Journey { ..with_alder(), stage: :with_writer } }
+  expect broken_by("al", 0, unsent, sample()) == rule
+}
+
+test "the next turn is a full one that starts at once, and a turn is extended once" {
+  rule = "the next publisher gets a full turn at once, and can extend it once"
+  wrong =
+    each(turn("birch", 2, 10), turn("birch", 10, 20), turn("cedar", 2, 12), turn("alder", 0, 13))
+  expect broken_by_edit("al", 2, journey => { journey.stage = :offered(wrong) }) == rule
+  expect broken_by_edit("al", 2, journey => { journey.stage = :with_writer }) == rule
+
+  var once = sample()
+  once.journey.extend("alder", day(2))
+  var twice = copy once
+  twice.journey.stage = :offered(Turn { ..turn("alder", 0, 16), is_extended: true })
+  expect broken_by("al", 2, sample(), once) == "" and broken_by("al", 2, once, twice) == rule
+}
+
+test "only its writer arranges a line-up" {
+  expect broken_by_edit("ann", 2, journey => journey.waiting.reverse()) == ""
+  expect broken_by_edit(each("al", "bo"), 2, journey => journey.drop_from_line("birch", day(2)))
+    == "only its writer arranges a line-up"
+}
+
+test "anyone may record a turn that has run out, and nobody rewrites one" {
+  expect broken_by_edit("", 25, _ => {}) == ""
+  expect broken_by_edit("ann", 25, journey => { journey.past[0].ending = :passed("") })
+    == "past turns are never rewritten"
+}
