@@ -1,9 +1,11 @@
 // Who may see and do what. Queries and mutations get their rows from these functions, and don't
 // test the user themselves.
 import calls
-import server/backend { User }
+import server/backend { Now, User }
+import server/private_rows
+import ./journey { Journey }
 import ./roles
-import ./state { State }
+import ./state { State, Words }
 
 // What someone is to the studio. An editor speaks for one publisher.
 pub type Standing = newcomer | writer | editor(publisher_id: Text) | admin
@@ -22,4 +24,62 @@ pub fn check_in_studio(db: State, user: User) {
   if standing(db, user) is not (:writer | :admin) {
     fail calls.forbidden("That's only for the studio's writers.")
   }
+}
+
+// ## Verses
+
+// A verse that someone has been allowed to read, with its journey brought up to date.
+pub data OpenVerse { id: Text, writer_id: Text, words: Words, journey: Journey }
+
+// This is the only way to a verse's words. It returns none if the user may not read them at `now`.
+pub fn open(db: State, user: User, now: Now, id: Str) -> OpenVerse? {
+  claim (result is not none)
+    == (db.verses.row(id) is some(saved) and match standing(db, user) {
+      :newcomer => false
+      :writer => saved.writer_id == user.id
+      :editor(publisher_id) => saved.journey.turn_at(now)?.publisher_id == publisher_id
+        or (saved.journey.stage is :sold(sale) and sale.turn.publisher_id == publisher_id)
+      :admin => true
+    })
+
+  verse = try db.verses.get(id)
+  journey = verse.journey.as_of(now)
+  may_read = match (standing(db, user), journey.stage) {
+    (:admin, _) => true
+    (:writer, _) => verse.writer_id == user.id
+    (:editor(publisher_id), :offered(turn)) => turn.publisher_id == publisher_id
+    (:editor(publisher_id), :sold(sale)) => sale.turn.publisher_id == publisher_id
+    else => false
+  }
+
+  if not may_read { return none }
+  words = try verse.words.read(private_rows.read_as(verse.words.owner))
+  OpenVerse { id, writer_id: verse.writer_id, words, journey }
+}
+
+// At any one moment, all the editors who can read a verse work for the same publisher.
+pub proof fn one_publisher_at_a_time(db: State, one: User, other: User, now: Now, id: Str) {
+  claim if standing(db, one) is :editor(ones) and standing(db, other) is :editor(others) {
+    ones == others or open(db, one, now, id) is none or open(db, other, now, id) is none
+  }
+}
+
+const no_such_verse = "That verse isn't here. It may have been deleted."
+
+// A verse with all of its journey, which publishers mustn't see.
+pub fn studio_verse(db: State, user: User, now: Now, id: Str) -> OpenVerse {
+  check_in_studio(db, user)
+  open(db, user, now, id) else fail calls.not_found(no_such_verse)
+}
+
+// A verse for its writer to change.
+pub fn own_verse(db: State, user: User, now: Now, id: Str) -> OpenVerse {
+  verse = studio_verse(db, user, now, id)
+  if verse.writer_id != user.id { fail calls.forbidden("Only its writer can change a verse.") }
+  verse
+}
+
+pub fn own_verses(db: State, user: User, now: Now) -> List<OpenVerse> {
+  check_in_studio(db, user)
+  db.verses.all_with_key(it => it.writer, user.id).keys().filter_map(id => open(db, user, now, id))
 }

@@ -1,0 +1,59 @@
+// Choosing who sees a verse and in what order, and sending it out. Each step names publishers and
+// not positions, so it still means the same thing if the verse has moved on meanwhile.
+import calls { Seen }
+import unicode
+import server/backend { Now, Tx, User }
+import ./access { OpenVerse }
+import ./state { State }
+import ./verses { Plan }
+
+export mutation add(user: User, edit db: State, edit tx: Tx, id: Text, publisher_id: Text) {
+  var journey = access.own_verse(db, user, tx.now, id).journey
+  publisher = db.publishers.get(publisher_id) else fail calls.invalid("There's no such publisher.")
+  if publisher.is_paused {
+    fail calls.invalid("{publisher.name} isn't taking new verses for now.")
+  }
+
+  journey.line_up(publisher_id, tx.now)
+  db.put_journey(id, journey)
+}
+
+export mutation remove(user: User, edit db: State, edit tx: Tx, id: Text, publisher_id: Text) {
+  var journey = access.own_verse(db, user, tx.now, id).journey
+  journey.drop_from_line(publisher_id, tx.now)
+  db.put_journey(id, journey)
+}
+
+export mutation move(
+  user: User,
+  edit db: State,
+  edit tx: Tx,
+  id: Text,
+  publisher_id: Text,
+  next_id: Text?,
+) {
+  var journey = access.own_verse(db, user, tx.now, id).journey
+  journey.move_in_line(publisher_id, next_id, tx.now)
+  db.put_journey(id, journey)
+}
+
+export mutation send_out(user: User, edit db: State, edit tx: Tx, seen: Seen<Plan>) {
+  verse = access.own_verse(db, user, tx.now, seen.value.id)
+  var journey = copy verse.journey
+  journey.send_out(tx.now)
+  seen.check_unchanged(Plan(verse))
+  check_no_twin_is_out(db, user, tx.now, verse)
+  db.put_journey(verse.id, journey)
+}
+
+// A verse that was entered twice by mistake would otherwise reach two publishers at once.
+fn check_no_twin_is_out(db: State, user: User, now: Now, verse: OpenVerse) {
+  text = plain(verse.words.text)
+  for other in access.own_verses(db, user, now) {
+    if other.journey.stage is :with_writer or plain(other.words.text) != text { continue }
+    fail calls.invalid("“{other.words.title}” has the same words, and is already out or sold.")
+  }
+}
+
+// Leaves out case, and how the words are spaced or broken into lines.
+fn plain(text: Str) -> Text { unicode.name_key(text.words().list().join(" ")) }

@@ -1,0 +1,53 @@
+import server/scenarios { day, wait }
+import ./account { joined, signed_in }
+import ./main { play }
+import ./people { invited }
+import ./publishers { add_publisher }
+import ./studio { details, drafted, house, sent_out }
+import ./line_up
+
+test "a verse can't be edited or deleted while it's out, but can once it's back" with scenarios {
+  play(() => {
+    (ann, _) = invited("ann")
+    id = sent_out(ann, details("Candles"), [add_publisher("Alder")])
+    editing = Server.verses.update(id, Edit.of(details("Candles"), details("Cake")))
+    deleting = Server.verses.delete(Seen.of(Plan { id, details: details("Cake"), waiting: [] }))
+    expect ann.send(editing) fails e and e.message.contains("while a publisher has it")
+    expect ann.send(deleting) fails e and e.message.contains("while a publisher has it")
+
+    wait(day * 10)
+    expect ann.send(editing).title == "Cake"
+    expect ann.send(editing) fails e and e.code == "changed_elsewhere"
+    ann.send(deleting)
+    expect ann.send(Server.verses.to_edit(id)) fails e and e.kind is :not_found
+  })
+}
+
+test "nobody but its writer changes a verse or its line-up" with scenarios {
+  play(() => {
+    ((ann, _), alder, birch) = (invited("ann"), house("Alder"), add_publisher("Birch"))
+    plan = drafted(ann, details("Candles"), [alder.id])
+    for other in [invited("bo").0, alder.editor, joined("cy"), signed_in("admin")] {
+      change = Edit.of(plan.details, details("Cake"))
+      expect other.send(Server.verses.update(plan.id, change)) fails e
+        and e.kind is :forbidden | :not_found
+      for call in [
+        Server.verses.delete(Seen.of(plan)),
+        Server.line_up.add(plan.id, birch),
+        Server.line_up.remove(plan.id, alder.id),
+        Server.line_up.move(plan.id, alder.id, none),
+        Server.line_up.send_out(Seen.of(plan)),
+      ] {
+        expect other.send(call) fails e and e.kind is :forbidden | :not_found
+      }
+    }
+  })
+}
+
+test "an editor or a newcomer can't add a verse" with scenarios {
+  play(() => {
+    for other in [house("Alder").editor, joined("cy")] {
+      expect other.send(Server.verses.add(details("Candles"))) fails e and e.kind is :forbidden
+    }
+  })
+}
