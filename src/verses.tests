@@ -1,3 +1,4 @@
+import test_tabs { css }
 import server/scenarios { day, wait }
 import ./account { joined, signed_in }
 import ./main { play }
@@ -49,5 +50,48 @@ test "an editor or a newcomer can't add a verse" with scenarios {
     for other in [house("Alder").editor, joined("cy")] {
       expect other.send(Server.verses.add(details("Candles"))) fails e and e.kind is :forbidden
     }
+  })
+}
+
+// ## Through the page
+
+test "a writer adds a verse, mends a mistake, edits it and deletes it" with scenarios, test_tabs {
+  play(() => {
+    tab = invited("ann").0.open_tab("/new-verse")
+    tab.type("Title", "Candles")
+    tab.type("Occasion", "get_well")
+    tab.type("Verse", "One more year")
+    tab.type("Price in dollars", "87.5")
+    tab.type("Days in a turn", "0")
+    expect tab.texts(css(".verse-card > *")) == ["Get well", "Candles", "One more year"]
+    tab.click("Save and line up publishers")
+    expect tab.is_visible("Enter a number of days from 1 to 90.")
+    tab.type("Days in a turn", "1")
+    tab.click("Save and line up publishers")
+    expect tab.texts(css(".terms dd")) == ["$87.50", "1 day", "7 days"] and tab.is_visible("Draft")
+
+    tab.click("Edit")
+    tab.type("Verse", "Two more years")
+    tab.type("Days in an extension", "2")
+    tab.click("Save")
+    expect tab.texts(css(".verse-card > *")) == ["Get well", "Candles", "Two more years", "by ann"]
+    expect tab.texts(css(".terms dd")) == ["$87.50", "1 day", "2 days"]
+
+    address = tab.address()
+    tab.click("Delete")
+    tab.click("Delete it")
+    expect tab.address() == "/"
+    tab.visit(address)
+    expect tab.is_visible("That verse isn't here. It may have been deleted.")
+  })
+}
+
+test "a verse that's half written survives a reload" with scenarios, test_tabs {
+  play(() => {
+    tab = invited("ann").0.open_tab("/new-verse")
+    tab.type("Verse", "Roses are")
+    wait(2s)
+    tab.reload()
+    expect tab.value("Verse") == "Roses are"
   })
 }

@@ -9,6 +9,8 @@ import ./porch { Frame }
 import ./publishers_screen
 import ./reset_screens
 import ./sign_in { SignInForm }
+import ./verse_screen
+import ./writing_screens
 
 // The page's settings, which an ordinary app leaves as they are.
 const config = site.Config {}

@@ -1,4 +1,5 @@
 // What the screens share.
+import drafts
 import widgets/dialog
 import widgets/toasts
 import ./sign_in { SignInAgain }
@@ -11,6 +12,7 @@ pub view Layout(children: view()) {
   // An invisible screen keeps its typing and its scroll position.
   <div class.signed-out={Server.session_ended}>
     children()
+    <drafts.UnsavedDrafts/>
     <dialog.ConfirmDialog/>
     <toasts.ToastList/>
   </div>
