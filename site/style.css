@@ -6,6 +6,8 @@
 :root {
   --font-heading: "Iowan Old Style", "Palatino Linotype", Palatino, Georgia, "Liberation Serif", serif;
   --paper: light-dark(#fbf7f0, #26211f);
+  --sold: light-dark(#2c7048, #7ccb9b);
+  --urgent: light-dark(#a84e00, #f3ae62);
 }
 
 h1 { font-size: 2.1rem; font-weight: 600; letter-spacing: -0.01em }

@@ -1,11 +1,13 @@
 import calls { Edit }
-import server/scenarios { day, wait }
+import test_tabs { BrowserTab, css }
+import server/scenarios { becomes_true, day, wait }
 import ./account { signed_in }
 import ./main { play }
 import ./people { invited }
 import ./publishers { Profile, add_publisher }
-import ./studio { details, drafted, sent_out }
+import ./studio { details, drafted, sent_out, skip_days }
 import ./verses { Details }
+import ./tracking
 
 test "a verse isn't sent out to nobody, twice, or from a screen that's behind" with scenarios {
   play(() => {
@@ -45,5 +47,86 @@ test "the same words can't be out under two titles" with scenarios {
       and e.message == "“Candles” has the same words, and is already out or sold."
     wait(day * 10)
     ann.send(Server.line_up.send_out(Seen.of(twin)))
+  })
+}
+
+// ## Through the page
+
+// Each turn's publisher and dates, without the time of day, which depends on how the scene ran.
+pub fn turns_shown(tab: BrowserTab) -> List<Text> {
+  (names, dates) = (tab.texts(css(".stop strong")), tab.texts(css(".stop small")))
+  List.filled_by(names.size, i => "{names[i]}: {dates[i].cut_text(", 2027").0}")
+}
+
+test "a writer lines up publishers, reorders them and sends the verse out"
+    with scenarios, test_tabs {
+  play(() => {
+    for name in ["Alder", "Birch", "Cedar", "Dogwood"] { _ = add_publisher(name) }
+    (ann, _) = invited("ann")
+    tab = ann.open_tab("/verses/{drafted(ann, details("Candles"), []).id}")
+    for name in ["Cedar", "Dogwood", "Alder", "Birch"] { tab.click("Line up {name}") }
+    tab.click("Remove Dogwood")
+    expect tab.texts(css(".candidates button")) == ["Dogwood"]
+    tab.press_in("Move Alder", "space")
+    tab.press("up")
+    tab.press("space")
+    expect turns_shown(tab)
+      == ["Alder: Mar 1 to Mar 11", "Cedar: Mar 11 to Mar 21", "Birch: Mar 21 to Mar 31"]
+
+    skip_days(1)
+    tab.click("Send to Alder")
+    expect tab.has_text(css("dialog"), "They'll have 10 days to buy it for $150.00.")
+    tab.click("Send it out")
+    expect turns_shown(tab)
+      == ["Alder: Has it until Mar 12", "Cedar: Mar 12 to Mar 22", "Birch: Mar 22 to Apr 1"]
+    expect tab.has_text(css(".summary"), "it runs out of buyers on Apr 1, 2027, 9:0")
+    expect tab.has_text(css(".summary"), "could put it off until Apr 10, 2027")
+    expect tab.is_visible("With Alder now") and tab.is_visible("9 days, 23 hours left")
+    expect not tab.is_visible("Edit") and not tab.is_visible("Delete")
+  })
+}
+
+test "an open screen follows the verse until it's back, and it can then go out again"
+    with scenarios, test_tabs {
+  play(() => {
+    ((ann, _), alder, birch) = (invited("ann"), add_publisher("Alder"), add_publisher("Birch"))
+    tab = ann.open_tab("/verses/{sent_out(ann, details("Candles"), [alder, birch])}")
+    skip_days(17)
+    expect tab.is_visible("With Birch now") and tab.is_visible("2 days, 23 hours left")
+    expect turns_shown(tab) == ["Alder: Ran out of time on Mar 11", "Birch: Has it until Mar 21"]
+    expect tab.attribute(css(".track > span"), "style") == "width: 29%;"
+
+    skip_days(5)
+    expect tab.has_text(css(".summary"), "It came back on Mar 21")
+    expect tab.texts(css(".candidates button")) == ["Alder (has seen it)", "Birch (has seen it)"]
+    tab.click("Line up Alder")
+    tab.click("Send to Alder")
+    tab.click("Send it out")
+    expect turns_shown(tab)[2] == "Alder: Has it until Apr 2"
+  })
+}
+
+test "a publisher whose turn has begun can't be removed from an old screen"
+    with scenarios, test_tabs {
+  play(() => {
+    ((ann, _), alder, birch) = (invited("ann"), add_publisher("Alder"), add_publisher("Birch"))
+    id = sent_out(ann, details("Candles"), [alder, birch])
+    wait(day * 10 - 10s)
+    tab = ann.open_tab("/verses/{id}")
+    tab.set_network(:offline)
+    wait(15s)
+    tab.click("Remove Birch")
+    tab.set_network(:ok)
+    expect becomes_true(20s, () => tab.has_text(css("body"), "turn has already begun"))
+    expect ann.send(Server.tracking.one(id)).stops[1].outcome is :reading
+  })
+}
+
+test "an admin sees another's line-up, with nothing to press" with scenarios, test_tabs {
+  play(() => {
+    id = drafted(invited("ann").0, details("Candles"), [add_publisher("Alder")]).id
+    tab = signed_in("admin").open_tab("/verses/{id}")
+    expect turns_shown(tab) == ["Alder: Mar 1 to Mar 11"]
+    expect tab.count(css("main button, main a")) == 0
   })
 }

@@ -1,6 +1,6 @@
 // What the scenes share: a small studio, and the steps that its people take.
 import calls { Seen }
-import server/scenarios { TestClient }
+import server/scenarios { TestClient, day, move_clock, wait }
 import ./journey { Terms }
 import ./line_up
 import ./people { invited }
@@ -33,4 +33,11 @@ pub fn sent_out(writer: TestClient, written: Details, line: [Text]) -> Text {
   plan = drafted(writer, written, line)
   writer.send(Server.line_up.send_out(Seen.of(plan)))
   plan.id
+}
+
+// Moves the server's date on, and gives open pages a moment to notice. A long `wait` would have
+// each of them ask the server hundreds of times.
+pub fn skip_days(count: Int) {
+  move_clock(day * count)
+  wait(4s)
 }

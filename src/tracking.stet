@@ -29,7 +29,12 @@ pub data Tracked {
   stops: List<Stop>,
   runs_out: Moment?,
   runs_out_at_latest: Moment?,
+  now: Moment,
 }
+
+// A page counts down by the server's clock, since the device's may be wrong. Whole minutes keep a
+// result from changing at every refresh.
+pub fn page_time(now: Now) -> Moment { now.round_up(1m) }
 
 export query one(user: User, db: State, now: Now, id: Text) -> Tracked {
   verse = access.studio_verse(db, user, now, id)
@@ -41,6 +46,7 @@ export query one(user: User, db: State, now: Now, id: Text) -> Tracked {
     stops: stops_of(db, verse.journey, now),
     runs_out: verse.journey.runs_out(now),
     runs_out_at_latest: verse.journey.runs_out_at_latest(now),
+    now: page_time(now),
   }
 }
 

@@ -22,3 +22,14 @@ pub view StatusBadge(status: Status) {
     {wording.status_label(status)}
   </span>
 }
+
+// How much of a turn is left, as a bar and in words.
+pub view TurnMeter(starts: Moment, ends: Moment, now: Moment) {
+  live left = ends - now
+  live percent = (100 * @left.seconds() / max(1, (ends - starts).seconds())).clamp(0, 100)
+
+  <div class="meter" class.urgent={@left < 48h}>
+    <span class="track"><span style.width="{@percent}%"></span></span>
+    <span class="time-left">{wording.time_left(@left)}</span>
+  </div>
+}

@@ -6,6 +6,7 @@ import widgets/dialog
 import ../../src/journey { Terms }
 import ../../src/tracking
 import ../../src/verses { Plan }
+import ./journey_panel { JourneyPanel }
 import ./parts { StatusBadge }
 import ./shell { Shell }
 import ./verse_card { VerseCard }
@@ -32,6 +33,7 @@ view VerseScreen(id: Text) at "/verses/{id}" in Shell {
       />
       <TermList terms={@details.terms}/>
     </div>
+    <JourneyPanel verse={@verse}/>
   </div>
 }
 

@@ -1,0 +1,117 @@
+// Where a writer arranges the publishers who are still waiting, and sends the verse out. Each step
+// is saved as it's made.
+import calls
+import icons { Icon }
+import extra/sortable { Sortable }
+import widgets/dialog
+import ../../src/line_up
+import ../../src/publishers { Listed }
+import ../../src/tracking { Stop, Tracked }
+import ../../src/verses { Plan }
+import ./journey_panel { StopRow }
+import ./wording
+
+pub view LineUpEditor(verse: Tracked, waiting: List<Stop>) {
+  live id = verse.plan.id
+  live publishers = Server.publishers.list()
+
+  // A row that has been dropped stays in its new place while the move is being saved.
+  live shown = {
+    var rows = copy waiting
+    for call in Server.line_up.move.pending {
+      if call.args.id == @id {
+        move_row(edit rows, call.args.publisher_id, call.args.next_id)
+      }
+    }
+
+    rows
+  }
+
+  <div class="line-up">
+    <hgroup>
+      <h3>"Next in line"</h3>
+      <p>{advice(verse, waiting.size)}</p>
+    </hgroup>
+    <Sortable
+      items={@shown}
+      id={stop => stop.publisher_id}
+      name={stop => stop.publisher}
+      label="Next in line"
+      on.move={Server.line_up.move(@id, value.id, value.before)}
+    >
+      view row(stop) {
+        <StopRow stop={stop} now={verse.now}/>
+        <button
+          class="ghost icon small"
+          aria-label="Remove {stop.publisher}"
+          on.click={await Server.line_up.remove(@id, stop.publisher_id)}
+        >
+          <Icon name={icons.x}/>
+        </button>
+      }
+    </Sortable>
+    if @publishers is some(all) { <Candidates verse={verse} publishers={all}/> }
+    if verse.status is not :on_offer and waiting.first() is some(first) {
+      <SendButton plan={verse.plan} first={first.publisher}/>
+    }
+  </div>
+}
+
+fn move_row(edit rows: List<Stop>, publisher_id: Str, next_id: Text?) {
+  row = rows.remove(rows.find_where(it => it.publisher_id == publisher_id) else return)
+  rows.insert(rows.find_where(it => it.publisher_id == next_id) else rows.size, row)
+}
+
+fn advice(verse: Tracked, waiting_count: Int) -> Str {
+  match (verse.status is :on_offer, waiting_count) {
+    (true, 0) => "Nobody is waiting, so the verse comes back to you if this turn ends with no sale."
+    (true, _) => "You can change the order until a publisher's turn begins."
+    (false, 0) => "Choose who should see it, starting with your first choice."
+    (false, _) => "Drag to change the order. The dates are for a verse that's sent out now."
+  }
+}
+
+view Candidates(verse: Tracked, publishers: [Listed]) {
+  live in_line = verse.stops.filter(stop => stop.outcome is :reading | :waiting)
+  live free = publishers.filter(publisher => {
+    not publisher.profile.is_paused and not @in_line.any(stop => stop.publisher_id == publisher.id)
+  })
+
+  if publishers.is_empty() {
+    <p class="alert">"Ask an admin to add the studio's publishers."</p>
+  }
+  <div class="row candidates">
+    for publisher in @free {
+      <button
+        class="small"
+        aria-label="Line up {publisher.profile.name}"
+        data-tip={if not publisher.profile.wants.is_blank() { publisher.profile.wants }}
+        on.click={await Server.line_up.add(verse.plan.id, publisher.id)}
+      >
+        <Icon name={icons.plus}/>
+        {publisher.profile.name}
+        if verse.stops.any(stop => stop.publisher_id == publisher.id) {
+          <span class="muted">"(has seen it)"</span>
+        }
+      </button>
+    }
+  </div>
+}
+
+view SendButton(plan: Plan, first: Str) {
+  live decision = calls.deciding_on(plan)
+
+  action send() {
+    skip if running
+
+    terms = copy plan.details.terms
+    offer: Text =
+      "They'll have {wording.days(terms.days)} to buy it for {wording.dollars(terms.price)}."
+    detail: Text = "{offer} You can't edit it or take it back while a publisher has it."
+    if await dialog.confirm("Send it to {first}?", detail, accept: "Send it out") {
+      await Server.line_up.send_out(@decision.seen)
+    }
+  }
+
+  <button class="primary send" on.click={send()}><Icon name={icons.send}/>"Send to {first}"</button>
+}
