@@ -3,7 +3,7 @@
 import calls
 import server/backend { Now, User }
 import server/private_rows
-import ./journey { Journey }
+import ./journey { Journey, Turn, turn_has_ended }
 import ./roles
 import ./state { State, Words }
 
@@ -82,4 +82,36 @@ pub fn own_verse(db: State, user: User, now: Now, id: Str) -> OpenVerse {
 pub fn own_verses(db: State, user: User, now: Now) -> List<OpenVerse> {
   check_in_studio(db, user)
   db.verses.all_with_key(it => it.writer, user.id).keys().filter_map(id => open(db, user, now, id))
+}
+
+// ## A publisher's verses
+
+// Refuses all but an editor, and returns their publisher's id.
+fn publisher_of(db: State, user: User) -> Text {
+  :editor(publisher_id) =
+    standing(db, user) else fail calls.forbidden("That's only for a publisher's editors.")
+
+  publisher_id
+}
+
+// A verse that's on offer to the user's publisher, and their turn with it.
+pub data HeldVerse { verse: OpenVerse, turn: Turn }
+
+// Every verse that they can't read gets the same answer, which so says nothing of what became of
+// it.
+pub fn held_verse(db: State, user: User, now: Now, id: Str) -> HeldVerse {
+  _ = publisher_of(db, user)
+  verse = open(db, user, now, id) else fail calls.not_found(turn_has_ended)
+  :offered(turn) =
+    verse.journey.stage else fail calls.invalid("Your publisher has already bought this verse.")
+
+  HeldVerse { verse, turn }
+}
+
+pub fn held_verses(db: State, user: User, now: Now) -> List<HeldVerse> {
+  in_line = db.verses.all_with_key(it => it.in_line, publisher_of(db, user))
+  in_line.keys().filter_map(id => {
+    verse = try open(db, user, now, id)
+    if verse.journey.stage is :offered(turn) { HeldVerse { verse, turn } } else { none }
+  })
 }

@@ -29,10 +29,17 @@ pub data Words { title: Title, occasion: Occasion, text: Lines }
 // The words are what a publisher pays for, so only access.stet can look inside them.
 pub data Verse { writer_id: Text, words: Private<Words>, journey: Journey }
 
-pub data VerseIndexes { writer: store.Index<Text> }
+// `in_line` has each publisher who has the verse, or will get it if time just passes.
+pub data VerseIndexes { writer: store.Index<Text>, in_line: store.Index<Text> }
 
 pub VerseIndexes is store.Indexes<Text, Verse> {
-  fn add_keys(edit self, _id: Text, verse: Verse) { @writer.add(verse.writer_id) }
+  fn add_keys(edit self, _id: Text, verse: Verse) {
+    @writer.add(verse.writer_id)
+    if verse.journey.stage is :offered(turn) {
+      @in_line.add(turn.publisher_id)
+      for publisher_id in verse.journey.waiting { @in_line.add(publisher_id) }
+    }
+  }
 }
 
 pub type State {
