@@ -1,6 +1,7 @@
 // The first screen, which depends on what the person is to the studio.
 import icons
 import ../../src/account
+import ./desk_view { DeskView }
 import ./parts { Empty }
 import ./shell { Shell }
 
@@ -12,6 +13,8 @@ view Home() at "/" in Shell {
       <p>"Ask the studio to add you as a writer, or as an editor at your publisher."</p>
       <p>"This page will change as soon as they have."</p>
     </Empty>
+  } else if @me.role is :editor {
+    <DeskView publisher={@me.publisher_name}/>
   } else {
     <h1>"Welcome, {@me.name}"</h1>
   }

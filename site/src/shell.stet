@@ -16,6 +16,9 @@ pub view Shell(children: view()) in Layout {
     <header>
       <a class="brand" href="/"><Icon name={icons.feather}/>"First Look"</a>
       <nav>
+        if @me.role is :editor {
+          <a href="/" aria-current={current("")}><Icon name={icons.inbox}/>"On offer"</a>
+        }
         if @me.role is :writer | :admin {
           <a href="/publishers" aria-current={current("publishers")}>
             <Icon name={icons.store}/>

@@ -1,0 +1,10 @@
+.offers {
+  display: grid;
+  grid-template-columns: repeat(auto-fill, minmax(min(24rem, 100%), 1fr));
+  gap: 0 2rem;
+}
+
+/* The cards in a row share their height, so that their buttons line up. */
+.offer { display: grid; grid-row: span 3; grid-template-rows: subgrid; gap: 0.85rem; margin-bottom: 2.5rem }
+.until { color: var(--muted-foreground); font-size: 0.85rem }
+.decisions { align-self: start; --gap: 0.5rem }

@@ -1,0 +1,100 @@
+// An editor's desk, through the page.
+import test_tabs { css }
+import server/scenarios { becomes_true, wait }
+import ./journey { Terms, turn_has_ended }
+import ./line_up { turns_shown }
+import ./main { play }
+import ./people { invited }
+import ./studio { details, house, sent_out, skip_days }
+import ./tracking
+import ./verses { Details }
+
+test "the desk lists what's on offer now, with the soonest deadline first"
+    with scenarios, test_tabs {
+  play(() => {
+    ((ann, _), alder, birch) = (invited("ann"), house("Alder"), house("Birch"))
+    tab = alder.editor.open_tab("/")
+    expect tab.is_visible("On offer to Alder") and tab.is_visible("Nothing to read just now")
+
+    hurried = Details {
+      ..details("Cake"),
+      terms: Terms { price: 1_200.50, days: 2, extra_days: 1 },
+    }
+
+    _ = sent_out(ann, details("Candles"), [alder.id])
+    _ = sent_out(ann, hurried, [alder.id])
+    _ = sent_out(ann, details("Not yet"), [birch.id, alder.id])
+    skip_days(1)
+    expect tab.texts(css(".offer blockquote")) == ["The words of Cake", "The words of Candles"]
+    expect tab.texts(css(".offer .primary")) == ["Buy for $1,200.50", "Buy for $150.00"]
+    expect tab.texts(css(".time-left")) == ["23 hours left", "8 days, 23 hours left"]
+    expect tab.texts(css(".urgent")) == ["23 hours left"]
+
+    skip_days(9)
+    expect tab.texts(css(".offer h2")) == ["Not yet"]
+  })
+}
+
+test "an editor extends and then passes, and the next one buys" with scenarios, test_tabs {
+  play(() => {
+    ((ann, _), alder, birch) = (invited("ann"), house("Alder"), house("Birch"))
+    id = sent_out(ann, details("Candles"), [alder.id, birch.id])
+    (first, second) = (alder.editor.open_tab("/"), birch.editor.open_tab("/"))
+    first.click("Extend 3 days")
+    expect first.has_text(css("dialog"), "You'll have until Mar 14, 2027")
+    first.click("Extend it")
+    expect first.has_text(css(".until"), "Yours until Mar 14")
+      and not first.is_visible("Extend 3 days")
+
+    skip_days(12)
+    expect second.count(css(".offer")) == 0
+    first.click("Pass")
+    first.type("A note for the writer, if you like", "Too sweet for us")
+    first.click("Pass on it")
+    expect first.is_visible("You've passed, and the verse has left your desk.")
+    expect first.count(css(".offer")) == 0
+    expect becomes_true(3s, () => second.has_text(css(".until"), "Yours until Mar 23"))
+
+    wait(1s)
+    second.click("Buy for $150.00")
+    second.click("Buy it")
+    expect second.is_visible("“Candles” is yours. It's with your purchases.")
+
+    writer = ann.open_tab("/verses/{id}")
+    expect turns_shown(writer) == ["Alder: Passed on Mar 13", "Birch: Bought it on Mar 13"]
+    expect writer.is_visible("Sold to Birch") and writer.is_visible("Too sweet for us")
+    expect writer.count(css("main button, main a")) == 0
+    expect ann.send(Server.line_up.add(id, alder.id)) fails e and e.message.contains("been sold")
+    expect ann.send(Server.verses.to_edit(id)) fails e and e.message.contains("been sold")
+  })
+}
+
+test "Buy on an old screen is refused, and the editor is told why" with scenarios, test_tabs {
+  play(() => {
+    ((ann, _), alder, birch) = (invited("ann"), house("Alder"), house("Birch"))
+    id = sent_out(ann, details("Candles"), [alder.id, birch.id])
+    tab = alder.editor.open_tab("/")
+    tab.click("Buy for $150.00")
+    tab.set_network(:offline)
+    skip_days(10)
+    tab.click("Buy it")
+    tab.set_network(:ok)
+    expect becomes_true(20s, () => tab.has_text(css("body"), turn_has_ended))
+    expect becomes_true(20s, () => tab.count(css(".offer")) == 0)
+    expect tab.has_text(css("body"), turn_has_ended) and not tab.screen().contains("is yours")
+    expect ann.send(Server.tracking.one(id)).status is :on_offer
+  })
+}
+
+test "a purchase whose reply is lost is still reported as made" with scenarios, test_tabs {
+  play(() => {
+    ((ann, _), alder) = (invited("ann"), house("Alder"))
+    id = sent_out(ann, details("Candles"), [alder.id])
+    tab = alder.editor.open_tab("/")
+    tab.click("Buy for $150.00")
+    tab.set_network(each(:lost_request(1), :lost_reply(1)))
+    tab.click("Buy it")
+    expect becomes_true(20s, () => tab.screen().contains("“Candles” is yours"))
+    expect ann.send(Server.tracking.one(id)).status is :sold
+  })
+}
