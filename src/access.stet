@@ -84,6 +84,12 @@ pub fn own_verses(db: State, user: User, now: Now) -> List<OpenVerse> {
   db.verses.all_with_key(it => it.writer, user.id).keys().filter_map(id => open(db, user, now, id))
 }
 
+// A writer's own verses, or for an admin, everyone's.
+pub fn studio_verses(db: State, user: User, now: Now) -> List<OpenVerse> {
+  if standing(db, user) is not :admin { return own_verses(db, user, now) }
+  db.verses.all().keys().filter_map(id => open(db, user, now, id))
+}
+
 // ## A publisher's verses
 
 // Refuses all but an editor, and returns their publisher's id.

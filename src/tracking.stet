@@ -50,7 +50,7 @@ export query one(user: User, db: State, now: Now, id: Text) -> Tracked {
   }
 }
 
-fn status_of(journey: Journey) -> Status {
+pub fn status_of(journey: Journey) -> Status {
   match journey.stage {
     :with_writer => if journey.past.is_empty() { :draft } else { :out_of_buyers }
     :offered(_) => :on_offer
@@ -58,7 +58,7 @@ fn status_of(journey: Journey) -> Status {
   }
 }
 
-fn stops_of(db: State, journey: Journey, now: Now) -> List<Stop> {
+pub fn stops_of(db: State, journey: Journey, now: Now) -> List<Stop> {
   var stops = journey.past.map(past => past_stop(db, past))
   match journey.stage {
     :with_writer => {}

@@ -52,7 +52,11 @@ view OfferCard(item: OnDesk, now: Moment) {
 
     until = wording.deadline(item.ends + 24h * @offer.extra_days)
     detail: Text = "You'll have until {until}. A turn can be extended only once."
-    if await dialog.confirm("Extend your turn with “{@offer.title}”?", detail, accept: "Extend it") {
+    if await dialog.confirm(
+      "Extend your turn with “{@offer.title}”?",
+      detail,
+      accept: "Extend it",
+    ) {
       await Server.desk.extend(@decision.seen)
     }
   }
@@ -103,7 +107,9 @@ view PassDialog(title: Str, on.pass: Note, on.close) {
         <h2>"Pass on “{title}”?"</h2>
         <p>"Your turn ends at once, and you won't be able to see the verse or buy it."</p>
       </hgroup>
-      <div><label>"A note for the writer, if you like" <textarea name="note"></textarea></label></div>
+      <div>
+        <label>"A note for the writer, if you like" <textarea name="note"></textarea></label>
+      </div>
       <footer>
         <button type="button" on.click={on.close()}>"Keep it for now"</button>
         <button class="primary">"Pass on it"</button>

@@ -1,6 +1,7 @@
 // The first screen, which depends on what the person is to the studio.
 import icons
 import ../../src/account
+import ./board_view { BoardView }
 import ./desk_view { DeskView }
 import ./parts { Empty }
 import ./shell { Shell }
@@ -16,6 +17,6 @@ view Home() at "/" in Shell {
   } else if @me.role is :editor {
     <DeskView publisher={@me.publisher_name}/>
   } else {
-    <h1>"Welcome, {@me.name}"</h1>
+    <BoardView is_admin={@me.role is :admin}/>
   }
 }

@@ -20,6 +20,7 @@ pub view Shell(children: view()) in Layout {
           <a href="/" aria-current={current("")}><Icon name={icons.inbox}/>"On offer"</a>
         }
         if @me.role is :writer | :admin {
+          <a href="/" aria-current={current("")}><Icon name={icons.feather}/>"Verses"</a>
           <a href="/publishers" aria-current={current("publishers")}>
             <Icon name={icons.store}/>
             "Publishers"

@@ -1,0 +1,138 @@
+// A writer's first screen: where each verse is, and when it will run out of buyers. An admin sees
+// the whole studio's here.
+import icons { Icon }
+import locale
+import extra/data_table { Column, DataTable, FilterOption }
+import ../../src/board { Row, TurnMark }
+import ../../src/tracking { Outcome, Status }
+import ./parts { Empty, StatusBadge }
+import ./verse_card { OccasionStamp }
+import ./wording
+
+pub view BoardView(is_admin: Bool) {
+  live shown = Server.board.rows()
+
+  <title>"Verses"</title>
+  <header>
+    <hgroup>
+      <h1>
+        if is_admin { "The studio's verses" } else { "Your verses" }
+      </h1>
+      <p>"Where each one is, and when it runs out of buyers if nobody decides."</p>
+    </hgroup>
+    <a class="button primary" href="/new-verse"><Icon name={icons.plus}/>"New verse"</a>
+  </header>
+  if @shown is some(rows) {
+    if rows.is_empty() {
+      <Empty icon={icons.feather} title="No verses yet">
+        <p>"Write one, line up the publishers who should see it, and send it out."</p>
+        <p>"Each has it alone for a set number of days, and then it goes to the next."</p>
+      </Empty>
+    } else {
+      <Totals rows={rows}/>
+      <VerseTable rows={rows} shows_writer={is_admin}/>
+    }
+  }
+}
+
+view Totals(rows: [Row]) {
+  <dl class="stats">
+    for status in Status.all key status {
+      verses = rows.filter(row => row.status == status)
+      <div>
+        <dt>{wording.status_label(status)}</dt>
+        <dd>"{verses.size}"</dd>
+        <dd class="muted">
+          "{wording.dollars(verses.sum(row => row.price))} "
+          if status is :sold { "earned" } else { "asked" }
+        </dd>
+      </div>
+    }
+  </dl>
+}
+
+fn columns(shows_writer: Bool) -> List<Column> {
+  statuses = Status.all.map(it => FilterOption { value: it.name, label: wording.status_label(it) })
+  var all: List<Column> = [
+    data_table.column("title", "Verse", also_shows: ["text", "occasion"]),
+    data_table.column("status", "Status", options: statuses),
+    data_table.column("publisher", "Where it is"),
+    data_table.column("line_up", "Line-up", has_data: false),
+    data_table.column("runs_out", "Runs out"),
+    data_table.column("price", "Price"),
+  ]
+
+  if shows_writer {
+    all.insert(1, data_table.column("writer", "Writer", filter: true))
+  }
+
+  all
+}
+
+view VerseTable(rows: List<Row>, shows_writer: Bool) {
+  live shown_columns = columns(shows_writer)
+  live table =
+    data_table.table(rows, row => row.id, @shown_columns, default_sort: "status,runs_out")
+
+  <DataTable table={@table} label="Verses">
+    view cell(row, field) {
+      match field {
+        "title" => <TitleCell row={row}/>
+        "status" => <StatusBadge status={row.status}/>
+        "publisher" => <Whereabouts row={row}/>
+        "line_up" => <Beads turns={row.turns}/>
+        "runs_out" => if row.runs_out is some(at) {
+          <span class="runs-out">{locale.moment_date(at)}</span>
+        }
+        "price" => "{wording.dollars(row.price)}"
+        else => "{@table.cell_text(row, field)}"
+      }
+    }
+  </DataTable>
+}
+
+view TitleCell(row: Row) {
+  <div class="title-cell">
+    <OccasionStamp occasion={row.occasion}/>
+    <div class="two-lines">
+      <a class="row-link" href="/verses/{row.id}">{row.title}</a>
+      <small>{row.text.trim().cut('\n').0}</small>
+    </div>
+  </div>
+}
+
+view Whereabouts(row: Row) {
+  live day = row.turn_ends.map(at => locale.moment_date(at)) else ""
+
+  <div class="two-lines where">
+    match row.status {
+      :on_offer => { <span>{row.publisher}</span> <small>"Until {@day}"</small> }
+      :sold => {
+        <span>{row.publisher}</span> <small>"Bought {@day}"</small>
+      }
+      :out_of_buyers => { <span>"With its writer"</span> <small>"Since {@day}"</small> }
+      :draft => {
+        <span>"With its writer"</span> <small>"Not sent out yet"</small>
+      }
+    }
+  </div>
+}
+
+// A bead for each turn, in order.
+view Beads(turns: [TurnMark]) {
+  <div class="beads" role="img" aria-label={turns.map(describe).join(". ")}>
+    for i, turn in turns key i {
+      <span class="bead {turn.outcome.name}" data-tip={describe(turn)}></span>
+    }
+  </div>
+}
+
+fn describe(turn: TurnMark) -> Text { "{turn.publisher} {verb_for(turn.outcome)}" }
+
+table verb_for(outcome: Outcome) -> Str {
+  :passed  => "passed"
+  :ran_out => "ran out of time"
+  :bought  => "bought it"
+  :reading => "has it"
+  :waiting => "is waiting"
+}

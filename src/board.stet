@@ -1,0 +1,52 @@
+// All of a writer's verses at a glance, or for an admin, all of the studio's.
+import fields
+import server/backend { Now, User }
+import ../share/occasion { Occasion }
+import ./access { OpenVerse }
+import ./account
+import ./journey { Usd }
+import ./state { State }
+import ./tracking { Outcome, Status }
+
+// `publisher` has the verse or has bought it, and is "" if it's with its writer. `turn_ends`
+// is when the running turn ends, or else when the last one did.
+pub data Row {
+  key id: Text,
+  title: Text,
+  text: Text,
+  occasion: Occasion,
+  writer: Text,
+  price: Usd,
+  status: Status,
+  publisher: Text,
+  turn_ends: Moment?,
+  runs_out: Moment?,
+  turns: List<TurnMark>,
+}
+
+pub data TurnMark { publisher: Text, outcome: Outcome }
+
+pub Row is fields.Fields
+pub TurnMark is fields.Fields
+
+export query rows(user: User, db: State, now: Now) -> List<Row> {
+  access.studio_verses(db, user, now).map(verse => row_for(db, verse, now))
+}
+
+fn row_for(db: State, verse: OpenVerse, now: Now) -> Row {
+  stops = tracking.stops_of(db, verse.journey, now)
+  latest = stops.last_where(stop => stop.outcome is not :waiting)
+  Row {
+    id: verse.id,
+    title: verse.words.title,
+    text: verse.words.text,
+    occasion: verse.words.occasion,
+    writer: account.name_of(db, verse.writer_id),
+    price: verse.journey.terms.price,
+    status: tracking.status_of(verse.journey),
+    publisher: if verse.journey.stage is :with_writer { "" } else { latest?.publisher else "" },
+    turn_ends: latest?.ends,
+    runs_out: verse.journey.runs_out(now),
+    turns: stops.map(stop => TurnMark { publisher: stop.publisher, outcome: stop.outcome }),
+  }
+}
