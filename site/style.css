@@ -4,16 +4,18 @@
 @palette { color: #9b2c4d; gray: warm }
 
 :root {
+  --font-size: 0.9375rem;
   --font-heading: "Iowan Old Style", "Palatino Linotype", Palatino, Georgia, "Liberation Serif", serif;
-  --paper: light-dark(#fbf7f0, #26211f);
+  --paper: light-dark(#fffdf8, #26211f);
   --sold: light-dark(#2c7048, #7ccb9b);
   --urgent: light-dark(#a84e00, #f3ae62);
 }
 
 h1 { font-size: 2.1rem; font-weight: 600; letter-spacing: -0.01em }
-h2 { font-size: 1.3rem; font-weight: 600 }
+h2 { font: 600 1.4rem / 1.25 var(--font-heading) }
 .brand { font-family: var(--font-heading); font-size: 1.3rem }
-.brand svg { color: var(--primary-text) }
+.stats { margin-bottom: 1.25rem }
+.refusal { padding-top: 20dvh; text-align: center }
 form.short { max-width: 26rem }
 
 .sign-in { width: 100%; max-width: 24rem; margin-inline: auto }

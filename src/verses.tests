@@ -57,7 +57,7 @@ test "an editor or a newcomer can't add a verse" with scenarios {
 
 test "a writer adds a verse, mends a mistake, edits it and deletes it" with scenarios, test_tabs {
   play(() => {
-    tab = invited("ann").0.open_tab("/new-verse")
+    tab = invited("ann").0.open_tab("/verses/new")
     tab.type("Title", "Candles")
     tab.type("Occasion", "get_well")
     tab.type("Verse", "One more year")
@@ -88,7 +88,7 @@ test "a writer adds a verse, mends a mistake, edits it and deletes it" with scen
 
 test "a verse that's half written survives a reload" with scenarios, test_tabs {
   play(() => {
-    tab = invited("ann").0.open_tab("/new-verse")
+    tab = invited("ann").0.open_tab("/verses/new")
     tab.type("Verse", "Roses are")
     wait(2s)
     tab.reload()

@@ -18,13 +18,13 @@ const config = site.Config {}
 // This takes a screen's place if there's no such address, or if a query that the screen awaits is
 // refused.
 view ErrorPage(error: CallError) at else in Layout {
-  <Frame>
-    // If a session has just ended, the layout is already offering a sign-in.
-    if error.kind is :signed_out and not Server.session_ended {
-      <SignInForm/>
-    } else {
+  // If a session has just ended, the layout is already offering a sign-in.
+  if error.kind is :signed_out and not Server.session_ended {
+    <Frame><SignInForm/></Frame>
+  } else {
+    <main class="flow narrow refusal">
       <h1>{error.message}</h1>
-      <a href="/">"Back to First Look"</a>
-    }
-  </Frame>
+      <p><a class="button primary" href="/">"Back to First Look"</a></p>
+    </main>
+  }
 }

@@ -20,7 +20,7 @@ pub view BoardView(is_admin: Bool) {
       </h1>
       <p>"Where each one is, and when it runs out of buyers if nobody decides."</p>
     </hgroup>
-    <a class="button primary" href="/new-verse"><Icon name={icons.plus}/>"New verse"</a>
+    <a class="button primary" href="/verses/new"><Icon name={icons.plus}/>"New verse"</a>
   </header>
   if @shown is some(rows) {
     if rows.is_empty() {

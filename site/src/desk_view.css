@@ -5,6 +5,7 @@
 }
 
 /* The cards in a row share their height, so that their buttons line up. */
-.offer { display: grid; grid-row: span 3; grid-template-rows: subgrid; gap: 0.85rem; margin-bottom: 2.5rem }
+.offer { display: grid; grid-row: span 3; grid-template-rows: subgrid; gap: 0.85rem; margin-bottom: 2rem }
+.offer > div { margin: 0 }
 .until { color: var(--muted-foreground); font-size: 0.85rem }
 .decisions { align-self: start; --gap: 0.5rem }

@@ -29,4 +29,5 @@
 }
 .reading .mark { background: var(--primary); color: var(--primary-foreground) }
 .bought .mark { background: var(--sold); color: var(--background) }
+.waiting { align-items: center; padding-block: 0.15rem }
 .waiting .mark { border: 1.5px dashed var(--input); background: none }

@@ -7,7 +7,7 @@ aside {
   background: linear-gradient(160deg, #8a2544, #4f1529);
   color: #fdf1ea;
 }
-.brand { display: flex; align-items: center; gap: 0.5rem; --primary-text: #f3c9a5 }
+.brand { display: flex; align-items: center; gap: 0.5rem }
 blockquote {
   margin: 0;
   padding: 0;

@@ -17,10 +17,10 @@ pub view Shell(children: view()) in Layout {
       <a class="brand" href="/"><Icon name={icons.feather}/>"First Look"</a>
       <nav>
         if @me.role is :editor {
-          <a href="/" aria-current={current("")}><Icon name={icons.inbox}/>"On offer"</a>
+          <a href="/" aria-current={current("verses")}><Icon name={icons.inbox}/>"On offer"</a>
         }
         if @me.role is :writer | :admin {
-          <a href="/" aria-current={current("")}><Icon name={icons.feather}/>"Verses"</a>
+          <a href="/" aria-current={current("verses")}><Icon name={icons.feather}/>"Verses"</a>
           <a href="/publishers" aria-current={current("publishers")}>
             <Icon name={icons.store}/>
             "Publishers"
@@ -36,8 +36,9 @@ pub view Shell(children: view()) in Layout {
   </div>
 }
 
+// The first screen counts as part of "verses".
 fn current(section: Str) -> Literal? {
-  if (router.segments().first() else "") == section { "page" } else { none }
+  if (router.segments().first() else "verses") == section { "page" } else { none }
 }
 
 view AccountMenu(name: Str) {

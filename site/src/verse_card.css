@@ -43,7 +43,7 @@
   text-transform: uppercase;
 }
 .occasion :global(svg) { width: 1.7rem; height: 1.7rem; stroke-width: 1.4 }
-h2 { color: var(--ink); font-size: 1.45rem }
+h2 { margin: 0.25rem 0 0; color: var(--ink); font-size: 1.6rem }
 blockquote {
   margin: 0;
   padding: 0;

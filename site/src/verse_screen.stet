@@ -51,7 +51,7 @@ view WritersButtons(plan: Plan) {
     }
   }
 
-  <div class="row">
+  <div class="row end">
     <a class="button" href="/verses/{plan.id}/edit"><Icon name={icons.pencil}/>"Edit"</a>
     <button class="ghost" on.click={delete()}><Icon name={icons.trash_2}/>"Delete"</button>
   </div>

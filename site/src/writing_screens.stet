@@ -8,7 +8,7 @@ import ./layout { Field }
 import ./shell { Shell }
 import ./verse_card { VerseCard }
 
-view NewVerse() at "/new-verse" in Shell {
+view NewVerse() at "/verses/new" in Shell {
   var draft = Draft<Details>.blank()
 
   <title>"New verse"</title>
