@@ -18,6 +18,11 @@ h2 { font: 600 1.4rem / 1.25 var(--font-heading) }
 .refusal { padding-top: 20dvh; text-align: center }
 form.short { max-width: 26rem }
 
+/* A table's cell with a second, quieter line. */
+.two-lines { display: grid; max-width: 17rem }
+.two-lines > * { overflow: hidden; text-overflow: ellipsis; white-space: nowrap }
+.two-lines small { color: var(--muted-foreground) }
+
 .sign-in { width: 100%; max-width: 24rem; margin-inline: auto }
 .signed-out { visibility: hidden }
 .sign-in-again { width: 26rem; border: 0; background: none; box-shadow: none }

@@ -121,3 +121,8 @@ pub fn held_verses(db: State, user: User, now: Now) -> List<HeldVerse> {
     if verse.journey.stage is :offered(turn) { HeldVerse { verse, turn } } else { none }
   })
 }
+
+pub fn bought_verses(db: State, user: User, now: Now) -> List<OpenVerse> {
+  bought = db.verses.all_with_key(it => it.buyer, publisher_of(db, user))
+  bought.keys().filter_map(id => open(db, user, now, id))
+}

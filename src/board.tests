@@ -2,15 +2,9 @@ import test_tabs { BrowserTab, css }
 import server/scenarios { TestClient }
 import ./account { signed_in }
 import ./desk { first_offer }
-import ./journey { Price, Terms }
 import ./main { play }
 import ./people { invited }
-import ./studio { details, drafted, house, sent_out, skip_days }
-import ./verses { Details }
-
-fn priced(title: Str, price: Price, days: Int = 10) -> Details {
-  Details { ..details(title), terms: Terms { price, days, extra_days: 3 } }
-}
+import ./studio { drafted, house, priced, sent_out, skip_days }
 
 // Ann has a verse of each status, and a second on offer, on March 6. Bo has one draft.
 fn busy_writer() -> TestClient {
@@ -27,7 +21,7 @@ fn busy_writer() -> TestClient {
   ann
 }
 
-fn titles(tab: BrowserTab) -> List<Text> { tab.texts(css(".title-cell a")) }
+fn titles(tab: BrowserTab) -> List<Text> { tab.texts(css(".row-link")) }
 
 test "a writer sees where each of their verses is, and when it runs out" with scenarios, test_tabs {
   play(() => {

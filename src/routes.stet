@@ -9,6 +9,7 @@ import ./line_up
 import ./people
 import ./publishers
 import ./reset
+import ./sales
 import ./state { database }
 import ./tracking
 import ./verses
@@ -29,6 +30,7 @@ pub fn add(edit router: backend.Router) {
   people.add_routes(edit router)
   publishers.add_routes(edit router)
   reset.add_routes(edit router)
+  sales.add_routes(edit router)
   tracking.add_routes(edit router)
   verses.add_routes(edit router)
   backend.add_sign_out(edit router, database)

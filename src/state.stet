@@ -30,11 +30,16 @@ pub data Words { title: Title, occasion: Occasion, text: Lines }
 pub data Verse { writer_id: Text, words: Private<Words>, journey: Journey }
 
 // `in_line` has each publisher who has the verse, or will get it if time just passes.
-pub data VerseIndexes { writer: store.Index<Text>, in_line: store.Index<Text> }
+pub data VerseIndexes {
+  writer: store.Index<Text>,
+  in_line: store.Index<Text>,
+  buyer: store.Index<Text>,
+}
 
 pub VerseIndexes is store.Indexes<Text, Verse> {
   fn add_keys(edit self, _id: Text, verse: Verse) {
     @writer.add(verse.writer_id)
+    if verse.journey.stage is :sold(sale) { @buyer.add(sale.turn.publisher_id) }
     if verse.journey.stage is :offered(turn) {
       @in_line.add(turn.publisher_id)
       for publisher_id in verse.journey.waiting { @in_line.add(publisher_id) }

@@ -1,7 +1,7 @@
 // What the scenes share: a small studio, and the steps that its people take.
 import calls { Seen }
 import server/scenarios { TestClient, day, move_clock, wait }
-import ./journey { Terms }
+import ./journey { Price, Terms }
 import ./line_up
 import ./people { invited }
 import ./publishers { add_publisher }
@@ -19,6 +19,10 @@ pub fn house(name: Str) -> House {
 pub fn details(title: Str) -> Details {
   terms = Terms { price: 150.00, days: 10, extra_days: 3 }
   Details { title, occasion: :birthday, text: "The words of {title}", terms }
+}
+
+pub fn priced(title: Str, price: Price, days: Int = 10) -> Details {
+  Details { ..details(title), terms: Terms { price, days, extra_days: 3 } }
 }
 
 // Adds a verse and lines up publishers for it, but doesn't send it out.

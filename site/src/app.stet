@@ -8,6 +8,7 @@ import ./people_screen
 import ./porch { Frame }
 import ./publishers_screen
 import ./reset_screens
+import ./sales_screens
 import ./sign_in { SignInForm }
 import ./verse_screen
 import ./writing_screens

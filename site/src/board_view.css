@@ -1,9 +1,3 @@
-.title-cell { display: flex; align-items: center; gap: 0.75rem; padding-block: 0.3rem }
-.title-cell a { font: 600 1.05rem var(--font-heading) }
-.two-lines { display: grid; max-width: 17rem }
-.two-lines > * { overflow: hidden; text-overflow: ellipsis; white-space: nowrap }
-.two-lines small { color: var(--muted-foreground) }
-
 /* These sit above the row's link, so that the pointer can rest on one. */
 .beads { position: relative; z-index: 1; display: flex; flex-wrap: wrap; align-items: center; gap: 0.25rem; width: max-content; max-width: 9rem }
 .bead { width: 0.7rem; height: 0.7rem; border-radius: 1rem; background: var(--input) }

@@ -6,7 +6,7 @@ import extra/data_table { Column, DataTable, FilterOption }
 import ../../src/board { Row, TurnMark }
 import ../../src/tracking { Outcome, Status }
 import ./parts { Empty, StatusBadge }
-import ./verse_card { OccasionStamp }
+import ./verse_card { VerseLabel }
 import ./wording
 
 pub view BoardView(is_admin: Bool) {
@@ -77,7 +77,9 @@ view VerseTable(rows: List<Row>, shows_writer: Bool) {
   <DataTable table={@table} label="Verses">
     view cell(row, field) {
       match field {
-        "title" => <TitleCell row={row}/>
+        "title" => <VerseLabel occasion={row.occasion} text={row.text}>
+          <a class="row-link" href="/verses/{row.id}">{row.title}</a>
+        </VerseLabel>
         "status" => <StatusBadge status={row.status}/>
         "publisher" => <Whereabouts row={row}/>
         "line_up" => <Beads turns={row.turns}/>
@@ -89,16 +91,6 @@ view VerseTable(rows: List<Row>, shows_writer: Bool) {
       }
     }
   </DataTable>
-}
-
-view TitleCell(row: Row) {
-  <div class="title-cell">
-    <OccasionStamp occasion={row.occasion}/>
-    <div class="two-lines">
-      <a class="row-link" href="/verses/{row.id}">{row.title}</a>
-      <small>{row.text.trim().cut('\n').0}</small>
-    </div>
-  </div>
 }
 
 view Whereabouts(row: Row) {

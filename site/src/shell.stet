@@ -4,7 +4,24 @@ import icons { Icon }
 import router
 import widgets/menus
 import ../../src/account
+import ../../src/roles { Role }
 import ./layout { Layout }
+
+table Section | label: Str   | address: Href | icon: icons.Drawing {
+  verses      | "Verses"     | "/"           | icons.feather
+  sales       | "Sales"      | "/sales"      | icons.receipt
+  publishers  | "Publishers" | "/publishers" | icons.store
+  people      | "People"     | "/people"     | icons.users
+  offers      | "On offer"   | "/"           | icons.inbox
+  purchases   | "Purchases"  | "/purchases"  | icons.library_big
+}
+
+table sections_for(role: Role) -> List<Section> {
+  :newcomer => []
+  :writer   => [:verses, :sales, :publishers]
+  :editor   => [:offers, :purchases]
+  :admin    => [:verses, :sales, :publishers, :people]
+}
 
 pub view Shell(children: view()) in Layout {
   live me = await Server.account.me()
@@ -16,18 +33,11 @@ pub view Shell(children: view()) in Layout {
     <header>
       <a class="brand" href="/"><Icon name={icons.feather}/>"First Look"</a>
       <nav>
-        if @me.role is :editor {
-          <a href="/" aria-current={current("verses")}><Icon name={icons.inbox}/>"On offer"</a>
-        }
-        if @me.role is :writer | :admin {
-          <a href="/" aria-current={current("verses")}><Icon name={icons.feather}/>"Verses"</a>
-          <a href="/publishers" aria-current={current("publishers")}>
-            <Icon name={icons.store}/>
-            "Publishers"
+        for section in sections_for(@me.role) key section {
+          <a href={section.address} aria-current={if is_showing(section) { "page" }}>
+            <Icon name={section.icon}/>
+            {section.label}
           </a>
-        }
-        if @me.role is :admin {
-          <a href="/people" aria-current={current("people")}><Icon name={icons.users}/>"People"</a>
         }
       </nav>
       <AccountMenu name={@me.name}/>
@@ -36,9 +46,10 @@ pub view Shell(children: view()) in Layout {
   </div>
 }
 
-// The first screen counts as part of "verses".
-fn current(section: Str) -> Literal? {
-  if (router.segments().first() else "verses") == section { "page" } else { none }
+// A verse's own screens count as part of the list on the first screen.
+fn is_showing(section: Section) -> Bool {
+  first = router.segments().first() else ""
+  first == section.name or (first.is_empty() and section is :verses | :offers)
 }
 
 view AccountMenu(name: Str) {

@@ -64,3 +64,6 @@ figcaption { color: var(--muted-foreground); font: italic 0.95rem var(--font-hea
   background: var(--wash);
   color: var(--ink);
 }
+
+.verse-label { display: flex; align-items: center; gap: 0.75rem; padding-block: 0.3rem }
+.verse-label :global(.row-link) { font: 600 1.1rem var(--font-heading); text-align: start }

@@ -11,11 +11,14 @@ pub view VerseCard(title: Str, occasion: Occasion, text: Str, writer: Str = "") 
   </figure>
 }
 
-// Stands for a verse in a list.
-pub view OccasionStamp(occasion: Occasion) {
-  <span class="stamp for-{occasion.name}" title={occasion.label}>
-    <Icon name={icon_for(occasion)}/>
-  </span>
+// Stands for a verse in a table. `children` is its title, as a link or a button.
+pub view VerseLabel(occasion: Occasion, text: Str, children: view()) {
+  <div class="verse-label">
+    <span class="stamp for-{occasion.name}" title={occasion.label}>
+      <Icon name={icon_for(occasion)}/>
+    </span>
+    <div class="two-lines">children() <small>{text.trim().cut('\n').0}</small></div>
+  </div>
 }
 
 table icon_for(occasion: Occasion) -> icons.Drawing {
