@@ -4,6 +4,7 @@ import server/http
 import ./account
 import ./account_mail
 import ./board
+import ./deadlines
 import ./desk
 import ./line_up
 import ./people
@@ -34,6 +35,7 @@ pub fn add(edit router: backend.Router) {
   tracking.add_routes(edit router)
   verses.add_routes(edit router)
   backend.add_sign_out(edit router, database)
+  deadlines.add_job(edit router)
   router.background(() => account_mail.send_codes(database))
   router.background(() => account_mail.send_links(database))
 }

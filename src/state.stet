@@ -34,6 +34,7 @@ pub data VerseIndexes {
   writer: store.Index<Text>,
   in_line: store.Index<Text>,
   buyer: store.Index<Text>,
+  deadline: store.Due,
 }
 
 pub VerseIndexes is store.Indexes<Text, Verse> {
@@ -41,6 +42,7 @@ pub VerseIndexes is store.Indexes<Text, Verse> {
     @writer.add(verse.writer_id)
     if verse.journey.stage is :sold(sale) { @buyer.add(sale.turn.publisher_id) }
     if verse.journey.stage is :offered(turn) {
+      @deadline.add(turn.ends)
       @in_line.add(turn.publisher_id)
       for publisher_id in verse.journey.waiting { @in_line.add(publisher_id) }
     }
