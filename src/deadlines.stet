@@ -1,8 +1,10 @@
 // Saves the end of each turn that runs out. No rule waits for this, since every query and mutation
-// works out the turn for itself. But once it's saved, setting the clock back can't reopen the turn.
+// works out the turn for itself. But this is how the next publisher hears of their turn, and once
+// it's saved, setting the clock back can't reopen the last one.
 import server/backend
 import server/jobs
 import server/saved_state { Tx }
+import ./news
 import ./state { State, database }
 
 pub fn add_job(edit router: backend.Router) {
@@ -13,5 +15,5 @@ pub fn add_job(edit router: backend.Router) {
 
 fn hand_on(edit db: State, edit tx: Tx, id: Str) {
   verse = db.verses.get(id) else panic("a row that's due is there")
-  db.put_journey(id, verse.journey.as_of(tx.now))
+  news.save_journey(edit db, edit tx, id, verse.journey.as_of(tx.now))
 }

@@ -6,6 +6,7 @@ import ../share/occasion { Occasion }
 import ./access { HeldVerse }
 import ./account
 import ./journey { Note, Price }
+import ./news
 import ./state { State, Words }
 import ./tracking
 
@@ -55,21 +56,21 @@ export mutation buy(user: User, edit db: State, edit tx: Tx, seen: Seen<Offer>) 
   HeldVerse { verse, turn } = as_seen(db, user, tx.now, seen)
   var journey = copy verse.journey
   journey.buy(turn.publisher_id, user.id, tx.now)
-  db.put_journey(verse.id, journey)
+  news.save_journey(edit db, edit tx, verse.id, journey)
 }
 
 export mutation pass(user: User, edit db: State, edit tx: Tx, seen: Seen<Offer>, note: Note) {
   HeldVerse { verse, turn } = as_seen(db, user, tx.now, seen)
   var journey = copy verse.journey
   journey.pass(turn.publisher_id, note, tx.now)
-  db.put_journey(verse.id, journey)
+  news.save_journey(edit db, edit tx, verse.id, journey)
 }
 
 export mutation extend(user: User, edit db: State, edit tx: Tx, seen: Seen<Offer>) {
   HeldVerse { verse, turn } = as_seen(db, user, tx.now, seen)
   var journey = copy verse.journey
   journey.extend(turn.publisher_id, tx.now)
-  db.put_journey(verse.id, journey)
+  news.save_journey(edit db, edit tx, verse.id, journey)
 }
 
 fn as_seen(db: State, user: User, now: Now, seen: Seen<Offer>) -> HeldVerse {

@@ -7,6 +7,7 @@ import ./board
 import ./deadlines
 import ./desk
 import ./line_up
+import ./news
 import ./people
 import ./publishers
 import ./reset
@@ -36,6 +37,7 @@ pub fn add(edit router: backend.Router) {
   verses.add_routes(edit router)
   backend.add_sign_out(edit router, database)
   deadlines.add_job(edit router)
+  news.add_job(edit router)
   router.background(() => account_mail.send_codes(database))
   router.background(() => account_mail.send_links(database))
 }

@@ -165,8 +165,3 @@ fn all_edits(before: State, after: State, holds: pure fn(Verse, Verse) -> Bool) 
 }
 
 pub fn State.publisher_name(self, id: Str) -> Text { @publishers.get(id)?.name else "" }
-
-pub fn State.put_journey(edit self, id: Str, journey: Journey) {
-  verse = @verses.get(id) else panic("the caller has just read it")
-  @verses.put(id, Verse { ..verse, journey })
-}

@@ -22,7 +22,7 @@ pub view DeskView(publisher: Str) {
   if @shown is some(on_desk) {
     if on_desk.offers.is_empty() {
       <Empty icon={icons.inbox} title="Nothing to read just now">
-        <p>"When it's your turn with a verse, it will be here."</p>
+        <p>"When it's your turn with a verse, it will be here, and we'll email you."</p>
       </Empty>
     }
     <div class="offers">

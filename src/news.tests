@@ -1,0 +1,55 @@
+import server/scenarios { Checkpoint, checkpoint, last_as_reply, wait }
+import ./account { signed_in }
+import ./desk { first_offer }
+import ./line_up
+import ./main { play }
+import ./people { invited }
+import ./studio { details, house, sent_out, skip_days }
+
+// How many mails each of these people has had.
+fn counts(since: Checkpoint, names: [Text]) -> List<Int> {
+  wait(5s)
+  names.map(name => since.outgoing_calls("MAIL {name}@example.com").size)
+}
+
+fn last_mail(since: Checkpoint, name: Str) -> Text {
+  last_as_reply(since.outgoing_calls("MAIL {name}@example.com")).body
+}
+
+test "a publisher hears once when their turn begins, and the writer when it sells" with scenarios {
+  play(() => {
+    ((ann, _), alder, birch) = (invited("ann"), house("Alder"), house("Birch"))
+    (_, cedar) = (invited("al", :editor, alder.id), house("Cedar"))
+    (since, names) = (checkpoint(), ["ann", "al", "alder", "birch", "cedar"].map(it => Text(it)))
+    id = sent_out(ann, details("Candles"), [alder.id, birch.id])
+    ann.send(Server.line_up.add(id, cedar.id))
+    alder.editor.send(Server.desk.extend(first_offer(alder.editor)))
+    expect counts(since, names) == [0, 1, 1, 0, 0]
+
+    skip_days(13)
+    expect counts(since, names) == [0, 1, 1, 1, 0]
+    expect last_mail(since, "birch").contains("Birch alone until Mar 24, 2027, 9:00 AM UTC")
+
+    birch.editor.send(Server.desk.pass(first_offer(birch.editor), ""))
+    cedar.editor.send(Server.desk.buy(first_offer(cedar.editor)))
+    expect counts(since, names) == [1, 1, 1, 1, 1]
+    expect last_mail(since, "ann").contains("Cedar bought it for $150.00.")
+    expect last_mail(since, "ann").contains("https://app.example/verses/{id}")
+    expect not since.outgoing_calls("MAIL").any(sent => sent.text.contains("Candles"))
+  })
+}
+
+test "a writer hears when a verse comes back, and an editor who has left hears nothing"
+    with scenarios {
+  play(() => {
+    ((ann, _), alder) = (invited("ann"), house("Alder"))
+    (_, al_id) = invited("al", :editor, alder.id)
+    signed_in("admin").send(Server.people.set_disabled(al_id, true))
+    since = checkpoint()
+    id = sent_out(ann, details("Candles"), [alder.id])
+    skip_days(10)
+    ann.send(Server.line_up.add(id, alder.id))
+    expect counts(since, ["ann", "al", "alder"]) == [1, 0, 1]
+    expect last_mail(since, "ann").contains("Its last turn has ended with no sale.")
+  })
+}
