@@ -29,4 +29,4 @@ form.short { max-width: 26rem }
 .sign-in-again[open] { display: grid; gap: 1rem }
 .sign-in-again > .row { order: -1 }
 .sign-in-again::backdrop { background: var(--background) }
-fieldset[name=code], fieldset[name=publisher_id] { display: contents }
+fieldset[name=code] { display: contents }

@@ -3,7 +3,7 @@ import server/scenarios { anonymous }
 import server/two_worlds
 import ./account { joined, signed_in }
 import ./main { play }
-import ./people { invited }
+import ./people { Post, invited }
 
 // This fails if a user can see or change what's another's, or use what's only for admins. It finds
 // each export by itself. What the app is meant to share is listed here.
@@ -26,8 +26,8 @@ test "only an admin can tell what a member's email address is" with scenarios {
     _ = worlds.secretly_either(
       owner: admin,
       outsiders: [bo, anonymous()],
-      () => admin.post_call(Server.people.invite("Ann", "ann@example.com", :writer, none)),
-      () => admin.post_call(Server.people.invite("Ann", "amy@example.com", :writer, none)),
+      () => admin.post_call(Server.people.invite("Ann", "ann@example.com", Post {})),
+      () => admin.post_call(Server.people.invite("Ann", "amy@example.com", Post {})),
     )
   })
 }

@@ -1,10 +1,11 @@
+import calls { Edit }
 import tasks
 import server/scenarios { TestClient, anonymous, day, kill, start, wait }
 import ./account { joined, signed_in }
 import ./journey { turn_has_ended }
 import ./line_up
 import ./main { play }
-import ./people { invited }
+import ./people { Post, invited }
 import ./studio { House, details, drafted, house, sent_out, skip_days }
 import ./tracking { Outcome }
 
@@ -87,7 +88,11 @@ test "an editor who moves to another publisher leaves the old desk behind" with 
     (al, al_id) = invited("al", :editor, alder.id)
     _ = sent_out(ann, details("Candles"), [alder.id, birch.id])
     seen = first_offer(al)
-    signed_in("admin").send(Server.people.set_role(al_id, :editor, birch.id))
+    (at_alder, at_birch) = (
+      Post { role: :editor, publisher_id: alder.id },
+      Post { role: :editor, publisher_id: birch.id },
+    )
+    _ = signed_in("admin").send(Server.people.set_post(al_id, Edit.of(at_alder, at_birch)))
     expect al.send(Server.desk.offers()).offers.is_empty()
     expect al.send(Server.desk.buy(seen)) fails e and e.kind is :not_found
   })

@@ -3,7 +3,7 @@
 //
 // Nothing here sets a password or an address, since whoever can do that can sign in as anyone, and
 // read what's private to them. People choose their own passwords, by a link that's mailed to them.
-import calls
+import calls { Edit }
 import fields
 import server/backend { After, Staff, Tx }
 import server/members
@@ -27,60 +27,55 @@ pub fn add_first_admin() {
   )
 }
 
-// The publisher's id and name are "" for all but an editor.
+// Only an editor has a publisher.
+pub data Post { role: Role = :writer, publisher_id: Text? = none }
+
 pub data Person {
   key id: Text,
   name: Text,
   email: Text,
-  role: Role,
-  publisher_id: Text,
+  post: Post,
   publisher_name: Text,
   is_invited: Bool,
   is_disabled: Bool,
   may_change: Bool,
 }
 
+pub Post is fields.Fields
 pub Person is fields.Fields
 
 export query list(staff: Staff) -> List<Person> {
   db = database.state()
-  database.members().list().items.map(member => {
-    publisher_id = db.editors.get(member.id) else ""
-    Person {
-      id: member.id,
-      name: account.name_of(db, member.id),
-      email: member.name,
-      role: roles.with_rank(member.role),
-      publisher_id,
-      publisher_name: db.publisher_name(publisher_id),
-      is_invited: member.invited,
-      is_disabled: member.disabled,
-      may_change: member.id != staff.id,
-    }
+  database.members().list().items.map(member => Person {
+    id: member.id,
+    name: account.name_of(db, member.id),
+    email: member.name,
+    post: post_of(db, member),
+    publisher_name: db.publisher_name(db.editors.get(member.id) else ""),
+    is_invited: member.invited,
+    is_disabled: member.disabled,
+    may_change: member.id != staff.id,
   })
+}
+
+fn post_of(db: State, member: members.Member) -> Post {
+  Post { role: roles.with_rank(member.role), publisher_id: db.editors.get(member.id) }
 }
 
 // Adds someone, and mails them a link. Until they've used it, inviting them again sends a new one.
 // Checking the mail settings needs a port, which a transaction can't use. So this returns `After`,
 // and Invitation's `save` is the transaction.
-export mutation invite(
-  _: Staff,
-  name: UserName,
-  email: Text,
-  role: Role,
-  publisher_id: Text?,
-) -> After<Invitation, ()> {
+export mutation invite(_: Staff, name: UserName, email: Text, post: Post) -> After<Invitation, ()> {
   account_mail.check_can_send()
-  After(Invitation { name, email, role, publisher_id })
+  After(Invitation { name, email, post })
 }
 
-data Invitation { name: UserName, email: Text, role: Role, publisher_id: Text? }
+data Invitation { name: UserName, email: Text, post: Post }
 
 Invitation is backend.Change {
   fn save(self, staff: Staff, edit db: State, edit tx: Tx) {
     member = password_reset.invite(edit tx, @email, members.as_staff(staff), database)
-    members.set_role(edit tx, member.id, @role.rank(), members.as_staff(staff), database)
-    set_publisher(edit db, member.id, @role, @publisher_id)
+    appoint(staff, edit db, edit tx, member.id, @post)
     db.names.put(member.id, @name)
   }
 }
@@ -92,23 +87,24 @@ export mutation withdraw(staff: Staff, edit db: State, edit tx: Tx, id: Text) {
   db.editors.remove(id)
 }
 
-export mutation set_role(
+export mutation set_post(
   staff: Staff,
   edit db: State,
   edit tx: Tx,
   id: Text,
-  role: Role,
-  publisher_id: Text?,
-) {
-  members.set_role(edit tx, id, role.rank(), members.as_staff(staff), database)
-  set_publisher(edit db, id, role, publisher_id)
+  change: Edit<Post>,
+) -> Post {
+  member = tx.members.get(id) else fail calls.not_found("That person's invitation was withdrawn.")
+  post = change.over(post_of(db, member))
+  appoint(staff, edit db, edit tx, id, post)
+  Post { role: post.role, publisher_id: db.editors.get(id) }
 }
 
-// An editor has to have a publisher, and nobody else keeps one.
-fn set_publisher(edit db: State, user_id: Str, role: Role, publisher_id: Text?) {
-  if role is not :editor {
+fn appoint(staff: Staff, edit db: State, edit tx: Tx, user_id: Str, post: Post) {
+  members.set_role(edit tx, user_id, post.role.rank(), members.as_staff(staff), database)
+  if post.role is not :editor {
     db.editors.remove(user_id)
-  } else if publisher_id is some(id) and db.publishers.has(id) {
+  } else if post.publisher_id is some(id) and db.publishers.has(id) {
     db.editors.put(user_id, id)
   } else {
     fail calls.invalid("Choose the publisher that they work for.", field: "publisher_id")

@@ -10,7 +10,11 @@ import ./roles { Role }
 // Returns someone whom the admin has invited, and their account's id.
 pub fn invited(name: Str, role: Role = :writer, publisher_id: Text? = none) -> (TestClient, Text) {
   (admin, since) = (signed_in("admin"), checkpoint())
-  admin.send(Server.people.invite(name, "{name.lower_ascii()}@example.com", role, publisher_id))
+  admin.send(Server.people.invite(name, "{name.lower_ascii()}@example.com", Post {
+    role,
+    publisher_id,
+  }))
+
   anonymous().send(Server.reset.set_password(mailed_code(name, since), "a-password"))
   (signed_in(name), id_of(admin, name.lower_ascii()))
 }
@@ -56,7 +60,9 @@ test "a newcomer waits until an admin gives them a role" with scenarios, test_ta
     join_by_form(tab, "ann")
     expect tab.is_visible("Welcome, ann") and not tab.is_visible("Publishers")
     expect signed_in("ann").send(Server.publishers.list()) fails e and e.kind is :forbidden
-    admin.send(Server.people.set_role(id_of(admin, "ann"), :writer, none))
+    _ = admin.send(
+      Server.people.set_post(id_of(admin, "ann"), Edit.of(Post { role: :newcomer }, Post {}))
+    )
     expect becomes_true(5s, () => tab.is_visible("Publishers"))
   })
 }
@@ -65,9 +71,10 @@ test "only an admin can invite someone, give a role or disable an account" with 
   play(() => {
     alder = add_publisher("Alder")
     ((ann, ann_id), (_, bo_id)) = (invited("ann", each(:writer, :editor), alder), invited("bo"))
-    inviting = Server.people.invite("cy", "cy@example.com", :writer, none)
+    inviting = Server.people.invite("cy", "cy@example.com", Post {})
     expect ann.send(inviting) fails e and e.kind is :forbidden
-    expect ann.send(Server.people.set_role(ann_id, :editor, alder)) fails e and e.kind is :forbidden
+    promotion = Edit.of(Post {}, Post { role: :admin })
+    expect ann.send(Server.people.set_post(ann_id, promotion)) fails e and e.kind is :forbidden
     expect ann.send(Server.people.set_disabled(bo_id, true)) fails e and e.kind is :forbidden
   })
 }
@@ -78,5 +85,14 @@ test "an admin can disable another, even the first, but not themselves" with sce
     ann.send(Server.people.set_disabled(id_of(ann, "admin"), true))
     expect first.send(Server.people.list()) fails e and e.kind is :signed_out
     expect ann.send(Server.people.set_disabled(ann_id, true)) fails e and e.kind is :forbidden
+  })
+}
+
+test "a role isn't changed from a screen that's behind" with scenarios {
+  play(() => {
+    ((_, ann_id), admin) = (invited("ann", :newcomer), signed_in("admin"))
+    change = Edit.of(Post {}, Post { role: :admin })
+    expect admin.send(Server.people.set_post(ann_id, change)) fails e
+      and e.code == "changed_elsewhere"
   })
 }

@@ -1,16 +1,21 @@
 // The dialogs in which an admin invites someone, or gives them another role.
+import editing { Draft }
 import widgets/dialog
 import widgets/toasts
-import ../../src/people { Person }
+import ../../src/people { Person, Post }
 import ../../src/publishers { Listed }
-import ../../src/roles { Role }
 import ./layout { Field }
 
 pub view InviteDialog(publishers: [Listed], on.close) {
+  var draft = Draft<Post>.blank()
+
   <dialog.Dialog aria-label="Invite someone" on.close={on.close()}>
     <form
+      edits={edit @draft}
+      key={1}
       on.submit={
         await Server.people.invite(form)
+        form.reset()
         toasts.show("The invitation is on its way.", kind: :success)
         await on.close()
       }
@@ -18,7 +23,7 @@ pub view InviteDialog(publishers: [Listed], on.close) {
       <h2>"Invite someone"</h2>
       <Field label="Their name" name="name" required autocomplete="off" autofocus/>
       <Field label="Their email" name="email" type="email" required autocomplete="off"/>
-      <RoleFields role={:writer} publisher_id="" publishers={publishers}/>
+      <PostFields post={edit @draft} publishers={publishers}/>
       <footer>
         <button type="button" on.click={on.close()}>"Cancel"</button>
         <button class="primary">"Invite"</button>
@@ -28,19 +33,19 @@ pub view InviteDialog(publishers: [Listed], on.close) {
 }
 
 pub view RoleDialog(person: Person, publishers: [Listed], on.close) {
+  var draft = Draft.of(person.post)
+
   <dialog.Dialog aria-label="Give a role" on.close={on.close()}>
     <form
+      edits={edit @draft}
+      key={person.id}
       on.submit={
-        await Server.people.set_role(person.id, form)
+        await Server.people.set_post(person.id, form)
         await on.close()
       }
     >
       <hgroup><h2>{person.name}</h2><p>{person.email}</p></hgroup>
-      <RoleFields
-        role={if person.role is :newcomer { Role.writer } else { person.role }}
-        publisher_id={person.publisher_id}
-        publishers={publishers}
-      />
+      <PostFields post={edit @draft} publishers={publishers}/>
       <footer>
         <button type="button" on.click={on.close()}>"Cancel"</button>
         <button class="primary">"Save"</button>
@@ -49,31 +54,30 @@ pub view RoleDialog(person: Person, publishers: [Listed], on.close) {
   </dialog.Dialog>
 }
 
-view RoleFields(role: Role, publisher_id: Str, publishers: [Listed]) {
-  var chosen = role
-
+view PostFields(edit post: Draft<Post>, publishers: [Listed]) {
   <label>
     "Their role"
-    <select name="role" value={edit @chosen}>
+    <select value={edit @post.role}>
       <option value="writer">"Writer"</option>
       <option value="editor">"Editor at a publisher"</option>
       <option value="admin">"Admin"</option>
+      <option value="newcomer">"None yet"</option>
     </select>
   </label>
-  <fieldset name="publisher_id">
-    if @chosen is :editor {
+  if @post.role.value() is some(:editor) {
+    <div>
       <label>
         "Their publisher"
-        <select name="publisher_id" value={publisher_id}>
+        <select value={edit @post.publisher_id}>
           <option value="">"Choose one"</option>
           for publisher in publishers {
             <option value={publisher.id}>{publisher.profile.name}</option>
           }
         </select>
       </label>
-    }
-  </fieldset>
-  if @chosen is :admin {
+    </div>
+  }
+  if @post.role.value() is some(:admin) {
     <p class="muted">"An admin sees every verse, and can demote or disable any other admin."</p>
   }
 }

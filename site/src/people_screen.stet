@@ -13,12 +13,13 @@ view PeopleScreen() at "/people" in Shell {
   live columns = [
     data_table.column("name", "Name"),
     data_table.column("email", "Email"),
-    data_table.column("role", "Role", also_shows: ["publisher_name"]),
+    data_table.column("post.role", "Role", also_shows: ["publisher_name"]),
     data_table.actions_column("Actions"),
   ]
-  live table = data_table.table(@everyone, person => person.id, @columns, default_sort: "role,name")
+  live table =
+    data_table.table(@everyone, person => person.id, @columns, default_sort: "post.role,name")
   var is_inviting = false
-  var changing: Person? = none
+  var changing_id = ""
 
   <title>"People"</title>
   <header>
@@ -31,8 +32,8 @@ view PeopleScreen() at "/people" in Shell {
   <DataTable table={@table} label="People">
     view cell(person, field) {
       match field {
-        "role" => <RoleCell person={person}/>
-        "actions" => <PersonMenu person={person} on.change_role={@changing = person}/>
+        "post.role" => <RoleCell person={person}/>
+        "actions" => <PersonMenu person={person} on.change_role={@changing_id = person.id}/>
         else => "{@table.cell_text(person, field)}"
       }
     }
@@ -40,19 +41,19 @@ view PeopleScreen() at "/people" in Shell {
   if @is_inviting {
     <InviteDialog publishers={@publishers} on.close={@is_inviting = false}/>
   }
-  if @changing is some(person) {
+  if @everyone.first_where(it => it.id == @changing_id) is some(person) {
     <RoleDialog
       key={person.id}
       person={person}
       publishers={@publishers}
-      on.close={@changing = none}
+      on.close={@changing_id = ""}
     />
   }
 }
 
 view RoleCell(person: Person) {
   <span class="row role">
-    match person.role {
+    match person.post.role {
       :newcomer => <span class="badge warning">"Waiting for a role"</span>
       :writer => <span>"Writer"</span>
       :editor => <span>"Editor at {person.publisher_name}"</span>
