@@ -66,7 +66,7 @@ test "a writer lines up publishers, reorders them and sends the verse out"
     tab = ann.open_tab("/verses/{drafted(ann, details("Candles"), []).id}")
     for name in ["Cedar", "Dogwood", "Alder", "Birch"] { tab.click("Line up {name}") }
     tab.click("Remove Dogwood")
-    expect tab.texts(css(".candidates button")) == ["Dogwood"]
+    expect tab.texts(css(".candidates button")) == ["Dogwood (no editors yet)"]
     tab.press_in("Move Alder", "space")
     tab.press("up")
     tab.press("space")

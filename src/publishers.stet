@@ -6,7 +6,9 @@ import ./access
 import ./state { Publisher, State, UserName, Wants }
 
 pub data Profile { name: UserName, wants: Wants, is_paused: Bool = false }
-pub data Listed { key id: Text, profile: Profile }
+
+// A publisher with no editors would let every turn run out unread.
+pub data Listed { key id: Text, profile: Profile, has_editors: Bool }
 
 fn Profile.new(saved: Publisher) -> Profile {
   Profile { name: saved.name, wants: saved.wants, is_paused: saved.is_paused }
@@ -15,7 +17,9 @@ fn Profile.new(saved: Publisher) -> Profile {
 // Gives the publishers in the order of their names.
 export query list(user: User, db: State) -> List<Listed> {
   access.check_in_studio(db, user)
-  listed = db.publishers.all().map(row => Listed { id: row.key(), profile: Profile(row.value()) })
+  staffed = Set.of(db.editors.all().values())
+  listed = db.publishers.all().map(row => Listed { id: row.key(), profile: Profile(row.value()), has_editors: staffed.has(row.key()) })
+
   listed.sorted_by(it => unicode.name_key(it.profile.name))
 }
 

@@ -25,7 +25,8 @@ test "an admin adds publishers, which are listed by name, and pauses one"
     tab.click("Pause this publisher")
     tab.click("Save")
     expect tab.texts(css(".publisher h2")) == ["alder", "Birch"]
-    expect tab.texts(css(".publisher .badge")) == ["Paused"] and tab.is_visible("Short and dry")
+    expect tab.texts(css(".publisher .badge")) == ["No editors yet", "Paused", "No editors yet"]
+    expect tab.is_visible("Short and dry")
   })
 }
 

@@ -13,6 +13,7 @@ import ./publishers
 import ./reset
 import ./sales
 import ./state { database }
+import ./track_record
 import ./tracking
 import ./verses
 
@@ -33,6 +34,7 @@ pub fn add(edit router: backend.Router) {
   publishers.add_routes(edit router)
   reset.add_routes(edit router)
   sales.add_routes(edit router)
+  track_record.add_routes(edit router)
   tracking.add_routes(edit router)
   verses.add_routes(edit router)
   backend.add_sign_out(edit router, database)

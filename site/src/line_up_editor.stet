@@ -92,6 +92,8 @@ view Candidates(verse: Tracked, publishers: [Listed]) {
         {publisher.profile.name}
         if verse.stops.any(stop => stop.publisher_id == publisher.id) {
           <span class="muted">"(has seen it)"</span>
+        } else if not publisher.has_editors {
+          <span class="muted">"(no editors yet)"</span>
         }
       </button>
     }

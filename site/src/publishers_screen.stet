@@ -4,19 +4,22 @@ import icons { Icon }
 import widgets/dialog
 import ../../src/account
 import ../../src/publishers { Listed, Profile }
+import ../../src/track_record { Record }
 import ./layout { Field }
 import ./parts { Empty }
 import ./shell { Shell }
 
 view PublishersScreen() at "/publishers" in Shell {
   live listed = await Server.publishers.list()
+  live records = await Server.track_record.by_publisher()
   live me = await Server.account.me()
   live is_admin = @me.role is :admin
   var is_adding = false
 
   <title>"Publishers"</title>
   <header>
-    <hgroup><h1>"Publishers"</h1><p>"Who buys from the studio, and what they like."</p></hgroup>
+    <hgroup><h1>"Publishers"</h1>
+<p>"What each is looking for, and what they've done with " if @is_admin { "the studio's verses." } else { "your verses." }</p></hgroup>
     if @is_admin {
       <button class="primary" on.click={@is_adding = true}>
         <Icon name={icons.plus}/>
@@ -31,13 +34,13 @@ view PublishersScreen() at "/publishers" in Shell {
   }
   <div class="publishers">
     for publisher in @listed {
-      <PublisherCard publisher={publisher} may_edit={@is_admin}/>
+      <PublisherCard publisher={publisher} record={@records.get(publisher.id) else Record {}} may_edit={@is_admin}/>
     }
   </div>
   if @is_adding { <NewPublisher on.close={@is_adding = false}/> }
 }
 
-view PublisherCard(publisher: Listed, may_edit: Bool) {
+view PublisherCard(publisher: Listed, record: Record, may_edit: Bool) {
   live profile = publisher.profile
   var is_editing = false
 
@@ -45,6 +48,7 @@ view PublisherCard(publisher: Listed, may_edit: Bool) {
     <div class="row">
       <h2>{@profile.name}</h2>
       if @profile.is_paused { <span class="badge warning">"Paused"</span> }
+      if not publisher.has_editors { <span class="badge">"No editors yet"</span> }
       if may_edit {
         <button
           class="ghost small end"
@@ -56,6 +60,12 @@ view PublisherCard(publisher: Listed, may_edit: Bool) {
       }
     </div>
     <p class="muted">{@profile.wants}</p>
+    <dl class="record">
+      <div><dt>"Reading"</dt><dd>"{record.reading}"</dd></div>
+      <div><dt>"Bought"</dt><dd>"{record.bought}"</dd></div>
+      <div><dt>"Passed"</dt><dd>"{record.passed}"</dd></div>
+      <div><dt>"Ran out"</dt><dd>"{record.ran_out}"</dd></div>
+    </dl>
     if @is_editing {
       <PublisherEditor publisher={publisher} on.close={@is_editing = false}/>
     }
