@@ -18,7 +18,11 @@ fn Profile.new(saved: Publisher) -> Profile {
 export query list(user: User, db: State) -> List<Listed> {
   access.check_in_studio(db, user)
   staffed = Set.of(db.editors.all().values())
-  listed = db.publishers.all().map(row => Listed { id: row.key(), profile: Profile(row.value()), has_editors: staffed.has(row.key()) })
+  listed = db.publishers.all().map(row => Listed {
+    id: row.key(),
+    profile: Profile(row.value()),
+    has_editors: staffed.has(row.key()),
+  })
 
   listed.sorted_by(it => unicode.name_key(it.profile.name))
 }

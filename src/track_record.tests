@@ -13,7 +13,9 @@ test "a writer sees what each publisher did with their own verses" with scenario
     for title in ["One", "Two", "Three"] {
       _ = sent_out(ann, details(title), [alder.id, birch])
       seen = first_offer(alder.editor)
-      alder.editor.send(if title == "One" { Server.desk.buy(seen) } else { Server.desk.pass(seen, "") })
+      alder.editor.send(
+        if title == "One" { Server.desk.buy(seen) } else { Server.desk.pass(seen, "") }
+      )
     }
 
     _ = sent_out(ann, priced("Four", 1.00, days: 1), [birch])

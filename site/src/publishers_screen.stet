@@ -18,8 +18,13 @@ view PublishersScreen() at "/publishers" in Shell {
 
   <title>"Publishers"</title>
   <header>
-    <hgroup><h1>"Publishers"</h1>
-<p>"What each is looking for, and what they've done with " if @is_admin { "the studio's verses." } else { "your verses." }</p></hgroup>
+    <hgroup>
+      <h1>"Publishers"</h1>
+      <p>
+        "What each is looking for, and what they've done with "
+        if @is_admin { "the studio's verses." } else { "your verses." }
+      </p>
+    </hgroup>
     if @is_admin {
       <button class="primary" on.click={@is_adding = true}>
         <Icon name={icons.plus}/>
@@ -34,7 +39,11 @@ view PublishersScreen() at "/publishers" in Shell {
   }
   <div class="publishers">
     for publisher in @listed {
-      <PublisherCard publisher={publisher} record={@records.get(publisher.id) else Record {}} may_edit={@is_admin}/>
+      <PublisherCard
+        publisher={publisher}
+        record={@records.get(publisher.id) else Record {}}
+        may_edit={@is_admin}
+      />
     }
   </div>
   if @is_adding { <NewPublisher on.close={@is_adding = false}/> }
