@@ -1,26 +1,133 @@
+import calls { Edit, ExportCall, Seen }
 import server/access_test { Customer }
-import server/scenarios { anonymous }
+import server/scenarios { Reply, TestClient, anonymous }
 import server/two_worlds
 import ./account { joined, signed_in }
+import ./desk { first_offer }
+import ./line_up
 import ./main { play }
-import ./people { Post, invited }
+import ./people { Post, id_of, invited }
+import ./publishers { add_publisher }
+import ./studio { House, details, drafted, house, sent_out, skip_days }
+import ./verses { Plan }
 
 // This fails if a user can see or change what's another's, or use what's only for admins. It finds
 // each export by itself. What the app is meant to share is listed here.
 test "each route keeps users apart" with scenarios {
-  set_time_limit(5m)
+  set_time_limit(10m)
   access_test.run(play, set_up_users, [
     :shared("/_calls/account/join"),
     :shared("/_calls/reset/*"),
     :shared("/_calls/publishers/list"),
+    :shared_input("/_calls/line_up/add", "publisher_id"),
   ])
 }
 
-// The test above lets a `:shared` route send anything. This one plays a scene twice, changing only
-// a secret, and fails if any route then sends an outsider something different. Copy it for each
-// thing that your app hides, such as a private title or a bid.
+// What a role may use is listed after `except`, so that a route that's added later is refused too.
+const for_everyone = "/_calls/account/* /_calls/reset/* /_calls/session /_calls/sign_out"
+const for_editors = "/_calls/desk/* /_calls/sales/to_my_publisher"
+
+// This is called for each of two names, on one server. Each gets a writer, and a publisher that
+// they've sold one verse to and offered another.
+fn set_up_users(name: Str) -> Customer {
+  (signed_out, newcomer, admin) = (joined("old-{name}"), joined("new-{name}"), signed_in("admin"))
+  expect signed_out.post("/_calls/sign_out", "").status() == 204
+  ((writer, _), buyer) = (invited(name), house("{name}-cards"))
+  (leaver, leaver_id) = invited("left-{name}", :admin)
+  at_buyer = Post { role: :editor, publisher_id: buyer.id }
+  _ = admin.send(Server.people.set_post(invited("spare-{name}").1, Edit.of(Post {}, at_buyer)))
+  trade(name, writer, buyer)
+  admin.send(Server.people.invite("Unwanted", "unwanted-{name}@example.com", Post {}))
+  admin.send(Server.people.withdraw(id_of(admin, "unwanted-{name}")))
+  Customer {
+    people: [writer, copy buyer.editor],
+    staff: [copy admin],  // They may see every user's data.
+    staff_only: ["/_calls/people/*", "/_calls/publishers/add", "/_calls/publishers/update"],
+    refused: [
+      (signed_out, "/_calls/account/me"),
+      (newcomer, "/_calls/* except {for_everyone}"),
+      (buyer.editor, "/_calls/* except {for_everyone} {for_editors}"),
+    ],
+    leavers: [(leaver, admin.new_call(Server.people.set_disabled(leaver_id, true)))],
+  }
+}
+
+fn trade(name: Str, writer: TestClient, buyer: House) {
+  line = [copy buyer.id, add_publisher("{name}-press"), add_publisher("{name}-books")]
+  _ = sent_out(writer, details("{name} sold"), line)
+  buyer.editor.send(Server.desk.buy(first_offer(buyer.editor)))
+  offered = sent_out(writer, details("{name} offered"), line)
+  writer.send(Server.line_up.move(offered, line[2], line[1]))
+  _ = drafted(writer, details("{name} drafted"), line)
+  writer.send(Server.verses.delete(Seen.of(drafted(writer, details("{name} deleted"), []))))
+}
+
+// ## Secrets
+// Each of these plays a scene twice, changing only a secret, and fails if any route then sends an
+// outsider something different.
+
+test "only the publisher whose turn it is can tell what a verse says" with scenarios {
+  set_time_limit(10m)
+  two_worlds.run(play, worlds => {
+    ((ann, _), (bo, _)) = (invited("ann"), invited("bo"))
+    (passed, ran_out, next) = (house("Alder"), house("Birch"), house("Dogwood"))
+    plan = drafted(ann, details("Candles"), [passed.id, ran_out.id])
+    ann.send(Server.line_up.send_out(Seen.of(plan)))
+    passed.editor.send(Server.desk.pass(first_offer(passed.editor), ""))
+    skip_days(10)
+
+    holder = house("Cedar")
+    _ = worlds.secretly_either(
+      owner: holder.editor,
+      outsiders: [passed.editor, ran_out.editor, next.editor, bo, anonymous()],
+      () => revise_and_send(ann, plan.id, "Cake", [holder.id, next.id]),
+      () => revise_and_send(ann, plan.id, "Balloons", [holder.id, next.id]),
+    )
+  })
+}
+
+fn revise_and_send(writer: TestClient, id: Str, title: Str, line: [Text]) -> Reply {
+  revised = writer.send(Server.verses.update(id, Edit.of(details("Candles"), details(title))))
+  for publisher_id in line { writer.send(Server.line_up.add(id, publisher_id)) }
+  writer.post_call(Server.line_up.send_out(Seen.of(Plan { id, details: revised, waiting: line })))
+}
+
+// The test can't make up this call by itself.
+fn deleting(id: Str) -> ExportCall<()> {
+  Server.verses.delete(Seen.of(Plan { id, details: details("Candles"), waiting: [] }))
+}
+
+test "a publisher can't tell who comes after them, or that they're in a line-up" with scenarios {
+  set_time_limit(10m)
+  two_worlds.run(play, worlds => {
+    ((ann, _), alder, birch) = (invited("ann"), house("Alder"), house("Birch"))
+    id = sent_out(ann, details("Candles"), [alder.id])
+    _ = worlds.secretly(
+      owner: ann,
+      outsiders: [alder.editor, birch.editor],
+      () => ann.post_call(Server.line_up.add(id, birch.id)),
+    )
+
+    for editor in [copy alder.editor, copy birch.editor] { _ = editor.post_call(deleting(id)) }
+  })
+}
+
+test "a publisher who has passed can't tell whether the next one bought it" with scenarios {
+  set_time_limit(10m)
+  two_worlds.run(play, worlds => {
+    ((ann, _), alder, birch) = (invited("ann"), house("Alder"), house("Birch"))
+    _ = sent_out(ann, details("Candles"), [alder.id, birch.id])
+    old_screen = first_offer(alder.editor)
+    alder.editor.send(Server.desk.pass(old_screen, ""))
+    buying = Server.desk.buy(first_offer(birch.editor))
+    _ = worlds.secretly(owner: ann, outsiders: [alder.editor], () => birch.editor.post_call(buying))
+    _ = alder.editor.post_call(Server.desk.buy(old_screen))
+    _ = alder.editor.post_call(deleting(old_screen.value.id))
+  })
+}
+
 test "only an admin can tell what a member's email address is" with scenarios {
-  set_time_limit(5m)
+  set_time_limit(10m)
   two_worlds.run(play, worlds => {
     (admin, (bo, _)) = (signed_in("admin"), invited("bo"))
     _ = worlds.secretly_either(
@@ -30,24 +137,4 @@ test "only an admin can tell what a member's email address is" with scenarios {
       () => admin.post_call(Server.people.invite("Ann", "amy@example.com", Post {})),
     )
   })
-}
-
-// What a role may use is listed after `except`, so that a route that's added later is refused too.
-const closed_to_newcomers = """
-  /_calls/* except /_calls/account/* /_calls/reset/* /_calls/session /_calls/sign_out
-  """
-
-// This is called for each of two users, on one server. If the test can't make an export work, it
-// prints a line to add here, and a release waits for that.
-fn set_up_users(name: Str) -> Customer {
-  (signed_out, newcomer, admin) = (joined("old-{name}"), joined("new-{name}"), signed_in("admin"))
-  expect signed_out.post("/_calls/sign_out", "").status() == 204
-  ((writer, _), (leaver, leaver_id)) = (invited(name), invited("left-{name}", :admin))
-  Customer {
-    people: [writer],
-    staff: [copy admin],  // They may see every user's data.
-    staff_only: ["/_calls/people/*", "/_calls/publishers/add", "/_calls/publishers/update"],
-    refused: [(signed_out, "/_calls/account/me"), (newcomer, closed_to_newcomers)],
-    leavers: [(leaver, admin.new_call(Server.people.set_disabled(leaver_id, true)))],
-  }
 }

@@ -19,7 +19,7 @@ pub fn invited(name: Str, role: Role = :writer, publisher_id: Text? = none) -> (
   (signed_in(name), id_of(admin, name.lower_ascii()))
 }
 
-fn id_of(staff: TestClient, name: Str) -> Text {
+pub fn id_of(staff: TestClient, name: Str) -> Text {
   everyone = staff.send(Server.people.list())
   copy (everyone.first_where(it => it.email == "{name}@example.com") else panic("not listed")).id
 }
@@ -75,6 +75,7 @@ test "only an admin can invite someone, give a role or disable an account" with 
     expect ann.send(inviting) fails e and e.kind is :forbidden
     promotion = Edit.of(Post {}, Post { role: :admin })
     expect ann.send(Server.people.set_post(ann_id, promotion)) fails e and e.kind is :forbidden
+    expect ann.send(Server.people.withdraw(bo_id)) fails e and e.kind is :forbidden
     expect ann.send(Server.people.set_disabled(bo_id, true)) fails e and e.kind is :forbidden
   })
 }
