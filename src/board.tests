@@ -37,8 +37,9 @@ test "a writer sees where each of their verses is, and when it runs out" with sc
     expect tab.texts(css(".runs-out")) == ["Mar 9, 2027", "Mar 24, 2027"]
     expect tab.attribute(css("tr:has(a):nth-of-type(1) .beads"), "aria-label")
       == "Alder ran out of time. Birch has it"
-    expect ["ran_out", "reading", "waiting", "bought"].map(kind => tab.count(css(".bead.{kind}")))
-      == [2, 2, 2, 1]
+    expect ["ran_out", "reading", "waiting", "bought"].map(
+      kind => tab.count(css("td .bead.{kind}"))
+    ) == [2, 2, 2, 1]
     expect tab.texts(css(".stats dt")) == ["On offer", "Out of buyers", "Draft", "Sold"]
     expect tab.texts(css(".stats dd"))
       == ["2", "$120.25 asked", "1", "$40.00 asked", "1", "$5.00 asked", "1", "$80.00 earned"]

@@ -86,6 +86,19 @@ test "Buy on an old screen is refused, and the editor is told why" with scenario
   })
 }
 
+test "a question that's left open goes with the verse when the turn ends"
+    with scenarios, test_tabs {
+  play(() => {
+    ((ann, _), alder) = (invited("ann"), house("Alder"))
+    _ = sent_out(ann, details("Candles"), [alder.id])
+    tab = alder.editor.open_tab("/")
+    tab.click(each("Buy for $150.00", "Pass", "Extend 3 days"))
+    skip_days(10)
+    expect tab.count(css("dialog, .offer")) == 0
+    expect not tab.screen().contains("The words of Candles")
+  })
+}
+
 test "a purchase whose reply is lost is still reported as made" with scenarios, test_tabs {
   play(() => {
     ((ann, _), alder) = (invited("ann"), house("Alder"))

@@ -31,6 +31,7 @@ pub view BoardView(is_admin: Bool) {
     } else {
       <Totals rows={rows}/>
       <VerseTable rows={rows} shows_writer={is_admin}/>
+      <Legend/>
     }
   }
 }
@@ -57,7 +58,7 @@ fn columns(shows_writer: Bool) -> List<Column> {
     data_table.column("title", "Verse", also_shows: ["text", "occasion"]),
     data_table.column("status", "Status", options: statuses),
     data_table.column("publisher", "Where it is"),
-    data_table.column("line_up", "Line-up", has_data: false),
+    data_table.column("line_up", "Line-up", cell_class: "wide-only", has_data: false),
     data_table.column("runs_out", "Runs out"),
     data_table.column("price", "Price"),
   ]
@@ -117,6 +118,15 @@ view Beads(turns: [TurnMark]) {
       <span class="bead {turn.outcome.name}" data-tip={describe(turn)}></span>
     }
   </div>
+}
+
+view Legend() {
+  <p class="legend wide-only" aria-hidden="true">
+    <span><span class="bead"></span>"Turn over"</span>
+    <span><span class="bead reading"></span>"Has it now"</span>
+    <span><span class="bead waiting"></span>"Waiting"</span>
+    <span><span class="bead bought"></span>"Bought it"</span>
+  </p>
 }
 
 fn describe(turn: TurnMark) -> Text { "{turn.publisher} {verb_for(turn.outcome)}" }

@@ -54,10 +54,8 @@ view PublisherCard(publisher: Listed, record: Record, may_edit: Bool) {
   var is_editing = false
 
   <article class="card publisher">
-    <div class="row">
+    <div class="row heading">
       <h2>{@profile.name}</h2>
-      if @profile.is_paused { <span class="badge warning">"Paused"</span> }
-      if not publisher.has_editors { <span class="badge">"No editors yet"</span> }
       if may_edit {
         <button
           class="ghost small end"
@@ -69,6 +67,10 @@ view PublisherCard(publisher: Listed, record: Record, may_edit: Bool) {
       }
     </div>
     <p class="muted">{@profile.wants}</p>
+    <div class="row">
+      if @profile.is_paused { <span class="badge warning">"Paused"</span> }
+      if not publisher.has_editors { <span class="badge">"No editors yet"</span> }
+    </div>
     <dl class="record">
       <div><dt>"Reading"</dt><dd>"{record.reading}"</dd></div>
       <div><dt>"Bought"</dt><dd>"{record.bought}"</dd></div>

@@ -14,9 +14,11 @@ view PurchasesScreen() at "/purchases" in Shell {
   live receipts = await Server.sales.to_my_publisher()
 
   <title>"Purchases"</title>
-  <hgroup>
-    <h1>"Purchases"</h1><p>"Every verse that you and your colleagues have bought."</p>
-  </hgroup>
+  <header>
+    <hgroup>
+      <h1>"Purchases"</h1><p>"Every verse that you and your colleagues have bought."</p>
+    </hgroup>
+  </header>
   if @receipts.is_empty() {
     <Empty icon={icons.library_big} title="No purchases yet">
       <p>"A verse that you buy stays here for good."</p>
@@ -30,7 +32,9 @@ view SalesScreen() at "/sales" in Shell {
   live receipts = await Server.sales.by_writers()
 
   <title>"Sales"</title>
-  <hgroup><h1>"Sales"</h1><p>"What has sold, to whom and for how much."</p></hgroup>
+  <header>
+    <hgroup><h1>"Sales"</h1><p>"What has sold, to whom and for how much."</p></hgroup>
+  </header>
   if @receipts.is_empty() {
     <Empty icon={icons.receipt} title="No sales yet">
       <p>"When a publisher buys a verse, it will be listed here."</p>
