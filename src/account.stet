@@ -1,5 +1,5 @@
 // Joining, signing in, and a user's own account.
-import calls
+import calls { Edit }
 import server/backend { Password, Session, User }
 import ../share/joining { anyone_may_join }
 import ./account_mail
@@ -19,6 +19,17 @@ export query me(user: User, db: State) -> Me {
     role: roles.with_rank(user.role),
     publisher_name: db.publisher_name(db.editors.get(user.id) else ""),
   }
+}
+
+export query my_name(user: User, db: State) -> UserName {
+  db.names.get(user.id) else panic("every account is given a name")
+}
+
+// A writer's name is printed under each of their verses, so it may be a pen name.
+export mutation rename(user: User, edit db: State, change: Edit<UserName>) -> UserName {
+  name = change.over(my_name(user, db))
+  db.names.put(user.id, name)
+  name
 }
 
 // The page calls this twice: the first call mails a code, and the second brings it. Without that, a
