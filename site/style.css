@@ -16,6 +16,7 @@ h2 { font: 600 1.4rem / 1.25 var(--font-heading) }
 .brand { font-family: var(--font-heading); font-size: 1.3rem }
 .stats { margin-bottom: 1.25rem }
 .refusal { padding-top: 20dvh; text-align: center }
+.refusal > p { max-width: none; margin-top: 1.5rem }
 form.short { max-width: 26rem }
 
 /* A table's cell with a second, quieter line. */

@@ -5,5 +5,5 @@
 .bead.bought { width: 1.7rem; background: var(--sold) }
 .bead.waiting { border: 1.5px solid var(--primary); background: none }
 
-.legend { color: var(--muted-foreground); font-size: 0.85rem; text-align: center }
+.legend { max-width: none; color: var(--muted-foreground); font-size: 0.85rem; text-align: center }
 .legend > span { display: inline-flex; align-items: center; gap: 0.4rem; margin-inline: 0.75rem }
