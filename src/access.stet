@@ -4,13 +4,20 @@ import calls
 import server/backend { Now, User }
 import server/private_rows
 import ./journey { Journey, Turn, turn_has_ended }
-import ./roles
+import ./roles { Role }
 import ./state { State, Words }
 
 // What someone is to the studio. An editor speaks for one publisher.
 pub type Standing = newcomer | writer | editor(publisher_id: Text) | admin
 
 pub fn standing(db: State, user: User) -> Standing {
+  // The claims below call this too, so only these would notice a mistake in it.
+  claim (result is :admin) == (user.role == Role.admin.rank())
+  claim (result is :writer) == (user.role == Role.writer.rank())
+  claim if result is :editor(id) {
+    user.role == Role.editor.rank() and db.editors.row(user.id) == id
+  }
+
   match roles.with_rank(user.role) {
     :newcomer => :newcomer
     :writer => :writer

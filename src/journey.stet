@@ -54,7 +54,7 @@ pub fn Terms.extension(self) -> Duration {
 pub fn Journey.as_of(self, now: ChangeTime) -> Journey {
   // No publisher keeps a verse past their deadline, and none loses it any sooner.
   claim if result.stage is :offered(turn) { now < turn.ends }
-  claim if not @is_overdue(now) { result == self }
+  claim (@stage is :offered(turn) and turn.ends <= now) or result == self
 
   // Whole turns are counted from that deadline, and go to those who are waiting, in their order.
   claim if @stage is :offered(first) and first.ends <= now {
@@ -62,8 +62,9 @@ pub fn Journey.as_of(self, now: ChangeTime) -> Journey {
     starts = first.ends + @terms.turn_length() * place
     if @waiting.get(place) is some(publisher_id) {
       result.stage == :offered(Turn { publisher_id, starts, ends: starts + @terms.turn_length() })
+        and result.waiting == @waiting[place + 1..]
     } else {
-      result.stage is :with_writer
+      result.stage is :with_writer and result.waiting.is_empty()
     }
   }
 
@@ -93,8 +94,9 @@ spec fn is_on_schedule(
   now: Moment,
 ) -> Bool {
   length = journey.terms.turn_length()
-  :offered(turn) =
-    journey.stage else return first.ends.micros() + length.micros() * waiting.size <= now.micros()
+  :offered(turn) = journey.stage
+    else return journey.waiting.is_empty()
+      and first.ends.micros() + length.micros() * waiting.size <= now.micros()
 
   if count == 0 { return turn == first and journey.waiting == waiting }
   1 <= count <= waiting.size
@@ -103,10 +105,6 @@ spec fn is_on_schedule(
     and turn.starts <= now
     and turn
       == Turn { publisher_id: waiting[count - 1], starts: turn.starts, ends: turn.starts + length }
-}
-
-pub fn Journey.is_overdue(self, now: ChangeTime) -> Bool {
-  @stage is :offered(turn) and turn.ends <= now
 }
 
 // The turn that's running at `now`, if there is one.
