@@ -34,6 +34,8 @@ test "a writer sees where each of their verses is, and when it runs out" with sc
       "Until Mar 9, 2027", "Until Mar 14, 2027", "Since Mar 3, 2027", "Not sent out yet",
       "Bought Mar 1, 2027",
     ]
+    expect tab.texts(css("tbody td:last-child"))
+      == ["$20.25", "$100.00", "$40.00", "$5.00", "$80.00"]
     expect tab.texts(css(".runs-out")) == ["Mar 9, 2027", "Mar 24, 2027"]
     expect tab.attribute(css("tr:has(a):nth-of-type(1) .beads"), "aria-label")
       == "Alder ran out of time. Birch has it"
@@ -54,8 +56,9 @@ test "a writer sees where each of their verses is, and when it runs out" with sc
 test "an admin sees every writer's verses, and a new writer sees none" with scenarios, test_tabs {
   play(() => {
     _ = busy_writer()
-    expect titles(signed_in("admin").open_tab("/"))
-      == ["Quick", "Slow", "Back", "Unsent", "Bo's", "Sold"]
+    tab = signed_in("admin").open_tab("/")
+    expect titles(tab) == ["Quick", "Slow", "Back", "Unsent", "Bo's", "Sold"]
+    expect tab.texts(css("tbody td:nth-child(2)")) == ["ann", "ann", "ann", "ann", "bo", "ann"]
     expect invited("cy").0.open_tab("/").is_visible("No verses yet")
   })
 }

@@ -28,6 +28,8 @@ test "the desk lists what's on offer now, with the soonest deadline first"
     expect tab.texts(css(".offer blockquote")) == ["The words of Cake", "The words of Candles"]
     expect tab.texts(css(".offer .primary")) == ["Buy for $1,200.50", "Buy for $150.00"]
     expect tab.texts(css(".time-left")) == ["23 hours left", "8 days, 23 hours left"]
+    expect tab.texts(css(".offer figcaption")) == ["by ann", "by ann"]
+    expect tab.attribute(css(".offer:last-child .track > span"), "style") == "width: 89%;"
     expect tab.texts(css(".urgent")) == ["23 hours left"]
 
     skip_days(9)
@@ -45,6 +47,7 @@ test "an editor extends and then passes, and the next one buys" with scenarios, 
     first.click("Extend it")
     expect first.has_text(css(".until"), "Yours until Mar 14")
       and not first.is_visible("Extend 3 days")
+    expect first.has_text(css(".until"), "Extended")
 
     skip_days(12)
     expect second.count(css(".offer")) == 0
@@ -63,6 +66,8 @@ test "an editor extends and then passes, and the next one buys" with scenarios, 
     writer = ann.open_tab("/verses/{id}")
     expect turns_shown(writer) == ["Alder: Passed on Mar 13", "Birch: Bought it on Mar 13"]
     expect writer.is_visible("Sold to Birch") and writer.is_visible("Too sweet for us")
+    expect writer.is_visible("They bought it for $150.00.")
+    expect writer.texts(css(".stop small")).map(it => it.ends_with("Extended")) == [true, false]
     expect writer.count(css("main button, main a")) == 0
     expect ann.send(Server.line_up.add(id, alder.id)) fails e and e.message.contains("been sold")
     expect ann.send(Server.verses.to_edit(id)) fails e and e.message.contains("been sold")

@@ -2,10 +2,11 @@ import calls { Edit }
 import test_tabs { BrowserTab, css }
 import server/scenarios { becomes_true, day, wait }
 import ./account { signed_in }
+import ./desk { first_offer }
 import ./main { play }
 import ./people { invited }
 import ./publishers { Profile, add_publisher }
-import ./studio { details, drafted, sent_out, skip_days }
+import ./studio { details, drafted, house, sent_out, skip_days }
 import ./verses { Details }
 import ./tracking
 
@@ -26,7 +27,7 @@ test "a verse isn't sent out to nobody, twice, or from a screen that's behind" w
   })
 }
 
-test "a publisher that's paused or made up can't be lined up" with scenarios {
+test "a publisher that's paused or made up can't be lined up" with scenarios, test_tabs {
   play(() => {
     ((ann, _), alder) = (invited("ann"), add_publisher("Alder"))
     open = Profile { name: "Alder", wants: "" }
@@ -35,6 +36,8 @@ test "a publisher that's paused or made up can't be lined up" with scenarios {
     expect drafted(ann, details("Candles"), [alder]) fails e
       and e.message == "Alder isn't taking new verses for now."
     expect drafted(ann, details("Candles"), ["nobody"]) fails e and e.kind is :invalid
+    tab = ann.open_tab("/verses/{drafted(ann, details("Candles"), []).id}")
+    expect tab.is_visible("Next in line") and not tab.is_visible("Line up Alder")
   })
 }
 
@@ -67,9 +70,12 @@ test "a writer lines up publishers, reorders them and sends the verse out"
     for name in ["Cedar", "Dogwood", "Alder", "Birch"] { tab.click("Line up {name}") }
     tab.click("Remove Dogwood")
     expect tab.texts(css(".candidates button")) == ["Dogwood (no editors yet)"]
+    tab.set_network(:late_request(1s))
     tab.press_in("Move Alder", "space")
     tab.press("up")
     tab.press("space")
+    expect tab.texts(css(".stop strong")) == ["Alder", "Cedar", "Birch"]
+    wait(2s)
     expect turns_shown(tab)
       == ["Alder: Mar 1 to Mar 11", "Cedar: Mar 11 to Mar 21", "Birch: Mar 21 to Mar 31"]
 
@@ -103,6 +109,16 @@ test "an open screen follows the verse until it's back, and it can then go out a
     tab.click("Send to Alder")
     tab.click("Send it out")
     expect turns_shown(tab)[2] == "Alder: Has it until Apr 2"
+  })
+}
+
+test "the last publisher's extension leaves no later date to mention" with scenarios, test_tabs {
+  play(() => {
+    ((ann, _), alder) = (invited("ann"), house("Alder"))
+    id = sent_out(ann, details("Candles"), [alder.id])
+    alder.editor.send(Server.desk.extend(first_offer(alder.editor)))
+    summary = ann.open_tab("/verses/{id}").texts(css(".summary p"))[0]
+    expect summary.contains("on Mar 14, 2027") and summary.ends_with("A pass brings that forward.")
   })
 }
 

@@ -1,5 +1,6 @@
 // These tests break each rule in `State.rules` on purpose. The mutations never do, so nothing else
 // would notice if a rule were weakened or removed.
+import ./journey { with_alder }
 
 // Returns whether the rules let `user_id` make this edit, starting from a State with one publisher.
 fn is_allowed(user_id: Str, role: Int = 0, make_edit: fn(edit State)) -> Bool {
@@ -27,4 +28,13 @@ test "only an admin changes a publisher, and nobody removes one" {
 test "only an admin says who speaks for a publisher" {
   expect is_allowed("ann", Role.admin.rank(), current => current.editors.put("bo", "alder"))
   expect not is_allowed("bo", Role.editor.rank(), current => current.editors.put("bo", "alder"))
+}
+
+// The job that saves a turn's end may be late, and the next publisher's desk mustn't wait for it.
+test "a verse that's out is indexed under each publisher who may have it next" {
+  var db = State {}
+  words =
+    Private("ann", Words { title: "Candles", occasion: :birthday, text: "Many happy returns" })
+  db.verses.put("1", Verse { writer_id: "ann", words, journey: with_alder() })
+  expect db.verses.count_by(it => it.in_line, each("alder", "birch", "cedar")) == 1
 }

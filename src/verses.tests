@@ -17,6 +17,7 @@ test "a verse can't be edited or deleted while it's out, but can once it's back"
     expect ann.send(deleting) fails e and e.message.contains("while a publisher has it")
 
     wait(day * 10)
+    expect ann.send(deleting) fails e and e.code == "changed_elsewhere"
     expect ann.send(editing).title == "Cake"
     expect ann.send(editing) fails e and e.code == "changed_elsewhere"
     ann.send(deleting)
