@@ -39,3 +39,12 @@ The brief is silent on these. Each says what the app does today.
 - A verse that has run out of buyers comes back to its writer, and stays there until they send it out again.
 - A writer can add, remove and reorder the publishers who are still waiting, at any time before a sale.
 - A publisher is in a line-up at most once at a time.
+- A writer can't send out a verse while another of theirs with the same words is out or sold. Case and spacing don't count. Other writers' verses aren't compared, since a refusal would give their words away.
+- An extension is added to the deadline, whenever in the turn it's asked for.
+- A publisher who passes can leave a note, which the writer and admins see.
+- "Runs out of buyers" is the date if everyone uses all their days and nobody extends. A verse's own screen also gives the latest that extensions could make it.
+- An admin can pause a publisher. It can't then be added to a line-up, but keeps the places that it has. Publishers are never deleted, and no two share a name.
+- A turn runs even if its publisher has no editors. Writers are shown which have none.
+- Disabling a writer, or changing their role, doesn't stop the verses that they've sent out.
+- Every editor at a publisher is mailed when its turn begins, and a writer when their verse sells or comes back. No mail has a verse's words or title.
+- Dates are shown in the reader's time zone, and in UTC in mail.
