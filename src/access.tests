@@ -34,11 +34,17 @@ fn set_up_users(name: Str) -> Customer {
   expect signed_out.post("/_calls/sign_out", "").status() == 204
   ((writer, _), buyer) = (invited(name), house("{name}-cards"))
   (leaver, leaver_id) = invited("left-{name}", :admin)
-  at_buyer = Post { role: :editor, publisher_id: buyer.id }
-  _ = admin.send(Server.people.set_post(invited("spare-{name}").1, Edit.of(Post {}, at_buyer)))
-  trade(name, writer, buyer)
+  ((colleague, _), (_, spare_id)) =
+    (invited("at-{name}", :editor, buyer.id), invited("spare-{name}"))
   admin.send(Server.people.invite("Unwanted", "unwanted-{name}@example.com", Post {}))
-  admin.send(Server.people.withdraw(id_of(admin, "unwanted-{name}")))
+  unwanted_id = id_of(admin, "unwanted-{name}")
+
+  // A call that only works once is tried just by those whom the set-up has finished with. So these
+  // come last, and the editor who tries them is a colleague of the one who buys.
+  trade(name, writer, buyer)
+  at_buyer = Post { role: :editor, publisher_id: buyer.id }
+  _ = admin.send(Server.people.set_post(spare_id, Edit.of(Post {}, at_buyer)))
+  admin.send(Server.people.withdraw(unwanted_id))
   Customer {
     people: [writer, copy buyer.editor],
     staff: [copy admin],  // They may see every user's data.
@@ -46,7 +52,7 @@ fn set_up_users(name: Str) -> Customer {
     refused: [
       (signed_out, "/_calls/account/me"),
       (newcomer, "/_calls/* except {for_everyone}"),
-      (buyer.editor, "/_calls/* except {for_everyone} {for_editors}"),
+      (colleague, "/_calls/* except {for_everyone} {for_editors}"),
     ],
     leavers: [(leaver, admin.new_call(Server.people.set_disabled(leaver_id, true)))],
   }
