@@ -8,12 +8,13 @@ The brief is silent on these. Each says what the app does today.
 - **Is a publisher one person?** No. It's a company, and any of its editors decides for it.
 - **May a writer take a verse back during a turn?** No, since the publisher was promised those days. The writer can empty the rest of the line-up, and the verse comes back when the turn ends.
 - **May a publisher have a second look?** Yes, if the writer lines them up again. That's a new turn, with an extension of its own.
+- **What if the server's clock is set back to before a turn began?** The turn has still begun, since the last one is over for good. So its publisher can decide, and a purchase or a pass is dated at the start of their turn. Refusing would shut everyone out until the clock caught up.
 
 ## Rules that must always hold
 
 ### Turns
 1. An unsold verse is visible to at most one publisher at a time: the one whose turn it is.
-2. Nobody buys a verse after their turn has ended, or before it has begun, even from an old screen. A turn is over at the very moment of its deadline.
+2. Nobody buys a verse after their turn has ended, or before it has begun, even from an old screen. A turn is over at the very moment of its deadline. No sale or pass is dated outside its turn.
 3. When a publisher passes, the next one's turn starts at once, and is a full one.
 4. When a turn runs out, the next starts at that deadline, whether or not anyone is looking or the server is running.
 5. A publisher can extend a turn once, and only while it's running.

@@ -1,9 +1,10 @@
-import server/scenarios
+import server/scenarios { day, move_clock }
 import ./desk { first_offer }
 import ./journey { turn_has_ended }
 import ./main { play }
 import ./people { invited }
 import ./studio { details, house, sent_out, skip_days }
+import ./tracking
 
 test "a turn that has run out stays over if the server's clock is set back" with scenarios {
   play(() => {
@@ -14,5 +15,24 @@ test "a turn that has run out stays over if the server's clock is set back" with
     skip_days(-1)
     expect alder.editor.send(Server.desk.buy(seen)) fails e and e.message == turn_has_ended
     birch.editor.send(Server.desk.buy(first_offer(birch.editor)))
+  })
+}
+
+test "no decision is dated before its turn if the server's clock is set back" with scenarios {
+  play(() => {
+    ((ann, _), houses) = (invited("ann"), [house("Alder"), house("Birch"), house("Cedar")])
+    id = sent_out(ann, details("Candles"), houses.map(it => it.id))
+    houses[0].editor.send(Server.desk.pass(first_offer(houses[0].editor), ""))
+    seen = first_offer(houses[1].editor)
+    began = seen.value.starts
+    move_clock(-1h)
+
+    is_buying = each(true, false)
+    houses[1].editor.send(
+      if is_buying { Server.desk.buy(seen) } else { Server.desk.pass(seen, "") }
+    )
+    dates = ann.send(Server.tracking.one(id)).stops.map(stop => (stop.starts, stop.ends))
+    expect dates[0].1 == began and dates[1] == (began, began)
+    expect is_buying or dates[2] == (began, began + day * 10)
   })
 }

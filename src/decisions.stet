@@ -8,15 +8,18 @@ pub fn Journey.buy(edit self, publisher_id: Str, editor_id: Str, now: ChangeTime
   spec running = (old self).turn_at(now)
   claim succeeds == (running?.publisher_id == publisher_id)
   claim if succeeds {
-    running is some(turn) and @stage == :sold(Sale { turn, at: now, editor_id })
+    running is some(turn) and @stage == :sold(Sale { turn, at: max(now, turn.starts), editor_id })
   }
 
-  // Nobody buys a verse late, or buys one that's already sold.
-  claim if succeeds { @stage is :sold(sale) and sale.at < sale.turn.ends }
+  // Nobody buys a verse early or late, or buys one that's already sold.
+  claim if succeeds {
+    @stage is :sold(sale) and sale.turn.starts <= sale.at < sale.turn.ends
+  }
+
   claim if old @stage is :sold(_) { fails and self == old self }
 
   turn = @catch_up_to_turn_of(publisher_id, now)
-  @stage = :sold(Sale { turn, at: now, editor_id })
+  @stage = :sold(Sale { turn, at: turn.decided_at(now), editor_id })
   @waiting = []
 }
 
@@ -25,9 +28,10 @@ pub fn Journey.pass(edit self, publisher_id: Str, note: Note, now: ChangeTime) {
   claim succeeds == ((old self).turn_at(now)?.publisher_id == publisher_id)
 
   // The next publisher has the verse at once, and for all of their days.
-  claim if succeeds {
+  claim if succeeds and was.stage is :offered(passed) {
+    starts = max(now, passed.starts)
     if was.waiting.first() is some(next) {
-      @turn_at(now) == Turn { publisher_id: next, starts: now, ends: now + 24h * @terms.days }
+      @turn_at(now) == Turn { publisher_id: next, starts, ends: starts + 24h * @terms.days }
         and @waiting == was.waiting[1..]
     } else {
       @stage is :with_writer
@@ -35,7 +39,7 @@ pub fn Journey.pass(edit self, publisher_id: Str, note: Note, now: ChangeTime) {
   }
 
   turn = @catch_up_to_turn_of(publisher_id, now)
-  @hand_on(PastTurn { turn: Turn { ..turn, ends: now }, ending: :passed(note) })
+  @hand_on(PastTurn { turn: Turn { ..turn, ends: turn.decided_at(now) }, ending: :passed(note) })
 }
 
 pub fn Journey.extend(edit self, publisher_id: Str, now: ChangeTime) {
@@ -55,6 +59,14 @@ pub fn Journey.extend(edit self, publisher_id: Str, now: ChangeTime) {
   }
 
   @stage = :offered(Turn { ..turn, ends: turn.ends + @terms.extension(), is_extended: true })
+}
+
+// The clock is only behind the start of a saved turn if it has been set back. The turn has begun
+// all the same, since the last one is over for good, so its time stands still until the clock
+// catches up.
+fn Turn.decided_at(self, now: Moment) -> Moment {
+  if @ends <= @starts { panic("a turn that's running is at least a day long") }
+  max(now, @starts)
 }
 
 pub const turn_has_ended = "Your turn with this verse has ended, so it's no longer on offer to you."

@@ -31,8 +31,8 @@ pub fn is_sold_once_and_in_turn(before: Verse, after: Verse, actor: Actor) -> Bo
   :sold(sale) = after.journey.stage else return true
   before.journey.turn_at(actor.now) == sale.turn
     and sale.turn.publisher_id == actor.publisher_id
-    and sale.at == actor.now
-    and sale.at < sale.turn.ends
+    and sale.at == max(actor.now, sale.turn.starts)
+    and sale.turn.starts <= sale.at < sale.turn.ends
 }
 
 // A running turn is its publisher's to change, and a verse that's at rest is its writer's.
@@ -58,7 +58,8 @@ pub fn turns_are_full(before: Verse, after: Verse, actor: Actor) -> Bool {
 
 fn is_next_turn(was: Journey, turn: Turn, now: Moment) -> Bool {
   publisher_id = was.waiting.first() else return false
-  turn == Turn { publisher_id, starts: now, ends: now + 24h * was.terms.days }
+  starts = if was.stage is :offered(passed) { max(now, passed.starts) } else { now }
+  turn == Turn { publisher_id, starts, ends: starts + 24h * was.terms.days }
 }
 
 fn is_first_extension(was: Journey, turn: Turn) -> Bool {

@@ -62,6 +62,16 @@ test "a verse is sold once, to the publisher whose turn it is" {
   expect broken_by("ann", 40, sold_to_alder(8), none) != ""
 }
 
+test "a clock that's set back can't date a sale or a pass before its turn" {
+  expect broken_by("al", -1, sample(), sold_to_alder(0)) == ""
+  expect broken_by("al", -1, sample(), sold_to_alder(each(-1, 1)))
+    == "a verse is sold once, to the publisher whose turn it is"
+
+  expect broken_by_edit("al", -1, journey => journey.pass("alder", "", day(-1))) == ""
+  expect broken_by_edit("al", -1, journey => { journey.stage = :offered(turn("birch", -1, 9)) })
+    == "the next publisher gets a full turn at once, and can extend it once"
+}
+
 test "only its publisher changes a turn, and only its writer sends a verse out" {
   rule = "only whoever has a verse can move it on"
   expect broken_by_edit("al", 2, journey => journey.pass("alder", "", day(2))) == ""
