@@ -21,7 +21,7 @@ The brief is silent on these. Each says what the app does today.
 6. Nobody but its publisher can cut a turn short or make it longer.
 7. A verse's words and terms don't change while a publisher has it.
 8. A verse is sold once, at its asking price. After that it's never changed or deleted.
-9. The record of a verse's past turns is never rewritten.
+9. The record of a verse's past turns has each one just as it was, and is never rewritten.
 
 ### Who may see and do what
 | Who | Sees | Does |

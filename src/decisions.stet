@@ -38,6 +38,12 @@ pub fn Journey.pass(edit self, publisher_id: Str, note: Note, now: ChangeTime) {
     }
   }
 
+  // The record gains their turn as it stood, cut short, and their note.
+  claim if succeeds and was.stage is :offered(passed) {
+    cut_short = Turn { ..passed, ends: max(now, passed.starts) }
+    @past == was.past + [PastTurn { turn: cut_short, ending: :passed(note) }]
+  }
+
   turn = @catch_up_to_turn_of(publisher_id, now)
   @hand_on(PastTurn { turn: Turn { ..turn, ends: turn.decided_at(now) }, ending: :passed(note) })
 }

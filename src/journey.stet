@@ -68,21 +68,49 @@ pub fn Journey.as_of(self, now: ChangeTime) -> Journey {
     }
   }
 
+  // The record gains the turn that was running, just as it stood, and then a whole turn for each
+  // publisher whose days have gone by too.
+  claim if @stage is :offered(first) and first.ends <= now {
+    result.past.size - @past.size
+      == @waiting.size - result.waiting.size + Int(result.stage is :with_writer)
+      and are_run_out(result.past[@past.size..], first, @waiting, @terms)
+  }
+
   // Time alone sells nothing, and changes neither the terms nor what has already happened.
   claim (result.stage is :sold(_)) == (@stage is :sold(_))
   claim result.terms == @terms
   claim result.past.starts_with(@past)
+  claim terminates
 
   var journey = copy self
   while journey.stage is :offered(turn) and turn.ends <= now {
     invariant if @stage is :offered(first) {
       is_on_schedule(journey, first, @waiting, journey.past.size - @past.size, now)
+        and are_run_out(journey.past[@past.size..], first, @waiting, @terms)
+        and if journey.past.size > @past.size {
+          match journey.stage {
+            :offered(next) => next.starts == journey.past[journey.past.size - 1].turn.ends
+            else => journey.past.size - @past.size == @waiting.size + 1
+          }
+        }
     }
 
     journey.hand_on(PastTurn { turn, ending: :ran_out })
   }
 
   journey
+}
+
+// Whether these are `first` and the turns that follow it, back to back, each of which ran out.
+spec fn are_run_out(records: [PastTurn], first: Turn, waiting: [Text], terms: Terms) -> Bool {
+  records.size <= waiting.size + 1 and every i, record in records {
+    record.ending is :ran_out and if i == 0 {
+      record.turn == first
+    } else {
+      starts = records[i - 1].turn.ends
+      record.turn == Turn { publisher_id: waiting[i - 1], starts, ends: starts + 24h * terms.days }
+    }
+  }
 }
 
 // Whether `journey` is where it should be once `count` turns have run out, beginning with `first`.

@@ -153,6 +153,16 @@ pub State is saved_state.Stored {
       all_edits(before, after, (was, verse) => verse_rules.keeps_past_turns(was, verse, actor)),
     )
     proved require kept_past
+
+    kept_record = tx.keeps_rule(
+      "a turn is recorded when it ends, just as it was",
+      all_edits(
+        before,
+        after,
+        (was, verse) => verse_rules.records_just_what_happened(was, verse, actor),
+      ),
+    )
+    proved require kept_record
   }
 }
 

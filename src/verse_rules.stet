@@ -11,7 +11,9 @@ pub data Actor { user_id: Text, publisher_id: Text?, now: ChangeTime }
 
 pub fn only_writer_adds_or_deletes(before: Verse?, after: Verse?, actor: Actor) -> Bool {
   match (before, after) {
-    (none, some(added)) => added.writer_id == actor.user_id and added.journey.stage is :with_writer
+    (none, some(added)) => added.writer_id == actor.user_id
+      and added.journey.stage is :with_writer
+      and added.journey.past.is_empty()
     (some(deleted), none) => is_in_writers_hands(deleted, actor)
     else => before?.writer_id == after?.writer_id
   }
@@ -81,4 +83,26 @@ pub fn only_writer_arranges_line(before: Verse, after: Verse, actor: Actor) -> B
 
 pub fn keeps_past_turns(before: Verse, after: Verse, actor: Actor) -> Bool {
   after.journey.past.starts_with(before.journey.as_of(actor.now).past)
+}
+
+// Beyond the turns that have run out, the record gains a turn just when its publisher passes.
+pub fn records_just_what_happened(before: Verse, after: Verse, actor: Actor) -> Bool {
+  (was, journey) = (before.journey.as_of(actor.now), after.journey)
+  :offered(running) = was.stage else return journey.past.size == was.past.size
+  if journey.past.size == was.past.size {
+    :offered(turn) = journey.stage else return journey.stage is :sold(_)
+    return turn == running or is_first_extension(was, turn)
+  }
+
+  has_moved_on = match journey.stage {
+    :offered(turn) => is_next_turn(was, turn, actor.now)
+    :with_writer => true
+    :sold(_) => false
+  }
+
+  has_moved_on
+    and journey.past.size == was.past.size + 1
+    and journey.past.last() is some(record)
+    and record.ending is :passed(_)
+    and record.turn == Turn { ..running, ends: max(actor.now, running.starts) }
 }

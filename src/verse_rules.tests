@@ -35,6 +35,7 @@ test "only its writer adds or deletes a verse, and not while it's out" {
   expect broken_by("ann", 0, none, draft) == "" and broken_by("ann", 30, sample(), none) == ""
   expect broken_by("bo", 0, none, draft) == rule
   expect broken_by("ann", 0, none, sample()) == rule
+  expect broken_by("ann", 30, none, Verse { ..draft, journey: with_alder().as_of(day(30)) }) == rule
   expect broken_by("bo", 0, draft, none) == rule
   expect broken_by("ann", 29, sample(), none) == rule
   expect broken_by("ann", 0, draft, Verse { ..draft, writer_id: "bo" }) == rule
@@ -105,4 +106,25 @@ test "anyone may record a turn that has run out, and nobody rewrites one" {
   expect broken_by_edit("", 25, _ => {}) == ""
   expect broken_by_edit("ann", 25, journey => { journey.past[0].ending = :passed("") })
     == "past turns are never rewritten"
+}
+
+test "a pass is recorded just as it happened, and no turn is made up" {
+  rule = "a turn is recorded when it ends, just as it was"
+  var last_look = sample()
+  last_look.journey.waiting = []
+  var passed = copy last_look.journey
+  passed.pass("alder", "", day(2))
+  true_record = copy passed.past[0]
+  expect broken_by("al", 2, last_look, Verse { ..sample(), journey: passed }) == ""
+  expect broken_by_edit("ann", each(2, 30), journey => journey.past.push(true_record)) == rule
+
+  passed.past = each<List<PastTurn>>(
+    [],
+    [true_record, true_record],
+    [PastTurn { ..true_record, ending: :ran_out }],
+    [PastTurn { ..true_record, turn: turn("alder", 0, 10) }],
+    [PastTurn { ..true_record, turn: turn("birch", 0, 2) }],
+    [PastTurn { ..true_record, turn: Turn { ..true_record.turn, is_extended: true } }],
+  )
+  expect broken_by("al", 2, last_look, Verse { ..sample(), journey: passed }) == rule
 }
