@@ -39,7 +39,7 @@ The brief is silent on these. Each says what the app does today.
 ## Other rules that a user would notice
 - A verse that has run out of buyers comes back to its writer, and stays there until they send it out again.
 - A writer can add, remove and reorder the publishers who are still waiting, at any time before a sale.
-- A publisher is in a line-up at most once at a time.
+- A publisher is in a line-up at most once at a time, counting the one who has the verse.
 - A writer can't send out a verse while another of theirs with the same words is out or sold. Case and spacing don't count. Other writers' verses aren't compared, since a refusal would give their words away.
 - An extension is added to the deadline, whenever in the turn it's asked for.
 - A publisher who passes can leave a note, which the writer and admins see.

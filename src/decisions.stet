@@ -105,6 +105,17 @@ pub fn Journey.send_out(edit self, now: ChangeTime) {
 }
 
 pub fn Journey.line_up(edit self, publisher_id: Str, now: ChangeTime) {
+  spec was = (old self).as_of(now)
+  claim succeeds
+    == (was.stage is not :sold(_)
+      and not was.waiting.has(publisher_id)
+      and not holds(was, publisher_id))
+
+  // They go last, and nothing else changes.
+  claim if succeeds {
+    @waiting == was.waiting + [publisher_id] and differs_only_in_line(self, was)
+  }
+
   @catch_up_while_unsold(now)
   if @waiting.has(publisher_id) or @is_with(publisher_id) {
     fail calls.invalid("That publisher is already in the line-up.")
@@ -114,16 +125,67 @@ pub fn Journey.line_up(edit self, publisher_id: Str, now: ChangeTime) {
 }
 
 pub fn Journey.drop_from_line(edit self, publisher_id: Str, now: ChangeTime) {
+  spec was = (old self).as_of(now)
+  claim succeeds == is_still_to_come(was, publisher_id)
+
+  // The rest keep their order.
+  claim if succeeds {
+    was.waiting.find(publisher_id) is some(place)
+      and @waiting == was.waiting.without(place)
+      and differs_only_in_line(self, was)
+  }
+
   @catch_up_while_unsold(now)
   _ = @waiting.remove(@place_in_line(publisher_id))
 }
 
 // Puts a publisher just ahead of `next_id`, or last if that's none.
 pub fn Journey.move_in_line(edit self, publisher_id: Str, next_id: Text?, now: ChangeTime) {
+  spec was = (old self).as_of(now)
+  claim if next_id == publisher_id {
+    succeeds == (was.stage is not :sold(_)) and self == was
+  } else {
+    succeeds
+      == (is_still_to_come(was, publisher_id)
+        and if next_id is some(next) { is_still_to_come(was, next) })
+  }
+
+  // They end up where they were asked for, and the rest keep their order.
+  claim if succeeds and next_id != publisher_id {
+    was.waiting.find(publisher_id) is some(from)
+      and differs_only_in_line(self, was)
+      and any to in 0..@waiting.size {
+        @waiting[to] == publisher_id
+          and @waiting.get(to + 1) == next_id
+          and @waiting.without(to) == was.waiting.without(from)
+      }
+  }
+
+  // Nobody is lost, or lined up twice.
+  claim if succeeds {
+    every id: Text { @waiting.has(id) == was.waiting.has(id) }
+  }
+
+  claim if succeeds and was.waiting.all_distinct(id => id) { @waiting.all_distinct(id => id) }
+
   @catch_up_while_unsold(now)
   if next_id == publisher_id { return }
   moved = @waiting.remove(@place_in_line(publisher_id))
   @waiting.insert(if next_id is some(next) { @place_in_line(next) } else { @waiting.size }, moved)
+}
+
+spec fn holds(journey: Journey, publisher_id: Str) -> Bool {
+  journey.stage is :offered(turn) and turn.publisher_id == publisher_id
+}
+
+spec fn is_still_to_come(journey: Journey, publisher_id: Str) -> Bool {
+  journey.stage is not :sold(_)
+    and journey.waiting.has(publisher_id)
+    and not holds(journey, publisher_id)
+}
+
+spec fn differs_only_in_line(one: Journey, other: Journey) -> Bool {
+  one == Journey { ..other, waiting: one.waiting }
 }
 
 fn Journey.place_in_line(self, publisher_id: Str) -> Size {

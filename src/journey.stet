@@ -72,7 +72,7 @@ pub fn Journey.as_of(self, now: ChangeTime) -> Journey {
   // publisher whose days have gone by too.
   claim if @stage is :offered(first) and first.ends <= now {
     result.past.size - @past.size
-      == @waiting.size - result.waiting.size + Int(result.stage is :with_writer)
+        == @waiting.size - result.waiting.size + Int(result.stage is :with_writer)
       and are_run_out(result.past[@past.size..], first, @waiting, @terms)
   }
 
@@ -104,12 +104,14 @@ pub fn Journey.as_of(self, now: ChangeTime) -> Journey {
 // Whether these are `first` and the turns that follow it, back to back, each of which ran out.
 spec fn are_run_out(records: [PastTurn], first: Turn, waiting: [Text], terms: Terms) -> Bool {
   records.size <= waiting.size + 1 and every i, record in records {
-    record.ending is :ran_out and if i == 0 {
-      record.turn == first
-    } else {
-      starts = records[i - 1].turn.ends
-      record.turn == Turn { publisher_id: waiting[i - 1], starts, ends: starts + 24h * terms.days }
-    }
+    record.ending is :ran_out
+      and if i == 0 {
+        record.turn == first
+      } else {
+        starts = records[i - 1].turn.ends
+        record.turn
+          == Turn { publisher_id: waiting[i - 1], starts, ends: starts + 24h * terms.days }
+      }
   }
 }
 

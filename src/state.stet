@@ -164,6 +164,29 @@ pub State is saved_state.Stored {
     )
     proved require kept_record
   }
+
+  // These run after every change too, and a new release first tries them on all the saved rows.
+  fn invariants(before: State, after: State, edit checks: saved_state.Checks) {
+    kept_once = checks.keeps_rule(
+      "a publisher is in a line-up at most once",
+      stays_true(before, after, journey => verse_rules.has_no_publisher_twice(journey)),
+    )
+    proved require kept_once
+
+    kept_length = checks.keeps_rule(
+      "a running turn ends after it starts",
+      stays_true(before, after, journey => verse_rules.turn_has_a_length(journey)),
+    )
+    proved require kept_length
+  }
+}
+
+// Whether `holds` is true of each new journey, and of each edited one that it was true of before.
+fn stays_true(before: State, after: State, holds: pure fn(Journey) -> Bool) -> Bool {
+  after.verses.all_changes(before.verses, (_, old_verse, new_verse) => {
+    verse = new_verse else return true
+    holds(verse.journey) or (old_verse is some(was) and not holds(was.journey))
+  })
 }
 
 // Whether `holds` is true of each verse that a change has edited, as it was and as it is.

@@ -106,3 +106,25 @@ pub fn records_just_what_happened(before: Verse, after: Verse, actor: Actor) -> 
     and record.ending is :passed(_)
     and record.turn == Turn { ..running, ends: max(actor.now, running.starts) }
 }
+
+// ## What's true of every saved verse
+
+// The publisher who has the verse counts as being in its line-up.
+pub fn has_no_publisher_twice(journey: Journey) -> Bool {
+  claim result
+    == (journey.waiting.all_distinct(id => id)
+      and if journey.stage is :offered(turn) { not journey.waiting.has(turn.publisher_id) })
+
+  for place, id in journey.waiting {
+    invariant journey.waiting[..place].all_distinct(it => it)
+
+    if journey.waiting[..place].has(id) { return false }
+  }
+
+  not (journey.stage is :offered(turn) and journey.waiting.has(turn.publisher_id))
+}
+
+pub fn turn_has_a_length(journey: Journey) -> Bool {
+  :offered(turn) = journey.stage else return true
+  turn.starts < turn.ends
+}

@@ -128,3 +128,17 @@ test "a pass is recorded just as it happened, and no turn is made up" {
   )
   expect broken_by("al", 2, last_look, Verse { ..sample(), journey: passed }) == rule
 }
+
+test "no change puts a publisher in a line-up twice, even the one who has the verse" {
+  expect broken_by_edit("ann", 2, journey => journey.waiting.push(each("alder", "birch", "cedar")))
+    == "a publisher is in a line-up at most once"
+  expect broken_by_edit("ann", 10, journey => journey.waiting.push("alder")) == ""
+}
+
+test "a running turn has a length" {
+  expect turn_has_a_length(with_alder())
+  expect not turn_has_a_length(Journey {
+    ..with_alder(),
+    stage: :offered(turn("alder", 1, each(0, 1))),
+  })
+}
