@@ -2,7 +2,7 @@
 // test the user themselves.
 import calls
 import server/backend { Now, User }
-import server/private_rows
+import server/private_rows { Private }
 import ./journey { Journey, Turn, turn_has_ended }
 import ./roles { Role }
 import ./state { State, Words }
@@ -48,6 +48,15 @@ pub fn open(db: State, user: User, now: Now, id: Str) -> OpenVerse? {
         or (saved.journey.stage is :sold(sale) and sale.turn.publisher_id == publisher_id)
       :admin => true
     })
+
+  // It's the verse that was asked for.
+  claim if result is some(opened) {
+    db.verses.row(id) is some(saved)
+      and opened.id == id
+      and opened.writer_id == saved.writer_id
+      and opened.journey == saved.journey.as_of(now)
+      and Private(saved.words.owner, opened.words) == saved.words
+  }
 
   verse = try db.verses.get(id)
   journey = verse.journey.as_of(now)
@@ -122,6 +131,25 @@ pub fn held_verse(db: State, user: User, now: Now, id: Str) -> HeldVerse {
 }
 
 pub fn held_verses(db: State, user: User, now: Now) -> List<HeldVerse> {
+  claim succeeds == (standing(db, user) is :editor(_))
+  claim if succeeds and standing(db, user) is :editor(publisher_id) {
+    every id: Text {
+      if db.verses.row(id) is some(saved)
+          and saved.journey.turn_at(now)?.publisher_id == publisher_id {
+        result.any(held => held.verse.id == id)
+      }
+    }
+  }
+
+  claim if succeeds {
+    every held in result {
+      open(db, user, now, held.verse.id) == held.verse
+        and held.verse.journey.stage == :offered(held.turn)
+    }
+  }
+
+  claim if succeeds { result.all_distinct(held => held.verse.id) }
+
   in_line = db.verses.all_with_key(it => it.in_line, publisher_of(db, user))
   in_line.keys().filter_map(id => {
     verse = try open(db, user, now, id)
@@ -130,6 +158,21 @@ pub fn held_verses(db: State, user: User, now: Now) -> List<HeldVerse> {
 }
 
 pub fn bought_verses(db: State, user: User, now: Now) -> List<OpenVerse> {
+  claim succeeds == (standing(db, user) is :editor(_))
+  claim if succeeds and standing(db, user) is :editor(publisher_id) {
+    every id: Text {
+      result.any(verse => verse.id == id)
+        == (db.verses.row(id)?.journey.stage is some(:sold(sale))
+          and sale.turn.publisher_id == publisher_id)
+    }
+  }
+
+  claim if succeeds {
+    every verse in result { open(db, user, now, verse.id) == verse }
+  }
+
+  claim if succeeds { result.all_distinct(verse => verse.id) }
+
   bought = db.verses.all_with_key(it => it.buyer, publisher_of(db, user))
   bought.keys().filter_map(id => open(db, user, now, id))
 }

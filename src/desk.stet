@@ -42,6 +42,22 @@ fn Offer.new(held: HeldVerse) -> Offer {
 }
 
 export query offers(user: User, db: State, now: Now) -> Desk {
+  claim succeeds == (access.standing(db, user) is :editor(_))
+
+  // The desk has each verse that it's their publisher's turn with, once, and no other.
+  claim if succeeds and access.standing(db, user) is :editor(publisher_id) {
+    every id: Text {
+      result.offers.any(it => it.offer.id == id)
+        == (db.verses.row(id) is some(saved)
+          and saved.journey.turn_at(now)?.publisher_id == publisher_id)
+    }
+  }
+
+  claim if succeeds { result.offers.all_distinct(it => it.offer.id) }
+  claim if succeeds {
+    every item in result.offers { is_true_to_verse(item, db, user, now) }
+  }
+
   on_desk = access.held_verses(db, user, now).map(held => OnDesk {
     offer: Offer(held),
     writer: account.name_of(db, held.verse.writer_id),
@@ -50,6 +66,17 @@ export query offers(user: User, db: State, now: Now) -> Desk {
   })
 
   Desk { offers: on_desk.sorted_by(it => it.ends), now: tracking.page_time(now) }
+}
+
+// Whether all that an editor is shown is from the saved verse and its running turn.
+spec fn is_true_to_verse(item: OnDesk, db: State, user: User, now: Now) -> Bool {
+  Offer { id, starts, title, occasion, text, price, extra_days } = item.offer
+  db.verses.row(id) is some(saved)
+    and saved.journey.turn_at(now) is some(turn)
+    and access.open(db, user, now, id)?.words is some(words)
+    and (title, occasion, text) == (words.title, words.occasion, words.text)
+    and (price, extra_days) == (saved.journey.terms.price, saved.journey.terms.extra_days)
+    and (starts, item.ends, item.is_extended) == (turn.starts, turn.ends, turn.is_extended)
 }
 
 export mutation buy(user: User, edit db: State, edit tx: Tx, seen: Seen<Offer>) {

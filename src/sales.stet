@@ -26,6 +26,29 @@ export query by_writers(user: User, db: State, now: Now) -> List<Receipt> {
 }
 
 export query to_my_publisher(user: User, db: State, now: Now) -> List<Receipt> {
+  claim succeeds == (access.standing(db, user) is :editor(_))
+
+  // It has each verse that their publisher has bought, once, and no other.
+  claim if succeeds and access.standing(db, user) is :editor(publisher_id) {
+    every id: Text {
+      result.any(it => it.id == id)
+        == (db.verses.row(id)?.journey.stage is some(:sold(sale))
+          and sale.turn.publisher_id == publisher_id)
+    }
+  }
+
+  claim if succeeds { result.all_distinct(it => it.id) }
+
+  // Each receipt has the verse's own words, its asking price and the date of its sale.
+  claim if succeeds {
+    every receipt in result {
+      access.open(db, user, now, receipt.id) is some(verse)
+        and verse.journey.stage is :sold(sale)
+        and (receipt.title, receipt.text) == (verse.words.title, verse.words.text)
+        and (receipt.price, receipt.at) == (verse.journey.terms.price, sale.at)
+    }
+  }
+
   access.bought_verses(db, user, now).filter_map(verse => receipt_for(db, verse))
 }
 

@@ -39,6 +39,24 @@ pub data VerseIndexes {
 
 pub VerseIndexes is store.Indexes<Text, Verse> {
   fn add_keys(edit self, _id: Text, verse: Verse) {
+    // The proofs that a list misses no verse rest on these.
+    claim every id: Text {
+      @in_line.has(id)
+        == ((old @in_line).has(id)
+          or (verse.journey.stage is :offered(turn)
+            and (turn.publisher_id == id or verse.journey.waiting.has(id))))
+    }
+
+    claim every id: Text {
+      @buyer.has(id)
+        == ((old @buyer).has(id)
+          or (verse.journey.stage is :sold(sale) and sale.turn.publisher_id == id))
+    }
+
+    claim every id: Text {
+      @writer.has(id) == ((old @writer).has(id) or verse.writer_id == id)
+    }
+
     @writer.add(verse.writer_id)
     if verse.journey.stage is :sold(sale) { @buyer.add(sale.turn.publisher_id) }
     if verse.journey.stage is :offered(turn) {
