@@ -1,11 +1,11 @@
 // A publisher's desk: the verses that are on offer to them now, and their three decisions. Nothing
 // here tells them about anyone else's turn.
-import calls { Seen }
+import calls { CallError, Seen }
 import server/backend { Now, Tx, User }
 import ../share/occasion { Occasion }
 import ./access { HeldVerse }
 import ./account
-import ./journey { Note, Price }
+import ./journey { Note, Price, Sale, Turn, turn_has_ended }
 import ./news
 import ./state { State, Words }
 import ./tracking
@@ -70,16 +70,39 @@ export query offers(user: User, db: State, now: Now) -> Desk {
 
 // Whether all that an editor is shown is from the saved verse and its running turn.
 spec fn is_true_to_verse(item: OnDesk, db: State, user: User, now: Now) -> Bool {
-  Offer { id, starts, title, occasion, text, price, extra_days } = item.offer
-  db.verses.row(id) is some(saved)
-    and saved.journey.turn_at(now) is some(turn)
-    and access.open(db, user, now, id)?.words is some(words)
-    and (title, occasion, text) == (words.title, words.occasion, words.text)
-    and (price, extra_days) == (saved.journey.terms.price, saved.journey.terms.extra_days)
-    and (starts, item.ends, item.is_extended) == (turn.starts, turn.ends, turn.is_extended)
+  turn_offered(item.offer, db, user, now) is some(turn)
+    and (item.ends, item.is_extended) == (turn.ends, turn.is_extended)
 }
 
+// The turn that the user's publisher has at `now`, if this is just what they're offered in it.
+spec fn turn_offered(offer: Offer, db: State, user: User, now: Now) -> Turn? {
+  Offer { id, starts, title, occasion, text, price, extra_days } = offer
+  journey = (try db.verses.row(id)).journey
+  (turn, words) = (try journey.turn_at(now), (try access.open(db, user, now, id)).words)
+  is_offered = access.standing(db, user) == :editor(turn.publisher_id)
+    and starts == turn.starts
+    and (title, occasion, text) == (words.title, words.occasion, words.text)
+    and (price, extra_days) == (journey.terms.price, journey.terms.extra_days)
+
+  if is_offered { turn } else { none }
+}
+
+// ## Decisions
+
 export mutation buy(user: User, edit db: State, edit tx: Tx, seen: Seen<Offer>) {
+  spec offered = turn_offered(seen.value, old db, user, old tx.now)
+  claim succeeds == (offered is not none)
+  claim if succeeds and offered is some(turn) {
+    db.verses.row(seen.value.id)?.journey.stage is some(:sold(sale))
+      and sale.turn == turn
+      and sale.editor_id == user.id
+  }
+
+  claim db.verses.differs_only_at(old db.verses, seen.value.id)
+  claim if is_shut_out(old db, user, old tx.now, seen.value.id) {
+    fails CallError(e) and e == calls.not_found(turn_has_ended)
+  }
+
   HeldVerse { verse, turn } = as_seen(db, user, tx.now, seen)
   var journey = copy verse.journey
   journey.buy(turn.publisher_id, user.id, tx.now)
@@ -87,6 +110,19 @@ export mutation buy(user: User, edit db: State, edit tx: Tx, seen: Seen<Offer>) 
 }
 
 export mutation pass(user: User, edit db: State, edit tx: Tx, seen: Seen<Offer>, note: Note) {
+  spec offered = turn_offered(seen.value, old db, user, old tx.now)
+  claim succeeds == (offered is not none)
+  claim if succeeds and offered is some(turn) {
+    db.verses.row(seen.value.id)?.journey.past.last() is some(record)
+      and record.turn.publisher_id == turn.publisher_id
+      and record.ending == :passed(note)
+  }
+
+  claim db.verses.differs_only_at(old db.verses, seen.value.id)
+  claim if is_shut_out(old db, user, old tx.now, seen.value.id) {
+    fails CallError(e) and e == calls.not_found(turn_has_ended)
+  }
+
   HeldVerse { verse, turn } = as_seen(db, user, tx.now, seen)
   var journey = copy verse.journey
   journey.pass(turn.publisher_id, note, tx.now)
@@ -94,10 +130,28 @@ export mutation pass(user: User, edit db: State, edit tx: Tx, seen: Seen<Offer>,
 }
 
 export mutation extend(user: User, edit db: State, edit tx: Tx, seen: Seen<Offer>) {
+  spec offered = turn_offered(seen.value, old db, user, old tx.now)
+  claim succeeds == (offered?.is_extended == false)
+  claim if succeeds and offered is some(turn) {
+    ends = turn.ends + 24h * seen.value.extra_days
+    db.verses.row(seen.value.id)?.journey.stage
+      == some(:offered(Turn { ..turn, ends, is_extended: true }))
+  }
+
+  claim db.verses.differs_only_at(old db.verses, seen.value.id)
+  claim if is_shut_out(old db, user, old tx.now, seen.value.id) {
+    fails CallError(e) and e == calls.not_found(turn_has_ended)
+  }
+
   HeldVerse { verse, turn } = as_seen(db, user, tx.now, seen)
   var journey = copy verse.journey
   journey.extend(turn.publisher_id, tx.now)
   news.save_journey(edit db, edit tx, verse.id, journey)
+}
+
+// An editor who may not read a verse gets one refusal, whatever has become of it.
+spec fn is_shut_out(db: State, user: User, now: Now, id: Str) -> Bool {
+  access.standing(db, user) is :editor(_) and access.open(db, user, now, id) is none
 }
 
 fn as_seen(db: State, user: User, now: Now, seen: Seen<Offer>) -> HeldVerse {
