@@ -102,6 +102,17 @@ pub fn own_verses(db: State, user: User, now: Now) -> List<OpenVerse> {
 
 // A writer's own verses, or for an admin, everyone's.
 pub fn studio_verses(db: State, user: User, now: Now) -> List<OpenVerse> {
+  claim succeeds == (standing(db, user) is :writer | :admin)
+  claim if succeeds {
+    every id: Text {
+      result.any(verse => verse.id == id) == (open(db, user, now, id) is not none)
+    }
+  }
+
+  claim if succeeds {
+    every verse in result { open(db, user, now, verse.id) == verse }
+  }
+
   if standing(db, user) is not :admin { return own_verses(db, user, now) }
   db.verses.all().keys().filter_map(id => open(db, user, now, id))
 }

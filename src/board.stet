@@ -30,6 +30,15 @@ pub Row is fields.Fields
 pub TurnMark is fields.Fields
 
 export query rows(user: User, db: State, now: Now) -> List<Row> {
+  claim succeeds == (access.standing(db, user) is :writer | :admin)
+  claim if succeeds {
+    every id: Text {
+      result.any(row => row.id == id)
+        == (db.verses.row(id) is some(saved)
+          and (saved.writer_id == user.id or access.standing(db, user) is :admin))
+    }
+  }
+
   access.studio_verses(db, user, now).map(verse => row_for(db, verse, now))
 }
 

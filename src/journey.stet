@@ -139,6 +139,9 @@ spec fn is_on_schedule(
 
 // The turn that's running at `now`, if there is one.
 pub fn Journey.turn_at(self, now: ChangeTime) -> Turn? {
+  // The rules call this too, so only this would notice a mistake in it.
+  claim every turn: Turn { (result == turn) == (@as_of(now).stage == :offered(turn)) }
+
   if @as_of(now).stage is :offered(turn) { turn } else { none }
 }
 
@@ -161,9 +164,17 @@ fn Journey.start_next_turn(edit self, starts: Moment) {
 // The turns of those who are waiting, if everyone uses all of their days and nobody extends. For a
 // verse that's with its writer, they're the turns that sending it out at `now` would give.
 pub fn Journey.forecast(self, now: ChangeTime) -> List<Turn> {
+  spec is_at = @as_of(now)
+  spec first_starts = if is_at.stage is :offered(turn) { turn.ends } else { now }
+  claim result.size == is_at.waiting.size
+    and are_whole_turns(result, first_starts, is_at.waiting, @terms)
+
   current = @as_of(now)
   var turns = List<Turn>(), starts = if current.stage is :offered(turn) { turn.ends } else { now }
-  for publisher_id in current.waiting {
+  for place, publisher_id in current.waiting {
+    invariant turns.size == place and starts == (turns.last()?.ends else first_starts)
+    invariant are_whole_turns(turns, first_starts, current.waiting, @terms)
+
     ends = starts + @terms.turn_length()
     turns.push(Turn { publisher_id, starts, ends })
     starts = ends
@@ -172,8 +183,23 @@ pub fn Journey.forecast(self, now: ChangeTime) -> List<Turn> {
   turns
 }
 
+// Whether these go to those who are waiting, in order and back to back.
+spec fn are_whole_turns(
+  turns: [Turn],
+  first_starts: Moment,
+  waiting: [Text],
+  terms: Terms,
+) -> Bool {
+  turns.size <= waiting.size and every i, turn in turns {
+    starts = if i == 0 { first_starts } else { turns[i - 1].ends }
+    turn == Turn { publisher_id: waiting[i], starts, ends: starts + 24h * terms.days }
+  }
+}
+
 // When the verse will run out of buyers, on the same footing. It's none unless the verse is out.
 pub fn Journey.runs_out(self, now: ChangeTime) -> Moment? {
+  claim (result is none) == (@turn_at(now) is none)
+
   current = @as_of(now)
   :offered(turn) = current.stage else return none
   turn.ends + @terms.turn_length() * current.waiting.size

@@ -98,7 +98,7 @@ pub State is saved_state.Stored {
   staff_role = Role.admin.rank()  // The lowest rank for an export that takes `Staff`.
 
   // This runs after every change, whichever mutation, job or sign-up made it. If a rule is broken,
-  // nothing is saved. The tests break each one on purpose.
+  // nothing is saved. Each `keeps_rule` is also proved. The tests break each one on purpose.
   fn rules(before: State, after: State, edit tx: saved_state.Tx) {
     State { names, publishers, editors, verses } = after
 
@@ -112,12 +112,14 @@ pub State is saved_state.Stored {
       tx.role >= Role.admin.rank() and publisher is not none
     })
 
-    tx.guard_rule("only an admin changes a publisher, and nobody removes one", publishers_stay)
+    kept_publishers =
+      tx.keeps_rule("only an admin changes a publisher, and nobody removes one", publishers_stay)
+    proved require kept_publishers
 
     admin_chooses = editors.all_changes(before.editors, (_, _, _) => tx.role >= Role.admin.rank())
-    tx.guard_rule("only an admin says who speaks for a publisher", admin_chooses)
+    kept_editors = tx.keeps_rule("only an admin says who speaks for a publisher", admin_chooses)
+    proved require kept_editors
 
-    // The rules about verses are also proved, for every mutation and job.
     actor = Actor { user_id: tx.user_id, publisher_id: before.editors.get(tx.user_id), now: tx.now }
     kept_ownership = tx.keeps_rule(
       "only its writer adds or deletes a verse, and not while it's out",
