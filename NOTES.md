@@ -45,7 +45,7 @@ The brief is silent on these. Each says what the app does today.
 - A publisher who passes can leave a note, which the writer and admins see.
 - "Runs out of buyers" is the date if everyone uses all their days and nobody extends. A verse's own screen also gives the latest that extensions could make it.
 - An admin can pause a publisher. It can't then be added to a line-up, but keeps the places that it has. Publishers are never deleted, and no two share a name.
-- A turn runs even if its publisher has no editors. Writers are shown which have none.
+- A turn runs even if its publisher has no editors. Writers are shown which have none, in the list of publishers and beside a line-up. An editor who is disabled, or hasn't accepted their invitation, doesn't count.
 - Disabling a writer, or changing their role, doesn't stop the verses that they've sent out.
 - Every editor at a publisher is mailed when its turn begins, and a writer when their verse sells or comes back. No mail has a verse's words or title.
 - Dates are shown in the reader's time zone, and in UTC in mail.

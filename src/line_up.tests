@@ -104,7 +104,8 @@ test "an open screen follows the verse until it's back, and it can then go out a
 
     skip_days(5)
     expect tab.has_text(css(".summary"), "It came back on Mar 21")
-    expect tab.texts(css(".candidates button")) == ["Alder (has seen it)", "Birch (has seen it)"]
+    expect tab.texts(css(".candidates button"))
+      == ["Alder (has seen it) (no editors yet)", "Birch (has seen it) (no editors yet)"]
     tab.click("Line up Alder")
     tab.click("Send to Alder")
     tab.click("Send it out")

@@ -3,11 +3,11 @@ import calls { Edit }
 import unicode
 import server/backend { Staff, Tx, User }
 import ./access
-import ./state { Publisher, State, UserName, Wants }
+import ./state { Publisher, State, UserName, Wants, database }
 
 pub data Profile { name: UserName, wants: Wants, is_paused: Bool = false }
 
-// A publisher with no editors would let every turn run out unread.
+// A publisher with no editor who can sign in would let every turn run out unread.
 pub data Listed { key id: Text, profile: Profile, has_editors: Bool }
 
 fn Profile.new(saved: Publisher) -> Profile {
@@ -15,9 +15,15 @@ fn Profile.new(saved: Publisher) -> Profile {
 }
 
 // Gives the publishers in the order of their names.
-export query list(user: User, db: State) -> List<Listed> {
+export query list(user: User) -> List<Listed> {
+  (db, accounts) = (database.state(), database.members())
   access.check_in_studio(db, user)
-  staffed = Set.of(db.editors.all().values())
+  var staffed = Set<Text>()
+  for editor in db.editors.all() {
+    member = accounts.get(editor.key()) else continue
+    if not member.disabled and not member.invited { staffed.add(editor.value()) }
+  }
+
   listed = db.publishers.all().map(row => Listed {
     id: row.key(),
     profile: Profile(row.value()),

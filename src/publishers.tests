@@ -1,8 +1,9 @@
 import test_tabs { css }
-import server/scenarios
+import server/scenarios { TestClient, becomes_true }
 import ./account { signed_in }
 import ./main { play }
-import ./people { invited }
+import ./people { Post, id_of, invited }
+import ./studio { details, house, sent_out }
 
 // Returns the new publisher's id.
 pub fn add_publisher(name: Str, wants: Str = "") -> Text {
@@ -47,5 +48,51 @@ test "only an admin adds a publisher" with scenarios, test_tabs {
     expect not ann.open_tab("/publishers").is_visible("Add a publisher")
     expect ann.send(Server.publishers.add(Profile { name: "Alder", wants: "" })) fails e
       and e.kind is :forbidden
+  })
+}
+
+test "a publisher has editors only while one of them can sign in" with scenarios {
+  play(() => {
+    ((ann, _), admin, alder) = (invited("ann"), signed_in("admin"), add_publisher("Alder"))
+    at_alder = Post { role: :editor, publisher_id: alder }
+    admin.send(Server.people.invite("Amy", "amy@example.com", at_alder))
+    expect not has_editors(ann)
+
+    ((_, al_id), (_, abe_id)) = (invited("al", :editor, alder), invited("abe", :editor, alder))
+    admin.send(Server.people.set_disabled(al_id, true))
+    expect has_editors(ann)
+    admin.send(Server.people.set_disabled(abe_id, true))
+    expect not has_editors(ann)
+    admin.send(Server.people.set_disabled(al_id, false))
+    expect has_editors(ann)
+    _ = admin.send(Server.people.set_post(al_id, Edit.of(at_alder, Post { role: :writer })))
+    expect not has_editors(ann)
+  })
+}
+
+fn has_editors(writer: TestClient) -> Bool { writer.send(Server.publishers.list())[0].has_editors }
+
+test "a writer is warned when the only editor of a publisher in their line-up is disabled"
+    with scenarios, test_tabs {
+  play(() => {
+    ((ann, _), admin) = (invited("ann"), signed_in("admin"))
+    houses = [house("Alder"), house("Birch"), house("Cedar"), house("Dogwood")]
+    id = sent_out(ann, details("Candles"), houses[..3].map(it => it.id))
+    (verse, listed) = (ann.open_tab("/verses/{id}"), ann.open_tab("/publishers"))
+    expect verse.count(css(".unread")) == 0 and listed.count(css(".publisher .badge")) == 0
+
+    for name in ["alder", "cedar", "dogwood"] {
+      admin.send(Server.people.set_disabled(id_of(admin, name), true))
+    }
+
+    expect becomes_true(5s, () => listed.count(css(".publisher .badge")) == 3)
+    expect becomes_true(
+      5s,
+      () => verse.texts(css(".candidates button")) == ["Dogwood (no editors yet)"],
+    )
+    expect verse.texts(css(".unread")) == [
+      "Alder has no editor who can sign in, so nobody there can read this verse.",
+      "Cedar has no editor who can sign in, so nobody there can read this verse.",
+    ]
   })
 }

@@ -50,7 +50,10 @@ pub view LineUpEditor(verse: Tracked, waiting: List<Stop>) {
         </button>
       }
     </Sortable>
-    if @publishers is some(all) { <Candidates verse={verse} publishers={all}/> }
+    if @publishers is some(all) {
+      <Unread verse={verse} publishers={all}/>
+      <Candidates verse={verse} publishers={all}/>
+    }
     if verse.status is not :on_offer and waiting.first() is some(first) {
       <SendButton plan={verse.plan} first={first.publisher}/>
     }
@@ -68,6 +71,17 @@ fn advice(verse: Tracked, waiting_count: Int) -> Str {
     (true, _) => "You can change the order until a publisher's turn begins."
     (false, 0) => "Choose who should see it, starting with your first choice."
     (false, _) => "Drag to change the order. The dates are for a verse that's sent out now."
+  }
+}
+
+// A publisher can lose its last editor after it has been lined up.
+view Unread(verse: Tracked, publishers: [Listed]) {
+  for stop in verse.stops if stop.outcome is :reading | :waiting key stop.publisher_id {
+    if publishers.any(it => it.id == stop.publisher_id and not it.has_editors) {
+      <p class="alert unread">
+        "{stop.publisher} has no editor who can sign in, so nobody there can read this verse."
+      </p>
+    }
   }
 }
 
@@ -92,7 +106,8 @@ view Candidates(verse: Tracked, publishers: [Listed]) {
         {publisher.profile.name}
         if verse.stops.any(stop => stop.publisher_id == publisher.id) {
           <span class="muted">"(has seen it)"</span>
-        } else if not publisher.has_editors {
+        }
+        if not publisher.has_editors {
           <span class="muted">"(no editors yet)"</span>
         }
       </button>
