@@ -1,6 +1,7 @@
 // A publisher's desk: the verses that are on offer to them now, and their three decisions. Nothing
 // here tells them about anyone else's turn.
 import calls { CallError, Seen }
+import time
 import server/backend { Now, Tx, User }
 import ../share/occasion { Occasion }
 import ./access { HeldVerse }
@@ -23,7 +24,18 @@ pub data Offer {
 }
 
 // A colleague's extension is no reason to refuse a purchase, so the deadline isn't in the Offer.
-pub data OnDesk { offer: Offer, writer: Text, ends: Moment, is_extended: Bool }
+// `show_for` is how long a page may go on showing the verse, if it hears nothing newer.
+pub data OnDesk {
+  offer: Offer,
+  writer: Text,
+  ends: Moment,
+  is_extended: Bool,
+  show_for: time.Milliseconds,
+}
+
+// A colleague can pass at any time, so a page that has lost touch can't wait for the deadline. This
+// has to be well over a minute, which is how often `Desk.now` renews the desk of one that hasn't.
+const longest_unconfirmed = 2m
 
 // The offer that ends soonest comes first.
 pub data Desk { offers: List<OnDesk>, now: Moment }
@@ -58,11 +70,17 @@ export query offers(user: User, db: State, now: Now) -> Desk {
     every item in result.offers { is_true_to_verse(item, db, user, now) }
   }
 
+  // No page is told to show a verse past its deadline.
+  claim if succeeds {
+    every item in result.offers { 0s < item.show_for <= item.ends - now }
+  }
+
   on_desk = access.held_verses(db, user, now).map(held => OnDesk {
     offer: Offer(held),
     writer: account.name_of(db, held.verse.writer_id),
     ends: held.turn.ends,
     is_extended: held.turn.is_extended,
+    show_for: min(held.turn.ends - now, longest_unconfirmed),
   })
 
   Desk { offers: on_desk.sorted_by(it => it.ends), now: tracking.page_time(now) }

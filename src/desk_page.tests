@@ -1,11 +1,12 @@
 // An editor's desk, through the page.
 import test_tabs { css }
-import server/scenarios { becomes_true, wait }
+import server/scenarios { becomes_true, day, move_clock, wait }
+import ./desk { first_offer }
 import ./journey { Terms, turn_has_ended }
 import ./line_up { turns_shown }
 import ./main { play }
 import ./people { invited }
-import ./studio { details, house, sent_out, skip_days }
+import ./studio { details, house, priced, sent_out, skip_days }
 import ./tracking
 import ./verses { Details }
 
@@ -78,11 +79,19 @@ test "Buy on an old screen is refused, and the editor is told why" with scenario
   play(() => {
     ((ann, _), alder, birch) = (invited("ann"), house("Alder"), house("Birch"))
     id = sent_out(ann, details("Candles"), [alder.id, birch.id])
+    move_clock(day * 10 - 10s)
     tab = alder.editor.open_tab("/")
     tab.click("Buy for $150.00")
     tab.set_network(:offline)
-    skip_days(10)
+
+    // Either a colleague has passed, or the deadline comes while the purchase is on its way.
+    has_passed = each(true, false)
+    if has_passed {
+      alder.editor.send(Server.desk.pass(first_offer(alder.editor), ""))
+    }
+
     tab.click("Buy it")
+    if not has_passed { wait(15s) }
     tab.set_network(:ok)
     expect becomes_true(20s, () => tab.has_text(css("body"), turn_has_ended))
     expect becomes_true(20s, () => tab.count(css(".offer")) == 0)
@@ -114,5 +123,115 @@ test "a purchase whose reply is lost is still reported as made" with scenarios, 
     tab.click("Buy it")
     expect becomes_true(20s, () => tab.screen().contains("“Candles” is yours"))
     expect ann.send(Server.tracking.one(id)).status is :sold
+  })
+}
+
+// ## A desk that has lost touch with the server
+
+const out_of_touch = "Checking what's still on offer"
+
+test "an offline desk drops a verse at its deadline, and not before" with scenarios, test_tabs {
+  play(() => {
+    ((ann, _), alder, birch) = (invited("ann"), house("Alder"), house("Birch"))
+    _ = sent_out(ann, details("Candles"), [alder.id, birch.id])
+    _ = sent_out(ann, priced("Cake", 5.00, days: 11), [alder.id])
+    move_clock(day * 10 - 40s)
+    tab = alder.editor.open_tab("/")
+    tab.set_network(:offline)
+    tab.click(
+      css(".offer:first-child button", text: each("Buy for $150.00", "Pass", "Extend 3 days"))
+    )
+    wait(37s)
+    expect tab.texts(css(".offer blockquote")) == ["The words of Candles", "The words of Cake"]
+    wait(3s)
+    expect first_offer(birch.editor).value.title == "Candles"
+    expect tab.texts(css(".offer blockquote")) == ["The words of Cake"]
+    expect tab.count(css("dialog")) == 0 and not tab.screen().contains("Candles")
+  })
+}
+
+test "an offline desk soon hides its verses, since a colleague may have passed"
+    with scenarios, test_tabs {
+  play(() => {
+    ((ann, _), alder, birch) = (invited("ann"), house("Alder"), house("Birch"))
+    _ = sent_out(ann, details("Candles"), [alder.id, birch.id])
+    _ = sent_out(ann, details("Cake"), [alder.id])
+    tab = alder.editor.open_tab("/")
+    tab.set_network(:offline)
+    alder.editor.send(Server.desk.pass(first_offer(alder.editor), ""))
+    move_clock(each(0h, -1h))
+    wait(2m)
+    expect tab.is_visible(out_of_touch) and not tab.screen().contains("The words of")
+    expect not tab.is_visible("Nothing to read just now")
+
+    // Coming back to the screen doesn't start the count again.
+    tab.click("Purchases")
+    wait(1m)
+    tab.back()
+    expect not tab.screen().contains("The words of")
+
+    tab.set_network(:ok)
+    tab.visit("/")
+    expect becomes_true(1m, () => tab.texts(css(".offer h2")) == ["Cake"])
+  })
+}
+
+test "a desk comes back by itself when the network does" with scenarios, test_tabs {
+  play(() => {
+    ((ann, _), alder) = (invited("ann"), house("Alder"))
+    _ = sent_out(ann, details("Candles"), [alder.id])
+    tab = alder.editor.open_tab("/")
+    tab.set_network(:offline)
+    wait(1h)
+    expect tab.count(css(".offer")) == 0
+    tab.set_network(:ok)
+    expect becomes_true(1m, () => tab.count(css(".offer")) == 1)
+    expect not tab.is_visible(out_of_touch)
+  })
+}
+
+test "a desk that's online shows a verse without a break, to the end of the turn"
+    with scenarios, test_tabs {
+  play(() => {
+    ((ann, _), alder) = (invited("ann"), house("Alder"))
+    _ = sent_out(ann, details("Candles"), [alder.id])
+    move_clock(day * 10 - 6m)
+    tab = alder.editor.open_tab("/")
+
+    // The question would be withdrawn if the verse were hidden even for a moment.
+    tab.click("Buy for $150.00")
+    wait(6m - 3s)
+    tab.click("Buy it")
+    expect tab.screen().contains("“Candles” is yours")
+  })
+}
+
+test "a half-written note outlasts a spell in a background tab" with scenarios, test_tabs {
+  play(() => {
+    ((ann, _), alder) = (invited("ann"), house("Alder"))
+    id = sent_out(ann, details("Candles"), [alder.id])
+    tab = alder.editor.open_tab("/")
+    tab.click("Pass")
+    tab.type("A note for the writer, if you like", "Too sweet")
+    tab.hide()
+    wait(10m)
+    tab.show()
+    expect becomes_true(3s, () => tab.is_visible("Pass on it"))
+    tab.click("Pass on it")
+    expect ann.send(Server.tracking.one(id)).stops[0].note == "Too sweet"
+  })
+}
+
+// Moving the date lets no time pass on the monotonic clock, which is how a sleep can look.
+test "a device that wakes up offline doesn't show a verse whose turn has ended"
+    with scenarios, test_tabs {
+  play(() => {
+    ((ann, _), alder, birch) = (invited("ann"), house("Alder"), house("Birch"))
+    _ = sent_out(ann, details("Candles"), [alder.id, birch.id])
+    tab = alder.editor.open_tab("/")
+    tab.set_network(:offline)
+    move_clock(day * 10 + 1h)
+    wait(1s)
+    expect tab.is_visible(out_of_touch) and not tab.screen().contains("Candles")
   })
 }

@@ -9,8 +9,26 @@ import ./parts { Empty, TurnMeter }
 import ./verse_card { VerseCard }
 import ./wording
 
+const tick = 1s
+
 pub view DeskView(publisher: Str) {
   live shown = Server.desk.offers()
+
+  // How old the server's last answer will be at the next tick, so that no verse is dropped late.
+  var age = tick
+
+  // The monotonic clock may stop while a device sleeps, and the other can be set back.
+  task count_age {
+    restart on @shown
+
+    (heard, heard_at) = (Clock.monotonic(), Clock.now())
+    loop {
+      @age = max(Clock.monotonic() - heard, Clock.now() - heard_at) + tick
+      await sleep(tick)
+    }
+  }
+
+  fn is_current(item: OnDesk) -> Bool { @age <= item.show_for }
 
   <title>"On offer"</title>
   <header>
@@ -24,43 +42,65 @@ pub view DeskView(publisher: Str) {
       <Empty icon={icons.inbox} title="Nothing to read just now">
         <p>"When it's your turn with a verse, it will be here, and we'll email you."</p>
       </Empty>
+    } else if not on_desk.offers.any(item => is_current(item)) {
+      <Empty icon={icons.refresh_cw} title="Checking what's still on offer">
+        <p>"A turn may have ended, so offers are hidden until this page can reach the studio."</p>
+      </Empty>
     }
     <div class="offers">
-      for item in on_desk.offers key item.offer.id { <OfferCard item={item} now={on_desk.now}/> }
+      for item in on_desk.offers key item.offer.id {
+        <OfferCard item={item} now={on_desk.now} is_current={is_current(item)}/>
+      }
     </div>
   }
 }
 
-view OfferCard(item: OnDesk, now: Moment) {
+// An offer that isn't known to be current draws nothing, but keeps a half-written note. That
+// happens in a background tab too, which doesn't ask the server.
+view OfferCard(item: OnDesk, now: Moment, is_current: Bool) {
   live offer = item.offer
   live decision = calls.deciding_on(@offer)
   var is_passing = false
+  var note = ""
+
+  task withdraw_questions {
+    run while not is_current
+
+    ask_to_buy.stop()
+    ask_to_extend.stop()
+  }
+
+  action ask_to_buy() {
+    skip if running
+
+    question: Text = "Buy “{@offer.title}” for {wording.dollars(@offer.price)}?"
+    if await dialog.confirm(question, "A purchase can't be undone.", accept: "Buy it") { buy() }
+  }
 
   action buy() {
     skip if running
 
     title = copy @offer.title
-    question: Text = "Buy “{title}” for {wording.dollars(@offer.price)}?"
-    if await dialog.confirm(question, "A purchase can't be undone.", accept: "Buy it") {
-      await Server.desk.buy(@decision.seen)
-      toasts.show("“{title}” is yours. It's with your purchases.", kind: :success)
-    }
+    await Server.desk.buy(@decision.seen)
+    toasts.show("“{title}” is yours. It's with your purchases.", kind: :success)
+  }
+
+  action ask_to_extend() {
+    skip if running
+
+    until = wording.deadline(item.ends + 24h * @offer.extra_days)
+    question: Text = "Extend your turn with “{@offer.title}”?"
+    detail: Text = "You'll have until {until}. A turn can be extended only once."
+    if await dialog.confirm(question, detail, accept: "Extend it") { extend() }
   }
 
   action extend() {
     skip if running
 
-    until = wording.deadline(item.ends + 24h * @offer.extra_days)
-    detail: Text = "You'll have until {until}. A turn can be extended only once."
-    if await dialog.confirm(
-      "Extend your turn with “{@offer.title}”?",
-      detail,
-      accept: "Extend it",
-    ) {
-      await Server.desk.extend(@decision.seen)
-    }
+    await Server.desk.extend(@decision.seen)
   }
 
+  if not is_current { return }
   <article class="offer" aria-label={@offer.title}>
     <VerseCard
       title={@offer.title}
@@ -76,10 +116,12 @@ view OfferCard(item: OnDesk, now: Moment) {
       </p>
     </div>
     <div class="row decisions">
-      <button class="primary" on.click={buy()}>"Buy for {wording.dollars(@offer.price)}"</button>
+      <button class="primary" on.click={ask_to_buy()}>
+        "Buy for {wording.dollars(@offer.price)}"
+      </button>
       <button on.click={@is_passing = true}>"Pass"</button>
       if not item.is_extended {
-        <button class="ghost end" on.click={extend()}>
+        <button class="ghost end" on.click={ask_to_extend()}>
           <Icon name={icons.calendar_plus}/>
           "Extend {wording.days(@offer.extra_days)}"
         </button>
@@ -88,6 +130,7 @@ view OfferCard(item: OnDesk, now: Moment) {
     if @is_passing {
       <PassDialog
         title={@offer.title}
+        draft={edit @note}
         on.pass={
           await Server.desk.pass(@decision.seen, value)
           toasts.show("You've passed, and the verse has left your desk.")
@@ -98,7 +141,7 @@ view OfferCard(item: OnDesk, now: Moment) {
   </article>
 }
 
-view PassDialog(title: Str, on.pass: Note, on.close) {
+view PassDialog(title: Str, edit draft: Text, on.pass: Note, on.close) {
   fn pass(note: Note) { await on.pass(note) }
 
   <dialog.Dialog aria-label="Pass" on.close={on.close()}>
@@ -108,7 +151,9 @@ view PassDialog(title: Str, on.pass: Note, on.close) {
         <p>"Your turn ends at once, and you won't be able to see the verse or buy it."</p>
       </hgroup>
       <div>
-        <label>"A note for the writer, if you like" <textarea name="note"></textarea></label>
+        <label>
+          "A note for the writer, if you like" <textarea name="note" value={edit @draft}></textarea>
+        </label>
       </div>
       <footer>
         <button type="button" on.click={on.close()}>"Keep it for now"</button>
