@@ -12,23 +12,30 @@ Anyone can also join by themselves, and then sees nothing until an admin gives t
 ## What's proved
 `stet prove` shows these for every input. They take the server's clock and Stet's store on trust, and say nothing of a call that panics.
 
-- **One publisher at a time.** One function gives out a saved verse's words. It gives them to the verse's writer, to admins, and to the editors of the one publisher whose turn it is or who bought it. That each query passes it the real caller and time, and that the words aren't copied elsewhere, is only tested.
-- **No late purchase.** No mutation or job can sell a verse except to the publisher whose turn it is, by one of its editors, before its deadline. A sold verse is never changed or deleted.
+- **One publisher at a time.** One function gives out a saved verse's words. It gives them to the verse's writer, to admins, and to the editors of the one publisher whose turn it is or who bought it. That no other route hands a publisher a copy of them is only tested.
+- **An editor is sent just their own verses.** The desk has each verse whose turn is their publisher's, once, with its words, price and deadline, and no other. The purchases have each that it bought, once, with its words, price and date, and no other. The names on them and their order are only tested.
+- **No early or late purchase.** No mutation or job can sell a verse except to the publisher whose turn it is, by one of its editors, before its deadline. No sale or pass is dated before its turn began, even if the clock is set back. A sold verse is never changed or deleted.
+- **A decision that's made in turn is taken.** Buying, passing and extending succeed just when the editor's screen has the offer as it stands, apart from a second extension, and they change no other verse. An editor who may not read the verse gets one refusal from all three, whatever has become of it.
 - **A pass starts the next full turn at once.** Only its publisher can cut a turn short or extend it, and they can extend it once.
-- **Turns follow from the dates.** However long nobody looks, whole turns are counted from the last deadline, in the line-up's order. If nobody acts, a verse comes back at just the time that was forecast for it.
-- **Only its writer changes a verse's words, terms or line-up,** and the words and terms don't change while a publisher has it. Past turns are never rewritten.
+- **Turns follow from the dates.** However long nobody looks, whole turns are counted from the last deadline, in the line-up's order. If nobody acts, a verse comes back at just the time that was forecast for it. The latest date, with extensions, is only tested.
+- **The record is true.** It gains each turn that runs out or is passed on, with its publisher, its dates, whether it was extended and how it ended. It gains nothing else, and is never rewritten.
+- **Only its writer changes a verse's words, terms or line-up,** and the words and terms don't change while a publisher has it.
+- **A publisher is in a line-up at most once,** counting the one who has the verse. Adding puts them last, dropping takes out just them, and moving puts them where they were asked for, while the rest keep their order. That the writer's mutations call the right one of those functions is only tested.
+- **A writer's list has all their verses and nobody else's,** and an admin's has everyone's. What each row says is only tested.
+- **Only admins change publishers, or say who speaks for one,** and no publisher is removed.
 
-The functions that buy, pass and extend are also proved to accept every decision that's made in turn, apart from a second extension. That the mutations around them do is only tested.
+The rules about changes say nothing of what an earlier release saved, such as a sale that it dated before its turn. But a new release won't start on a line-up that has a publisher twice.
 
 ## What's only tested
 `stet test --thorough --scripts` covers the rest:
-- All of the page, including each figure and date that it shows.
-- That a publisher learns nothing of a line-up, or of a verse after their turn.
-- Old screens, colleagues who decide at once, lost replies, crashes, and a clock that's set back after a turn has run out.
-- Mail, accounts, and the refusal to send out the same words twice.
-- That only admins change publishers, or say who speaks for one. This is also checked on every change.
+- All of the page, including each figure and date that it shows, and that an offline desk hides its verses.
+- That no other route, and no detail of the desk, tells a publisher about a line-up, or about a verse after their turn.
+- Colleagues who decide at once, lost replies, crashes, and that a turn which has run out stays over if the clock is set back.
+- Which publishers have no editor who can sign in.
+- Mail, accounts, paused publishers, and the refusal to send out the same words twice.
+- That only an admin sets someone else's name. This is also checked on every change.
 
-The server can't take back what an editor has already read. A verse leaves an open screen within seconds of its deadline, but stays on one that's offline, where it can no longer be bought.
+The server can't take back what an editor has already read. An open desk drops a verse at its deadline, even offline, and later only by as long as the server's last answer took to arrive. After a colleague's pass, it drops it within seconds, or two minutes if it's offline.
 
 ## Finding your way
 - src/journey.stet and src/decisions.stet work out the turns. Start there.
