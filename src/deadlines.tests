@@ -1,6 +1,8 @@
+import calls { Seen }
 import server/scenarios { day, move_clock }
 import ./desk { first_offer }
 import ./journey { turn_has_ended }
+import ./line_up
 import ./main { play }
 import ./people { invited }
 import ./studio { details, house, sent_out, skip_days }
@@ -34,5 +36,27 @@ test "no decision is dated before its turn if the server's clock is set back" wi
     dates = ann.send(Server.tracking.one(id)).stops.map(stop => (stop.starts, stop.ends))
     expect dates[0].1 == began and dates[1] == (began, began)
     expect is_buying or dates[2] == (began, began + day * 10)
+  })
+}
+
+test "a verse that's sent out again while the clock is behind gets a full turn after its last"
+    with scenarios {
+  play(() => {
+    ((ann, _), alder, birch) = (invited("ann"), house("Alder"), house("Birch"))
+    id = sent_out(ann, details("Candles"), [alder.id])
+    skip_days(10)
+    skip_days(-4)
+    ann.send(Server.line_up.add(id, birch.id))
+    before = ann.send(Server.tracking.one(id))
+    ann.send(Server.line_up.send_out(Seen.of(before.plan)))
+
+    came_back = before.stops[0].ends
+    for stop in [copy before.stops[1], ann.send(Server.tracking.one(id)).stops[1]] {
+      expect (stop.starts, stop.ends) == (came_back, came_back + day * 10)
+    }
+
+    // The clock is put right, and Birch is then in the last day of their ten.
+    skip_days(4 + 9)
+    birch.editor.send(Server.desk.buy(first_offer(birch.editor)))
   })
 }
