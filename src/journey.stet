@@ -48,6 +48,24 @@ pub fn Terms.extension(self) -> Duration {
   24h * @extra_days
 }
 
+// Whether each turn, over or not, starts no sooner than the one before it ended.
+pub spec fn Journey.is_in_order(self) -> Bool {
+  is_record_in_order = every i, record in @past {
+    record.turn.starts <= record.turn.ends
+      and if i > 0 { @past[i - 1].turn.ends <= record.turn.starts }
+  }
+
+  is_record_in_order and match @stage {
+    :with_writer => true
+    :offered(turn) => follows(@past, turn)
+    :sold(sale) => follows(@past, sale.turn)
+  }
+}
+
+spec fn follows(past: [PastTurn], turn: Turn) -> Bool {
+  turn.starts <= turn.ends and if past.last() is some(last) { last.turn.ends <= turn.starts }
+}
+
 // ## Where a verse is
 
 // The journey once every turn that has run out by `now` has been handed on.
@@ -80,6 +98,7 @@ pub fn Journey.as_of(self, now: ChangeTime) -> Journey {
   claim (result.stage is :sold(_)) == (@stage is :sold(_))
   claim result.terms == @terms
   claim result.past.starts_with(@past)
+  claim if @is_in_order() { result.is_in_order() }
   claim terminates
 
   var journey = copy self
@@ -94,6 +113,8 @@ pub fn Journey.as_of(self, now: ChangeTime) -> Journey {
           }
         }
     }
+
+    invariant if @is_in_order() { journey.is_in_order() }
 
     journey.hand_on(PastTurn { turn, ending: :ran_out })
   }

@@ -183,6 +183,13 @@ pub State is saved_state.Stored {
       ),
     )
     proved require kept_record
+
+    // This isn't among the invariants, since an earlier release may have saved turns that overlap.
+    kept_apart = tx.keeps_rule(
+      "no two turns with a verse overlap",
+      stays_true(before, after, journey => verse_rules.turns_are_in_order(journey)),
+    )
+    proved require kept_apart
   }
 
   // These run after every change too, and a new release first tries them on all the saved rows.

@@ -129,6 +129,23 @@ test "a pass is recorded just as it happened, and no turn is made up" {
   expect broken_by("al", 2, last_look, Verse { ..sample(), journey: passed }) == rule
 }
 
+test "turns that overlap are refused, unless an earlier release saved them" {
+  first = PastTurn { turn: turn("dogwood", -10, 0), ending: :ran_out }
+  expect turns_are_in_order(Journey { ..with_alder(), past: [first] })
+
+  past = each<List<PastTurn>>(
+    [PastTurn { ..first, turn: turn("dogwood", -10, 1) }],
+    [PastTurn { ..first, turn: turn("dogwood", 0, -1) }],
+    [first, first],
+  )
+  misdated = Verse { ..sample(), journey: Journey { ..with_alder(), past } }
+  expect not turns_are_in_order(misdated.journey)
+
+  var sold = copy misdated
+  sold.journey.buy("alder", "al", day(2))
+  expect not turns_are_in_order(sold.journey) and broken_by("al", 2, misdated, sold) == ""
+}
+
 test "no change puts a publisher in a line-up twice, even the one who has the verse" {
   expect broken_by_edit("ann", 2, journey => journey.waiting.push(each("alder", "birch", "cedar")))
     == "a publisher is in a line-up at most once"
