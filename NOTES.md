@@ -8,7 +8,7 @@ The brief is silent on these. Each says what the app does today.
 - **Is a publisher one person?** No. It's a company, and any of its editors decides for it.
 - **May a writer take a verse back during a turn?** No, since the publisher was promised those days. The writer can empty the rest of the line-up, and the verse comes back when the turn ends.
 - **May a publisher have a second look?** Yes, if the writer lines them up again. That's a new turn, with an extension of its own.
-- **What if the server's clock is set back to before a turn began?** The turn has still begun, since the last one is over for good. So its publisher can decide, and a purchase or a pass is dated at the start of their turn. Refusing would shut everyone out until the clock caught up.
+- **What if the server's clock is set back to before a turn began?** The turn has still begun, since the last one is over for good. So its publisher can decide, and a purchase or a pass is dated at the start of their turn. A verse that's sent out again meanwhile starts its turn when the last one ended, so that publisher has it for longer, by as much as the clock is behind. Refusing would shut everyone out until the clock caught up.
 
 ## Rules that must always hold
 
@@ -21,7 +21,7 @@ The brief is silent on these. Each says what the app does today.
 6. Nobody but its publisher can cut a turn short or make it longer.
 7. A verse's words and terms don't change while a publisher has it.
 8. A verse is sold once, at its asking price. After that it's never changed or deleted.
-9. The record of a verse's past turns has each one just as it was, and is never rewritten.
+9. The record of a verse's past turns has each one just as it was, and is never rewritten. No two turns overlap.
 
 ### Who may see and do what
 | Who | Sees | Does |

@@ -91,8 +91,8 @@ pub fn Journey.send_out(edit self, now: ChangeTime) {
 
   // However long a verse has been back, none of that time counts against the next publisher.
   claim if succeeds {
-    @turn_at(now)
-      == Turn { publisher_id: was.waiting[0], starts: now, ends: now + 24h * @terms.days }
+    starts = max(now, was.past.last()?.turn.ends else now)
+    @turn_at(now) == Turn { publisher_id: was.waiting[0], starts, ends: starts + 24h * @terms.days }
   }
 
   @catch_up_while_unsold(now)
@@ -101,7 +101,8 @@ pub fn Journey.send_out(edit self, now: ChangeTime) {
   }
 
   if @waiting.is_empty() { fail calls.invalid("Line up at least one publisher first.") }
-  @start_next_turn(now)
+  starts: ChangeTime = @next_start(now)  // A clock has reached it, so a whole turn fits after it.
+  @start_next_turn(starts)
 }
 
 pub fn Journey.line_up(edit self, publisher_id: Str, now: ChangeTime) {

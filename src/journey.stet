@@ -182,16 +182,24 @@ fn Journey.start_next_turn(edit self, starts: Moment) {
 
 // ## What's still to come
 
+// When the next turn starts, if the running one is used in full or the verse is sent out at `now`.
+// A clock that has been set back may be behind the end of the last turn, which is over all the
+// same.
+fn Journey.next_start(self, now: Moment) -> Moment {
+  if @stage is :offered(turn) { turn.ends } else { max(now, @past.last()?.turn.ends else now) }
+}
+
 // The turns of those who are waiting, if everyone uses all of their days and nobody extends. For a
 // verse that's with its writer, they're the turns that sending it out at `now` would give.
 pub fn Journey.forecast(self, now: ChangeTime) -> List<Turn> {
   spec is_at = @as_of(now)
-  spec first_starts = if is_at.stage is :offered(turn) { turn.ends } else { now }
+  spec came_back = is_at.past.last()?.turn.ends else now
+  spec first_starts = if is_at.stage is :offered(turn) { turn.ends } else { max(now, came_back) }
   claim result.size == is_at.waiting.size
     and are_whole_turns(result, first_starts, is_at.waiting, @terms)
 
   current = @as_of(now)
-  var turns = List<Turn>(), starts = if current.stage is :offered(turn) { turn.ends } else { now }
+  var turns = List<Turn>(), starts = current.next_start(now)
   for place, publisher_id in current.waiting {
     invariant turns.size == place and starts == (turns.last()?.ends else first_starts)
     invariant are_whole_turns(turns, first_starts, current.waiting, @terms)

@@ -60,7 +60,8 @@ pub fn turns_are_full(before: Verse, after: Verse, actor: Actor) -> Bool {
 
 fn is_next_turn(was: Journey, turn: Turn, now: Moment) -> Bool {
   publisher_id = was.waiting.first() else return false
-  starts = if was.stage is :offered(passed) { max(now, passed.starts) } else { now }
+  came_back = was.past.last()?.turn.ends else now
+  starts = max(now, if was.stage is :offered(passed) { passed.starts } else { came_back })
   turn == Turn { publisher_id, starts, ends: starts + 24h * was.terms.days }
 }
 
