@@ -1,6 +1,6 @@
 import calls { Edit }
 import tasks
-import server/scenarios { TestClient, anonymous, day, kill, start, wait }
+import server/scenarios { TestClient, anonymous, day, kill, move_clock, start, wait }
 import ./account { joined, signed_in }
 import ./journey { turn_has_ended }
 import ./line_up
@@ -62,6 +62,25 @@ test "a screen from an earlier turn can't buy in a later one" with scenarios {
     ann.send(Server.line_up.add(id, alder.id))
     ann.send(Server.line_up.send_out(Seen.of(ann.send(Server.tracking.one(id)).plan)))
     expect alder.editor.send(Server.desk.buy(seen)) fails e and e.message.contains("has ended")
+    alder.editor.send(Server.desk.buy(first_offer(alder.editor)))
+  })
+}
+
+test "an old screen can't decide a later turn that starts at the same moment" with scenarios {
+  play(() => {
+    ((ann, _), alder, birch) = (invited("ann"), house("Alder"), house("Birch"))
+    id = sent_out(ann, details("Candles"), [alder.id, birch.id])
+    seen = first_offer(alder.editor)
+    move_clock(-1h)
+    alder.editor.send(Server.desk.pass(seen, ""))
+    ann.send(Server.line_up.add(id, alder.id))
+    birch.editor.send(Server.desk.pass(first_offer(birch.editor), ""))
+    expect first_offer(alder.editor).value.starts == seen.value.starts
+
+    for call in [Server.desk.buy(seen), Server.desk.pass(seen, ""), Server.desk.extend(seen)] {
+      expect alder.editor.send(call) fails e and e.message.contains("has ended")
+    }
+
     alder.editor.send(Server.desk.buy(first_offer(alder.editor)))
   })
 }

@@ -1,4 +1,5 @@
 // An editor's desk, through the page.
+import calls { Seen }
 import test_tabs { css }
 import server/scenarios { becomes_true, day, move_clock, wait }
 import ./desk { first_offer }
@@ -110,6 +111,28 @@ test "a question that's left open goes with the verse when the turn ends"
     skip_days(10)
     expect tab.count(css("dialog, .offer")) == 0
     expect not tab.screen().contains("The words of Candles")
+  })
+}
+
+test "a question that's left open in a background tab isn't asked about a later turn"
+    with scenarios, test_tabs {
+  play(() => {
+    ((ann, _), alder) = (invited("ann"), house("Alder"))
+    id = sent_out(ann, details("Candles"), [alder.id])
+    tab = alder.editor.open_tab("/")
+    tab.click(each("Pass", "Buy for $150.00", "Extend 3 days"))
+    tab.hide()
+    skip_days(10)
+    ann.send(Server.line_up.add(id, alder.id))
+    ann.send(Server.line_up.send_out(Seen.of(ann.send(Server.tracking.one(id)).plan)))
+    tab.show()
+    expect becomes_true(3s, () => tab.count(css(".offer")) == 1)
+    expect tab.count(css("dialog")) == 0
+
+    wait(1s)
+    tab.click("Buy for $150.00")
+    tab.click("Buy it")
+    expect ann.send(Server.tracking.one(id)).status is :sold
   })
 }
 
