@@ -53,6 +53,18 @@ fn Offer.new(held: HeldVerse) -> Offer {
   }
 }
 
+// No offer is like one from a turn of the same publisher's that has ended, whatever the clock did.
+// So neither the server nor a page can take an old screen for a new one.
+pub proof fn turns_are_told_apart(earlier: HeldVerse, later: HeldVerse) {
+  spec (was, past) = (earlier.verse.journey.past, later.verse.journey.past)
+  spec has_ended =
+    past.starts_with(was) and past.get(was.size)?.turn.publisher_id == earlier.turn.publisher_id
+
+  claim if has_ended and later.turn.publisher_id == earlier.turn.publisher_id {
+    Offer(later) != Offer(earlier)
+  }
+}
+
 export query offers(user: User, db: State, now: Now) -> Desk {
   claim succeeds == (access.standing(db, user) is :editor(_))
 
