@@ -15,7 +15,7 @@ Anyone can also join by themselves, and then sees nothing until an admin gives t
 - **One publisher at a time.** One function gives out a saved verse's words. It gives them to the verse's writer, to admins, and to the editors of the one publisher whose turn it is or who bought it. That no other route hands a publisher a copy of them is only tested.
 - **An editor is sent just their own verses.** The desk has each verse whose turn is their publisher's, once, with its words, price and deadline, and no other. The purchases have each that it bought, once, with its words, price and date, and no other. The names on them and their order are only tested.
 - **No early or late purchase.** No mutation or job can sell a verse except to the publisher whose turn it is, by one of its editors, before its deadline. No sale or pass is dated before its turn began, even if the clock is set back. A sold verse is never changed or deleted.
-- **A decision that's made in turn is taken.** Buying, passing and extending succeed just when the editor's screen has the offer as it stands, apart from a second extension, and they change no other verse. An editor who may not read the verse gets one refusal from all three, whatever has become of it.
+- **A decision that's made in turn is taken.** Buying, passing and extending succeed just when the editor's screen has the offer as it stands, apart from a second extension, and they change no other verse. An editor who may not read the verse gets one refusal from all three, whatever has become of it. A screen from one of a publisher's turns can't decide a later one.
 - **A pass starts the next full turn at once.** Only its publisher can cut a turn short or extend it, and they can extend it once.
 - **Turns follow from the dates.** However long nobody looks, whole turns are counted from the last deadline, in the line-up's order. If nobody acts, a verse comes back at just the time that was forecast for it. The latest date, with extensions, is only tested.
 - **The record is true.** It gains each turn that runs out or is passed on, with its publisher, its dates, whether it was extended and how it ended. It gains nothing else, and is never rewritten. No turn starts before the last one ended, even if the clock is set back.

@@ -11,10 +11,11 @@ import ./news
 import ./state { State, Words }
 import ./tracking
 
-// What an editor decides on. `starts` tells one turn from another, so a screen that's left from an
-// earlier turn can't decide this one.
+// What an editor decides on. `earlier_looks` tells one turn from another, so a screen that's left
+// from an earlier turn can't decide this one. It counts just their own publisher's turns.
 pub data Offer {
   key id: Text,
+  earlier_looks: Int,
   starts: Moment,
   title: Text,
   occasion: Occasion,
@@ -44,6 +45,9 @@ fn Offer.new(held: HeldVerse) -> Offer {
   (Words { title, occasion, text }, terms) = (held.verse.words, held.verse.journey.terms)
   Offer {
     id: held.verse.id,
+    earlier_looks: held.verse.journey.past.count(
+      it => it.turn.publisher_id == held.turn.publisher_id
+    ),
     starts: held.turn.starts,
     title,
     occasion,
@@ -106,10 +110,12 @@ spec fn is_true_to_verse(item: OnDesk, db: State, user: User, now: Now) -> Bool 
 
 // The turn that the user's publisher has at `now`, if this is just what they're offered in it.
 spec fn turn_offered(offer: Offer, db: State, user: User, now: Now) -> Turn? {
-  Offer { id, starts, title, occasion, text, price, extra_days } = offer
+  Offer { id, earlier_looks, starts, title, occasion, text, price, extra_days } = offer
   journey = (try db.verses.row(id)).journey
   (turn, words) = (try journey.turn_at(now), (try access.open(db, user, now, id)).words)
   is_offered = access.standing(db, user) == :editor(turn.publisher_id)
+    and earlier_looks
+      == journey.as_of(now).past.count(it => it.turn.publisher_id == turn.publisher_id)
     and starts == turn.starts
     and (title, occasion, text) == (words.title, words.occasion, words.text)
     and (price, extra_days) == (journey.terms.price, journey.terms.extra_days)

@@ -48,7 +48,8 @@ pub view DeskView(publisher: Str) {
       </Empty>
     }
     <div class="offers">
-      for item in on_desk.offers key item.offer.id {
+      // Each turn gets a card of its own, so no open question carries over to a second look.
+      for item in on_desk.offers key (item.offer.id, item.offer.earlier_looks) {
         <OfferCard item={item} now={on_desk.now} is_current={is_current(item)}/>
       }
     </div>
