@@ -45,7 +45,8 @@ test "the same words can't be out under two titles" with scenarios {
   play(() => {
     ((ann, _), alder, birch) = (invited("ann"), add_publisher("Alder"), add_publisher("Birch"))
     _ = sent_out(ann, details("Candles"), [alder])
-    twin = drafted(ann, Details { ..details("Cake"), text: " the words\nof CANDLES" }, [birch])
+    text = each(" the words\nof CANDLES", "The words\u{a0}of Candles", "The wordsof Candles")
+    twin = drafted(ann, Details { ..details("Cake"), text }, [birch])
     expect ann.send(Server.line_up.send_out(Seen.of(twin))) fails e
       and e.message == "“Candles” has the same words, and is already out or sold."
     wait(day * 10)
