@@ -54,6 +54,32 @@ test "the same words can't be out under two titles" with scenarios {
   })
 }
 
+type Letter = a | b | c
+
+// Unicode's spaces and line breaks, and those that have no width.
+const spaces = " \t\n\r\u{85}\u{a0}\u{1680}\u{2002}\u{2009}\u{200b}\u{2028}\u{202f}\u{3000}\u{feff}"
+
+// Each letter comes with how it's typed: in which case, and after what space, if any.
+fn typed(letters: [(Letter, Bool, u8?)]) -> Text {
+  all_spaces = spaces.chars.list()
+  var text = ""
+  for (letter, is_capital, space) in letters {
+    if space is some(n) { text.push_char(all_spaces[Int(n) % all_spaces.size]) }
+    text.add(if is_capital { letter.name.upper_ascii() } else { Text(letter.name) })
+  }
+
+  text
+}
+
+test "two verses are twins just when they have the same letters" (
+  one: List<(Letter, Bool, u8?)>,
+  other: List<(Letter, Bool, u8?)>,
+) {
+  expect plain(typed(one)) == plain(one.map(it => it.0.name).join(""))
+  expect (plain(typed(one)) == plain(typed(other)))
+    == (one.map(it => it.0) == other.map(it => it.0))
+}
+
 // ## Through the page
 
 // Each turn's publisher and dates, without the time of day, which depends on how the scene ran.
