@@ -56,5 +56,8 @@ fn check_no_twin_is_out(db: State, user: User, now: Now, verse: OpenVerse) {
   }
 }
 
-// Leaves out case, and how the words are spaced or broken into lines.
-fn plain(text: Str) -> Text { unicode.name_key(text.words().list().join(" ")) }
+// Leaves out case, how the words are spaced or broken into lines, and whatever is invisible.
+fn plain(text: Str) -> Text {
+  pieces = unicode.split_where(text, c => c.is_space() or unicode.is_default_ignorable(c))
+  unicode.name_key(pieces.join(""))
+}
