@@ -1,9 +1,10 @@
-import server/scenarios { Checkpoint, checkpoint, last_as_reply, wait }
+import calls { Edit }
+import server/scenarios { Checkpoint, checkpoint, last_as_reply, set_peer, wait }
 import ./account { signed_in }
 import ./desk { first_offer }
 import ./line_up
 import ./main { play }
-import ./people { invited }
+import ./people { Post, invited }
 import ./studio { details, house, sent_out, skip_days }
 
 // How many mails each of these people has had.
@@ -51,5 +52,40 @@ test "a writer hears when a verse comes back, and an editor who has left hears n
     ann.send(Server.line_up.add(id, alder.id))
     expect counts(since, ["ann", "al", "alder"]) == [1, 0, 1]
     expect last_mail(since, "ann").contains("Its last turn has ended with no sale.")
+  })
+}
+
+// ## Mail to someone whose post has changed
+
+fn editor_at(publisher_id: Str) -> Post { Post { role: :editor, publisher_id } }
+
+fn change_post(user_id: Str, from: Post, to: Post) {
+  _ = signed_in("admin").send(Server.people.set_post(user_id, Edit.of(from, to)))
+}
+
+test "a writer who has left for a publisher isn't told who bought the verse that it passed on"
+    with scenarios {
+  play(() => {
+    ((ann, ann_id), alder, birch) = (invited("ann"), house("Alder"), house("Birch"))
+    _ = sent_out(ann, details("Candles"), [alder.id, birch.id])
+    change_post(ann_id, Post {}, editor_at(alder.id))
+    ann.send(Server.desk.pass(first_offer(ann), ""))
+    since = checkpoint()
+    birch.editor.send(Server.desk.buy(first_offer(birch.editor)))
+    expect counts(since, ["ann"]) == [0]
+  })
+}
+
+test "mail that was held up doesn't tell an editor who has moved about their old desk"
+    with scenarios {
+  play(() => {
+    ((ann, _), alder, birch) = (invited("ann"), house("Alder"), house("Birch"))
+    ((_, al_id), since) = (invited("al", :editor, alder.id), checkpoint())
+    set_peer("smtp", :down)
+    _ = sent_out(ann, details("Candles"), [alder.id, birch.id])
+    change_post(al_id, editor_at(alder.id), editor_at(birch.id))
+    set_peer("smtp", :ok)
+    wait(15m)
+    expect counts(since, ["al", "alder"]) == [0, 1]
   })
 }
