@@ -1,11 +1,12 @@
 import calls { Edit }
-import server/scenarios { Checkpoint, checkpoint, last_as_reply, set_peer, wait }
+import server/scenarios { Checkpoint, TestClient, checkpoint, last_as_reply, set_peer, wait }
 import ./account { signed_in }
 import ./desk { first_offer }
 import ./line_up
 import ./main { play }
 import ./people { Post, invited }
-import ./studio { details, house, sent_out, skip_days }
+import ./studio { details, house, priced, sent_out, skip_days }
+import ./tracking
 
 // How many mails each of these people has had.
 fn counts(since: Checkpoint, names: [Text]) -> List<Int> {
@@ -88,4 +89,57 @@ test "mail that was held up doesn't tell an editor who has moved about their old
     wait(15m)
     expect counts(since, ["al", "alder"]) == [0, 1]
   })
+}
+
+type Move = stays | newcomer | writer | admin | alder | birch | disabled
+type Event = nothing | extension | pass | sale | deadline
+
+// Ann's verse is with Alder, where Al works, and Birch is next. While mail is held up, the two of
+// them move and something becomes of the verse. Their own screens then say what they may be told.
+test "mail tells each person just what their screens would, when it's sent" with scenarios {
+  set_time_limit(2m)
+  (move, event) = (each(Move.all), each(Event.all))
+  play(() => {
+    (alder, birch) = (house("Alder"), house("Birch"))
+    ((ann, ann_id), (al, al_id)) = (invited("ann"), invited("al", :editor, alder.id))
+    since = checkpoint()
+    set_peer("smtp", :down)
+    id = sent_out(ann, priced("Candles", 5.00, days: 1), [alder.id, birch.id])
+    seen = first_offer(alder.editor)
+    match event {
+      :nothing => {}
+      :extension => alder.editor.send(Server.desk.extend(seen))
+      :pass => alder.editor.send(Server.desk.pass(seen, ""))
+      :sale => alder.editor.send(Server.desk.buy(seen))
+      :deadline => skip_days(2)
+    }
+
+    for (user_id, post) in [(ann_id, Post {}), (al_id, editor_at(alder.id))] {
+      match move {
+        :stays => {}
+        :newcomer => change_post(user_id, post, Post { role: :newcomer })
+        :writer => change_post(user_id, post, Post { role: :writer })
+        :admin => change_post(user_id, post, Post { role: :admin })
+        :alder => change_post(user_id, post, editor_at(alder.id))
+        :birch => change_post(user_id, post, editor_at(birch.id))
+        :disabled => signed_in("admin").send(Server.people.set_disabled(user_id, true))
+      }
+    }
+
+    set_peer("smtp", :ok)
+    wait(15m)
+    has_news = event is :sale | :deadline and ann.post_call(Server.tracking.one(id)).status() == 200
+    expect counts(since, ["ann", "al", "alder", "birch"]) == [
+      Int(has_news),
+      offers_to(al, "Alder"),
+      offers_to(alder.editor, "Alder"),
+      offers_to(birch.editor, "Birch"),
+    ]
+  })
+}
+
+// How many verses they can see on that publisher's desk.
+fn offers_to(person: TestClient, publisher: Str) -> Int {
+  shown = person.send(Server.desk.offers()) catch _ { return 0 }
+  if person.send(Server.account.me()).publisher_name == publisher { shown.offers.size } else { 0 }
 }
