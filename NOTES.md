@@ -33,7 +33,7 @@ The brief is silent on these. Each says what the app does today.
 | An admin of the studio | Every verse and sale, and everyone's account | Adds publishers, invites people and gives roles. Writes verses of their own |
 
 10. Only its writer changes a verse's words, terms or line-up. An admin can't.
-11. A publisher is never told who else is in a line-up, who has passed, or what became of a verse after their turn.
+11. A publisher is never told who else is in a line-up, who has passed, or what became of a verse after their turn, on a screen or by mail.
 12. Only an admin decides who the publishers are, and who speaks for each.
 
 ## Other rules that a user would notice
@@ -49,4 +49,5 @@ The brief is silent on these. Each says what the app does today.
 - A turn runs even if its publisher has no editors. Writers are shown which have none, in the list of publishers and beside a line-up. An editor who is disabled, or hasn't accepted their invitation, doesn't count.
 - Disabling a writer, or changing their role, doesn't stop the verses that they've sent out.
 - Every editor at a publisher is mailed when its turn begins, and a writer when their verse sells or comes back. No mail has a verse's words or title.
+- Mail goes only to someone who may see the verse when it's sent. So a writer who has become an editor, or has no role, hears nothing more of their verses. Mail that an outage has held up is dropped if the turn is over, or the editor has moved.
 - Dates are shown in the reader's time zone, and in UTC in mail.

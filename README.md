@@ -32,7 +32,8 @@ The rules about changes say nothing of what an earlier release saved, such as a 
 - That no other route, and no detail of the desk, tells a publisher about a line-up, or about a verse after their turn.
 - Colleagues who decide at once, lost replies, crashes, and that a turn which has run out stays over if the clock is set back.
 - Which publishers have no editor who can sign in.
-- Mail, accounts, paused publishers, and the refusal to send out the same words twice.
+- That each mail goes only to someone who may still see its verse. The two functions that say who may are proved, but not that the sender asks them.
+- The rest of mail, accounts, paused publishers, and the refusal to send out the same words twice.
 - That only an admin sets someone else's name. This is also checked on every change.
 
 The server can't take back what an editor has already read. An open desk drops a verse at its deadline, even offline, and later only by as long as the server's last answer took to arrive. After a colleague's pass, it drops it within seconds, or two minutes if it's offline.

@@ -2,6 +2,7 @@
 // test the user themselves.
 import calls
 import server/backend { Now, User }
+import server/members { Member }
 import server/private_rows { Private }
 import ./journey { Journey, Turn, turn_has_ended }
 import ./roles { Role }
@@ -18,10 +19,14 @@ pub fn standing(db: State, user: User) -> Standing {
     user.role == Role.editor.rank() and db.editors.row(user.id) == id
   }
 
-  match roles.with_rank(user.role) {
+  standing_of(db, user.id, user.role)
+}
+
+fn standing_of(db: State, user_id: Str, rank: Int) -> Standing {
+  match roles.with_rank(rank) {
     :newcomer => :newcomer
     :writer => :writer
-    :editor => if db.editors.get(user.id) is some(id) { :editor(id) } else { :newcomer }
+    :editor => if db.editors.get(user_id) is some(id) { :editor(id) } else { :newcomer }
     :admin => :admin
   }
 }
@@ -186,4 +191,35 @@ pub fn bought_verses(db: State, user: User, now: Now) -> List<OpenVerse> {
 
   bought = db.verses.all_with_key(it => it.buyer, publisher_of(db, user))
   bought.keys().filter_map(id => open(db, user, now, id))
+}
+
+// ## Mail
+// A letter can wait for days, so ask these as it's sent.
+
+// Whether someone may be told what has become of a verse.
+pub fn may_mail_writer(db: State, member: Member, id: Str) -> Bool {
+  claim result
+    == (not member.disabled
+      and (member.role == Role.writer.rank() or member.role == Role.admin.rank())
+      and db.verses.row(id)?.writer_id == member.id)
+
+  not member.disabled
+    and standing_of(db, member.id, member.role) is :writer | :admin
+    and db.verses.get(id)?.writer_id == member.id
+}
+
+// The turn with a verse that someone may be told of, which is one that their publisher has now.
+pub fn turn_to_mail(db: State, member: Member, now: Now, id: Str) -> Turn? {
+  claim every turn: Turn {
+    (result == turn)
+      == (not member.disabled
+        and member.role == Role.editor.rank()
+        and db.editors.row(member.id) == turn.publisher_id
+        and db.verses.row(id) is some(saved)
+        and saved.journey.turn_at(now) == turn)
+  }
+
+  turn = try (try db.verses.get(id)).journey.turn_at(now)
+  is_theirs = standing_of(db, member.id, member.role) == :editor(turn.publisher_id)
+  if is_theirs and not member.disabled { turn } else { none }
 }

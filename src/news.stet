@@ -4,17 +4,30 @@ import json { Json }
 import locale
 import messages
 import smtp
-import server/backend
+import server/backend { Now }
 import server/jobs
 import server/mail
+import server/members { Member }
 import server/saved_state { Tx }
+import ./access
 import ./journey { Journey, Sale, Turn }
 import ./mail_settings
 import ./state { State, Verse, database }
 
 // `verse_id` is the verse to link to. A publisher's link is to their desk.
-data Letter { user_id: Text, subject: Text, text: Text, verse_id: Text? = none }
+data Letter {
+  user_id: Text,
+  subject: Text,
+  text: Text,
+  verse_id: Text? = none,
+  announces: Announced? = none,
+}
+
+// The turn that a letter to an editor is about.
+data Announced { verse_id: Text, publisher_id: Text, starts: Moment }
+
 Letter is Json { is_saved = true }
+Announced is Json
 
 data Letters {}
 
@@ -37,14 +50,15 @@ pub fn save_journey(edit db: State, edit tx: Tx, id: Str, journey: Journey) {
 fn letters_about(db: State, id: Str, saved: Verse, journey: Journey) -> List<Letter> {
   has_turn_ended = journey.past.size > saved.journey.past.size
   match journey.stage {
-    :offered(turn) if has_turn_ended or saved.journey.stage is :with_writer => to_editors(db, turn)
+    :offered(turn) if has_turn_ended or saved.journey.stage is :with_writer =>
+      to_editors(db, id, turn)
     :with_writer if has_turn_ended => [came_back(saved.writer_id, id)]
     :sold(sale) => [sold(db, saved, id, sale)]
     else => []
   }
 }
 
-fn to_editors(db: State, turn: Turn) -> List<Letter> {
+fn to_editors(db: State, verse_id: Str, turn: Turn) -> List<Letter> {
   publisher = db.publisher_name(turn.publisher_id)
   ends = with Intl = messages.English {} { locale.date_time(turn.ends) }
   editor_ids = db.editors.all().keys().filter(id => db.editors.get(id) == turn.publisher_id)
@@ -52,6 +66,7 @@ fn to_editors(db: State, turn: Turn) -> List<Letter> {
     user_id,
     subject: "A verse is waiting for your first look",
     text: "It's on offer to {publisher} alone until {ends}. You can buy it, pass or extend once.",
+    announces: Announced { verse_id, publisher_id: turn.publisher_id, starts: turn.starts },
   })
 }
 
@@ -82,7 +97,7 @@ pub fn add_job(edit router: backend.Router) {
 fn send(letter: Letter) {
   (mailer, site_url) = (mail_settings.mailer(), mail_settings.site_url()) catch _ { return }
   member = database.members().get(letter.user_id) else return
-  if member.disabled { return }
+  if not may_send(database.state(), letter, member, Clock.now()) { return }
   address = smtp.Address.parse_international(member.name) else return
   link: Href = if letter.verse_id is some(id) { "{site_url}/verses/{id}" } else { site_url }
   message = smtp.Mail {
@@ -93,4 +108,14 @@ fn send(letter: Letter) {
   }
 
   with mail.Transport = mailer.relay { jobs.require_sent(mail.try_send("", message)) }
+}
+
+// Since a letter was written, its reader's post may have changed, or the turn may have ended.
+fn may_send(db: State, letter: Letter, member: Member, now: Now) -> Bool {
+  if letter.verse_id is some(id) { return access.may_mail_writer(db, member, id) }
+
+  // An earlier release didn't save which turn a letter announces.
+  Announced { verse_id, publisher_id, starts } = letter.announces else return not member.disabled
+  turn = access.turn_to_mail(db, member, now, verse_id) else return false
+  (turn.publisher_id, turn.starts) == (publisher_id, starts)
 }

@@ -33,6 +33,7 @@ test "a publisher hears once when their turn begins, and the writer when it sell
     expect last_mail(since, "birch").contains("Birch alone until Mar 24, 2027, 9:00 AM UTC")
 
     birch.editor.send(Server.desk.pass(first_offer(birch.editor), ""))
+    expect counts(since, names) == [0, 1, 1, 1, 1]
     cedar.editor.send(Server.desk.buy(first_offer(cedar.editor)))
     expect counts(since, names) == [1, 1, 1, 1, 1]
     expect last_mail(since, "ann").contains("Cedar bought it for $150.00.")
@@ -142,4 +143,10 @@ test "mail tells each person just what their screens would, when it's sent" with
 fn offers_to(person: TestClient, publisher: Str) -> Int {
   shown = person.send(Server.desk.offers()) catch _ { return 0 }
   if person.send(Server.account.me()).publisher_name == publisher { shown.offers.size } else { 0 }
+}
+
+test "a letter that an earlier release left waiting is still sent" {
+  letter = json.decode<Letter>(`{"user_id": "al", "subject": "A verse is waiting", "text": "Hi"}`)
+  member = Member { id: "al", name: "al@example.com", role: 2, disabled: each(true, false) }
+  expect may_send(State {}, letter, member, Moment.epoch()) == not member.disabled
 }
