@@ -1,5 +1,7 @@
 import calls { Edit }
-import server/scenarios { Checkpoint, TestClient, checkpoint, last_as_reply, set_peer, wait }
+import server/scenarios {
+  Checkpoint, TestClient, checkpoint, day, last_as_reply, move_clock, set_peer, wait,
+}
 import ./account { signed_in }
 import ./desk { first_offer }
 import ./line_up
@@ -7,6 +9,7 @@ import ./main { play }
 import ./people { Post, invited }
 import ./studio { details, house, priced, sent_out, skip_days }
 import ./tracking
+import ./verses
 
 // How many mails each of these people has had.
 fn counts(since: Checkpoint, names: [Text]) -> List<Int> {
@@ -54,6 +57,17 @@ test "a writer hears when a verse comes back, and an editor who has left hears n
     ann.send(Server.line_up.add(id, alder.id))
     expect counts(since, ["ann", "al", "alder"]) == [1, 0, 1]
     expect last_mail(since, "ann").contains("Its last turn has ended with no sale.")
+  })
+}
+
+test "a writer hears that a verse has come back, even if they edit it at once" with scenarios {
+  play(() => {
+    (ann, _) = invited("ann")
+    id = sent_out(ann, details("Candles"), [house("Alder").id])
+    since = checkpoint()
+    move_clock(day * 10)
+    _ = ann.send(Server.verses.update(id, Edit.of(details("Candles"), details("Cake"))))
+    expect counts(since, ["ann"]) == [1]
   })
 }
 
