@@ -71,6 +71,36 @@ test "a writer hears that a verse has come back, even if they edit it at once" w
   })
 }
 
+type FirstToSave = job | line_up | reorder | revision | removal | extension
+
+// Moving the clock lets a mutation get to a verse before the job does.
+test "the end of a turn is mailed once, whichever change is the first to save it" with scenarios {
+  first = each(FirstToSave.all)
+  play(() => {
+    ((ann, _), alder, birch, cedar) =
+      (invited("ann"), house("Alder"), house("Birch"), house("Cedar"))
+    goes_on = first is not :revision and (first is :removal | :extension or each(true, false))
+    id = sent_out(ann, details("Candles"), [alder.id])
+    for next in [copy birch.id, copy cedar.id] {
+      if goes_on { ann.send(Server.line_up.add(id, next)) }
+    }
+
+    since = checkpoint()
+    move_clock(day * 10)
+    revising = Server.verses.update(id, Edit.of(details("Candles"), details("Cake")))
+    match first {
+      :job => {}
+      :line_up => ann.send(Server.line_up.add(id, alder.id))
+      :reorder => ann.send(Server.line_up.move(id, cedar.id, cedar.id))
+      :revision => _ = ann.send(revising)
+      :removal => ann.send(Server.line_up.remove(id, cedar.id))
+      :extension => birch.editor.send(Server.desk.extend(first_offer(birch.editor)))
+    }
+
+    expect counts(since, ["ann", "birch", "cedar"]) == [Int(not goes_on), Int(goes_on), 0]
+  })
+}
+
 // ## Mail to someone whose post has changed
 
 fn editor_at(publisher_id: Str) -> Post { Post { role: :editor, publisher_id } }
