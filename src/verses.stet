@@ -5,6 +5,7 @@ import server/private_rows { Private }
 import ../share/occasion { Occasion }
 import ./access { OpenVerse }
 import ./journey { Journey, Terms }
+import ./news
 import ./state { Lines, State, Title, Verse, Words }
 
 pub data Details { title: Title, occasion: Occasion = :birthday, text: Lines, terms: Terms }
@@ -43,8 +44,8 @@ export mutation update(
 ) -> Details {
   verse = editable(db, user, tx.now, id)
   details = change.over(Plan(verse).details)
-  journey = Journey { ..verse.journey, terms: details.terms }
-  db.verses.put(id, Verse { writer_id: user.id, words: details.words(user.id), journey })
+  _ = db.verses.update(id, saved => { saved.words = details.words(user.id) })
+  news.save_journey(edit db, edit tx, id, Journey { ..verse.journey, terms: details.terms })
   details
 }
 
