@@ -1,10 +1,11 @@
+import calls { Edit }
 import test_tabs { BrowserTab, css }
-import server/scenarios { TestClient }
+import server/scenarios { TestClient, becomes_true }
 import ./account { signed_in }
 import ./desk { first_offer }
 import ./journey { Price }
 import ./main { play }
-import ./people { invited }
+import ./people { Post, invited }
 import ./studio { House, house, priced, sent_out, skip_days }
 
 fn sell(writer: TestClient, title: Str, price: Price, buyer: House) {
@@ -57,5 +58,22 @@ test "there's a word for those with nothing sold, and each list is for its own s
     expect alder.editor.open_tab("/purchases").is_visible("No purchases yet")
     expect ann.open_tab("/purchases").is_visible("That's only for a publisher's editors.")
     expect alder.editor.open_tab("/sales").is_visible("That's only for the studio's writers.")
+  })
+}
+
+test "an open receipt goes when its reader moves to another publisher" with scenarios, test_tabs {
+  play(() => {
+    ((ann, _), alder, birch) = (invited("ann"), house("Alder"), house("Birch"))
+    (al, al_id) = invited("al", :editor, alder.id)
+    sell(ann, "Candles", 5.00, alder)
+    sell(ann, "Cake", 5.00, birch)
+    tab = al.open_tab("/purchases")
+    tab.click("Candles")
+
+    at_alder = Post { role: :editor, publisher_id: alder.id }
+    moving = Edit.of(at_alder, Post { ..at_alder, publisher_id: birch.id })
+    _ = signed_in("admin").send(Server.people.set_post(al_id, moving))
+    expect becomes_true(5s, () => tab.texts(css(".row-link")) == ["Cake"])
+    expect tab.count(css("dialog")) == 0
   })
 }
