@@ -1,6 +1,7 @@
 import calls { Edit, ExportCall, Seen }
+import test_tabs { css }
 import server/access_test { Customer }
-import server/scenarios { Reply, TestClient, anonymous }
+import server/scenarios { Reply, TestClient, anonymous, becomes_true }
 import server/two_worlds
 import ./account { joined, signed_in }
 import ./desk { first_offer }
@@ -8,6 +9,7 @@ import ./line_up
 import ./main { play }
 import ./people { Post, id_of, invited }
 import ./publishers { add_publisher }
+import ./roles { Role }
 import ./studio { House, details, drafted, house, sent_out, skip_days }
 import ./verses { Plan }
 
@@ -66,6 +68,40 @@ fn trade(name: Str, writer: TestClient, buyer: House) {
   writer.send(Server.line_up.move(offered, line[2], line[1]))
   _ = drafted(writer, details("{name} drafted"), line)
   writer.send(Server.verses.delete(Seen.of(drafted(writer, details("{name} deleted"), []))))
+}
+
+// Each screen that shows a verse to someone other than its writer, and what they've opened on it.
+table Screen | is_admins: Bool | address: Str | button: Str {
+  desk       | false           | "/"          | ""
+  buying     | false           | "/"          | "Buy for $150.00"
+  passing    | false           | "/"          | "Pass"
+  extending  | false           | "/"          | "Extend 3 days"
+  purchase   | false           | "/purchases" | "Candles sold"
+  board      | true            | "/"          | ""
+  verse      | true            | "/"          | "Candles offered"
+  sale       | true            | "/sales"     | "Candles sold"
+}
+
+test "a screen that's open drops a verse once its reader may not see it" with scenarios, test_tabs {
+  set_time_limit(2m)
+  (screen, role) = (each(Screen.all), each(Role.newcomer, Role.writer, Role.editor))
+  play(() => {
+    (alder, birch) = (house("Alder"), house("Birch"))
+    at_alder = Post { role: :editor, publisher_id: alder.id }
+    post = if screen.is_admins { Post { role: :admin } } else { at_alder }
+    (reader, reader_id) = invited("al", post.role, post.publisher_id)
+    trade("Candles", invited("ann").0, alder)
+
+    // Their next post has rows of its own, so that the screen isn't simply emptied.
+    trade("Cake", if screen.is_admins { copy reader } else { invited("bo").0 }, birch)
+    tab = reader.open_tab(screen.address)
+    if not screen.button.is_empty() { tab.click(screen.button) }
+    expect tab.has_text(css("body"), "The words of Candles")
+
+    moving = Edit.of(post, Post { role, publisher_id: birch.id })
+    _ = signed_in("admin").send(Server.people.set_post(reader_id, moving))
+    expect becomes_true(5s, () => not tab.screen().contains("Candles"))
+  })
 }
 
 // ## Secrets
