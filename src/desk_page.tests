@@ -110,7 +110,7 @@ test "a question that's left open goes with the verse when the turn ends"
     tab.click(each("Buy for $150.00", "Pass", "Extend 3 days"))
     skip_days(10)
     expect tab.count(css("dialog, .offer")) == 0
-    expect not tab.screen().contains("The words of Candles")
+    expect not tab.screen().contains("Candles")
   })
 }
 

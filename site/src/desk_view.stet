@@ -71,11 +71,13 @@ view OfferCard(item: OnDesk, now: Moment, is_current: Bool) {
     ask_to_extend.stop()
   }
 
+  // If the verse goes first, the page quotes the unanswered question. So the title is in the detail.
   action ask_to_buy() {
     skip if running
 
-    question: Text = "Buy “{@offer.title}” for {wording.dollars(@offer.price)}?"
-    if await dialog.confirm(question, "A purchase can't be undone.", accept: "Buy it") { buy() }
+    question: Text = "Buy this verse for {wording.dollars(@offer.price)}?"
+    detail: Text = "“{@offer.title}” will be yours. A purchase can't be undone."
+    if await dialog.confirm(question, detail, accept: "Buy it") { buy() }
   }
 
   action buy() {
@@ -90,9 +92,9 @@ view OfferCard(item: OnDesk, now: Moment, is_current: Bool) {
     skip if running
 
     until = wording.deadline(item.ends + 24h * @offer.extra_days)
-    question: Text = "Extend your turn with “{@offer.title}”?"
-    detail: Text = "You'll have until {until}. A turn can be extended only once."
-    if await dialog.confirm(question, detail, accept: "Extend it") { extend() }
+    detail: Text =
+      "You'll have until {until} to decide on “{@offer.title}”. A turn can be extended only once."
+    if await dialog.confirm("Extend your turn?", detail, accept: "Extend it") { extend() }
   }
 
   action extend() {

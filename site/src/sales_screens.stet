@@ -57,7 +57,7 @@ view Ledger(receipts: List<Receipt>, other_party: Column) {
   ]
   live table = data_table.table(receipts, it => it.id, @columns, default_sort: "-at")
   live matching = @table.matching_rows()
-  var opened: Receipt? = none
+  var opened_id = ""
 
   <dl class="stats">
     <div><dt>"Verses"</dt><dd>"{@matching.size}"</dd></div>
@@ -67,7 +67,7 @@ view Ledger(receipts: List<Receipt>, other_party: Column) {
     view cell(receipt, field) {
       match field {
         "title" => <VerseLabel occasion={receipt.occasion} text={receipt.text}>
-          <button class="plain row-link" on.click={@opened = receipt}>{receipt.title}</button>
+          <button class="plain row-link" on.click={@opened_id = receipt.id}>{receipt.title}</button>
         </VerseLabel>
         "at" => "{locale.moment_date(receipt.at)}"
         "price" => "{wording.dollars(receipt.price)}"
@@ -75,8 +75,8 @@ view Ledger(receipts: List<Receipt>, other_party: Column) {
       }
     }
   </DataTable>
-  if @opened is some(receipt) {
-    <ReceiptDialog receipt={receipt} on.close={@opened = none}/>
+  if receipts.first_where(it => it.id == @opened_id) is some(receipt) {
+    <ReceiptDialog receipt={receipt} on.close={@opened_id = ""}/>
   }
 }
 
