@@ -20,7 +20,7 @@ Anyone can also join by themselves, and then sees nothing until an admin gives t
 - **Turns follow from the dates.** However long nobody looks, whole turns are counted from the last deadline, in the line-up's order. If nobody acts, a verse comes back at just the time that was forecast for it. The latest date, with extensions, is only tested.
 - **The record is true.** It gains each turn that runs out or is passed on, with its publisher, its dates, whether it was extended and how it ended. It gains nothing else, and is never rewritten. No turn starts before the last one ended, even if the clock is set back.
 - **Only its writer changes a verse's words, terms or line-up,** and the words and terms don't change while a publisher has it.
-- **A publisher is in a line-up at most once,** counting the one who has the verse. Adding puts them last, dropping takes out just them, and moving puts them where they were asked for, while the rest keep their order. That the writer's mutations call the right one of those functions is only tested.
+- **A publisher is in a line-up at most once,** counting the one who has the verse. Adding puts them last, dropping takes out just them, and moving puts them where they were asked for, while the rest keep their order. That the writer's mutations call the right one of those functions is only tested. A verse is sent out to just the line-up that its writer saw.
 - **A writer's list has all their verses and nobody else's,** and an admin's has everyone's. What each row says is only tested.
 - **Only admins change publishers, or say who speaks for one,** and no publisher is removed.
 

@@ -15,8 +15,8 @@ pub fn standing(db: State, user: User) -> Standing {
   // The claims below call this too, so only these would notice a mistake in it.
   claim (result is :admin) == (user.role == Role.admin.rank())
   claim (result is :writer) == (user.role == Role.writer.rank())
-  claim if result is :editor(id) {
-    user.role == Role.editor.rank() and db.editors.row(user.id) == id
+  claim every id: Text {
+    (result == :editor(id)) == (user.role == Role.editor.rank() and db.editors.row(user.id) == id)
   }
 
   standing_of(db, user.id, user.role)

@@ -95,6 +95,9 @@ pub fn Journey.send_out(edit self, now: ChangeTime) {
     @turn_at(now) == Turn { publisher_id: was.waiting[0], starts, ends: starts + 24h * @terms.days }
   }
 
+  // The rest keep their places.
+  claim if succeeds { @waiting == was.waiting[1..] }
+
   @catch_up_while_unsold(now)
   if @stage is :offered(_) {
     fail calls.invalid("This verse is already out with a publisher.")

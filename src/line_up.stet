@@ -39,6 +39,14 @@ export mutation move(
 }
 
 export mutation send_out(user: User, edit db: State, edit tx: Tx, seen: Seen<Plan>) {
+  // It goes to the publishers whom the writer saw, in that order.
+  claim if succeeds {
+    db.verses.row(seen.value.id)?.journey is some(sent)
+      and sent.stage is :offered(turn)
+      and seen.value.waiting.first() == turn.publisher_id
+      and sent.waiting == seen.value.waiting[1..]
+  }
+
   verse = access.own_verse(db, user, tx.now, seen.value.id)
   var journey = copy verse.journey
   journey.send_out(tx.now)

@@ -71,7 +71,8 @@ view OfferCard(item: OnDesk, now: Moment, is_current: Bool) {
     ask_to_extend.stop()
   }
 
-  // If the verse goes first, the page quotes the unanswered question. So the title is in the detail.
+  // If the verse goes first, the page quotes the unanswered question. So the title is in the
+  // detail.
   action ask_to_buy() {
     skip if running
 
