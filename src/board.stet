@@ -39,6 +39,12 @@ export query rows(user: User, db: State, now: Now) -> List<Row> {
     }
   }
 
+  claim if succeeds {
+    every row in result {
+      db.verses.row(row.id) is some(saved) and row.runs_out == saved.journey.runs_out(now)
+    }
+  }
+
   access.studio_verses(db, user, now).map(verse => row_for(db, verse, now))
 }
 

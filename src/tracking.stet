@@ -37,6 +37,15 @@ pub data Tracked {
 pub fn page_time(now: Now) -> Moment { now.round_up(1m) }
 
 export query one(user: User, db: State, now: Now, id: Text) -> Tracked {
+  // This has the whole line-up, so no editor gets it, even in their turn.
+  claim succeeds
+    == (access.standing(db, user) is :writer | :admin
+      and access.open(db, user, now, id) is not none)
+
+  claim if succeeds {
+    db.verses.row(id) is some(saved) and result.runs_out == saved.journey.runs_out(now)
+  }
+
   verse = access.studio_verse(db, user, now, id)
   Tracked {
     plan: Plan(verse),
