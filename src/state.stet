@@ -120,7 +120,8 @@ pub State is saved_state.Stored {
     kept_editors = tx.keeps_rule("only an admin says who speaks for a publisher", admin_chooses)
     proved require kept_editors
 
-    actor = Actor { user_id: tx.user_id, publisher_id: before.editors.get(tx.user_id), now: tx.now }
+    publisher_id = if tx.role == Role.editor.rank() { before.editors.get(tx.user_id) } else { none }
+    actor = Actor { user_id: tx.user_id, publisher_id, now: tx.now }
     kept_ownership = tx.keeps_rule(
       "only its writer adds or deletes a verse, and not while it's out",
       verses.all_changes(

@@ -3,6 +3,7 @@
 import server/private_rows { Private }
 import server/saved_state
 import ./journey { PastTurn, Sale, day, turn, with_alder }
+import ./roles { Role }
 import ./state { State, Words }
 
 fn sample(text: Str = "Many happy returns") -> Verse {
@@ -11,8 +12,11 @@ fn sample(text: Str = "Many happy returns") -> Verse {
 }
 
 // Returns the name of the rule that's broken, or "". Al is Alder's editor, and Bea is Birch's.
+// Abe is listed for Alder, but has lost the role.
 fn broken_by(user_id: Str, on_day: Int, before: Verse?, after: Verse?) -> Text {
-  var start = State {}, tx = saved_state.fake_tx(user_id, day(on_day))
+  role = if user_id is "al" | "bea" { Role.editor } else { Role.writer }
+  var start = State {}, tx = saved_state.fake_tx(user_id, day(on_day), role.rank())
+  start.editors.put("abe", "alder")
   start.editors.put("al", "alder")
   start.editors.put("bea", "birch")
   if before is some(verse) { start.verses.put("1", verse) }
@@ -58,7 +62,7 @@ test "a verse is sold once, to the publisher whose turn it is" {
   rule = "a verse is sold once, to the publisher whose turn it is"
   expect broken_by("al", 9, sample(), sold_to_alder(9)) == ""
   expect broken_by("al", 10, sample(), sold_to_alder(each(9, 10))) == rule
-  expect broken_by(each("ann", "bea"), 9, sample(), sold_to_alder(9)) == rule
+  expect broken_by(each("ann", "bea", "abe"), 9, sample(), sold_to_alder(9)) == rule
   expect broken_by(each("ann", "al"), 9, sold_to_alder(8), sample()) == rule
   expect broken_by("ann", 40, sold_to_alder(8), none) != ""
 }
