@@ -9,6 +9,10 @@ The brief is silent on these. Each says what the app does today.
 - **May a writer take a verse back during a turn?** No, since the publisher was promised those days. The writer can empty the rest of the line-up, and the verse comes back when the turn ends.
 - **May a publisher have a second look?** Yes, if the writer lines them up again. That's a new turn, with an extension of its own.
 - **What if the server's clock is set back to before a turn began?** The turn has still begun, since the last one is over for good. So its publisher can decide, and a purchase or a pass is dated at the start of their turn. A verse that's sent out again meanwhile starts its turn when the last one ended, so that publisher has it for longer, by as much as the clock is behind. Refusing would shut everyone out until the clock caught up.
+- **What if the clock jumps ahead by mistake?** The turns that it skips are over for good, once the server has saved their end, which takes a moment. If the clock goes back within that moment, the last publisher has the verse again, though the next may have glimpsed it. Stopping that would take a write at every read.
+- **When are two verses the same one?** When one writer has entered the same words twice. A copy with other punctuation, such as a curly apostrophe, or one that's another writer's, is a different verse. So it can be with a second publisher at once, and be sold too.
+- **May a writer erase the record of who has seen a verse?** Yes, by deleting a verse that has come back. The other choice is to keep it, hidden.
+- **May a publisher learn how old a verse is?** No screen says, but its id has the time at which it was added. From that, someone could guess that others have passed, though not who.
 
 ## Rules that must always hold
 
@@ -21,7 +25,7 @@ The brief is silent on these. Each says what the app does today.
 6. Nobody but its publisher can cut a turn short or make it longer.
 7. A verse's words and terms don't change while a publisher has it.
 8. A verse is sold once, at its asking price. After that it's never changed or deleted.
-9. The record of a verse's past turns has each one just as it was, and is never rewritten. No two turns overlap.
+9. The record of a verse's past turns has each one just as it was, and is never rewritten while the verse is kept. No two turns overlap.
 
 ### Who may see and do what
 | Who | Sees | Does |

@@ -15,10 +15,10 @@ Anyone can also join by themselves, and then sees nothing until an admin gives t
 - **One publisher at a time.** One function gives out a saved verse's words. It gives them to the verse's writer, to admins, and to the editors of the one publisher whose turn it is or who bought it. That no other route hands a publisher a copy of them is only tested.
 - **An editor is sent just their own verses.** The desk has each verse whose turn is their publisher's, once, with its words, price and deadline, and no other. The purchases have each that it bought, once, with its words, price and date, and no other. The names on them and their order are only tested.
 - **No early or late purchase.** No mutation or job can sell a verse except to the publisher whose turn it is, by one of its editors, before its deadline. No sale or pass is dated before its turn began, even if the clock is set back. A sold verse is never changed or deleted.
-- **A decision that's made in turn is taken.** Buying, passing and extending succeed just when the editor's screen has the offer as it stands, apart from a second extension, and they change no other verse. An editor who may not read the verse gets one refusal from all three, whatever has become of it. A screen from one of a publisher's turns can't decide a later one.
+- **A decision that's made in turn is taken.** Buying, passing and extending succeed just when the editor's screen has the offer as it stands, apart from a second extension, and they change no other verse. An editor who may not read the verse gets one refusal from all three, whatever has become of it. An offer from one of a publisher's turns is refused in a later one.
 - **A pass starts the next full turn at once.** Only its publisher can cut a turn short or extend it, and they can extend it once.
 - **Turns follow from the dates.** However long nobody looks, whole turns are counted from the last deadline, in the line-up's order. If nobody acts, a verse comes back at just the time that was forecast for it. The latest date, with extensions, is only tested.
-- **The record is true.** It gains each turn that runs out or is passed on, with its publisher, its dates, whether it was extended and how it ended. It gains nothing else, and is never rewritten. No turn starts before the last one ended, even if the clock is set back.
+- **The record is true.** It gains each turn that runs out or is passed on, with its publisher, its dates, whether it was extended and how it ended. It gains nothing else, and is never rewritten, though it goes with a verse that its writer deletes. No turn starts before the last one ended, even if the clock is set back.
 - **Only its writer changes a verse's words, terms or line-up,** and the words and terms don't change while a publisher has it.
 - **A publisher is in a line-up at most once,** counting the one who has the verse. Adding puts them last, dropping takes out just them, and moving puts them where they were asked for, while the rest keep their order. That the writer's mutations call the right one of those functions is only tested. A verse is sent out to just the line-up that its writer saw.
 - **A writer's list has all their verses and nobody else's,** and an admin's has everyone's. The list and a verse's own screen are sent the forecast of when it runs out of buyers, and no editor can open either. The rest of what they say is only tested.
@@ -28,9 +28,9 @@ The rules about changes say nothing of what an earlier release saved, such as a 
 
 ## What's only tested
 `stet test --thorough --scripts` covers the rest:
-- All of the page, including each figure and date that it shows, and that an offline desk hides its verses.
+- All of the page, including each figure and date that it shows, that an open screen drops a verse which its reader may no longer see, and that an offline desk hides its verses.
 - That no other route, and no detail of the desk, tells a publisher about a line-up, or about a verse after their turn.
-- Colleagues who decide at once, lost replies, crashes, and that a turn which has run out stays over if the clock is set back.
+- Colleagues who decide at once, lost replies, crashes, and that a turn whose end has been saved stays over if the clock is set back.
 - Which publishers have no editor who can sign in.
 - That each mail goes only to someone who may still see its verse. The two functions that say who may are proved, but not that the sender asks them.
 - The rest of mail, accounts, paused publishers, and the refusal to send out the same words twice.
