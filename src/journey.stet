@@ -49,21 +49,20 @@ pub fn Terms.extension(self) -> Duration {
 }
 
 // Whether each turn, over or not, starts no sooner than the one before it ended.
-pub spec fn Journey.is_in_order(self) -> Bool {
-  is_record_in_order = every i, record in @past {
-    record.turn.starts <= record.turn.ends
-      and if i > 0 { @past[i - 1].turn.ends <= record.turn.starts }
+pub fn Journey.is_in_order(self) -> Bool {
+  for i, record in @past {
+    if not follows(@past[..i], record.turn) { return false }
   }
 
-  is_record_in_order and match @stage {
+  match @stage {
     :with_writer => true
     :offered(turn) => follows(@past, turn)
     :sold(sale) => follows(@past, sale.turn)
   }
 }
 
-spec fn follows(past: [PastTurn], turn: Turn) -> Bool {
-  turn.starts <= turn.ends and if past.last() is some(last) { last.turn.ends <= turn.starts }
+fn follows(past: [PastTurn], turn: Turn) -> Bool {
+  (past.last()?.turn.ends else turn.starts) <= turn.starts <= turn.ends
 }
 
 // ## Where a verse is

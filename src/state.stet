@@ -188,7 +188,7 @@ pub State is saved_state.Stored {
     // This isn't among the invariants, since an earlier release may have saved turns that overlap.
     kept_apart = tx.keeps_rule(
       "no two turns with a verse overlap",
-      stays_true(before, after, journey => verse_rules.turns_are_in_order(journey)),
+      stays_true(before, after, journey => journey.is_in_order()),
     )
     proved require kept_apart
   }

@@ -108,24 +108,6 @@ pub fn records_just_what_happened(before: Verse, after: Verse, actor: Actor) -> 
     and record.turn == Turn { ..running, ends: max(actor.now, running.starts) }
 }
 
-pub fn turns_are_in_order(journey: Journey) -> Bool {
-  claim result == journey.is_in_order()
-
-  past = journey.past
-  for i, record in past {
-    if record.turn.ends < record.turn.starts { return false }
-    if i > 0 and record.turn.starts < past[i - 1].turn.ends { return false }
-  }
-
-  turn = match journey.stage {
-    :with_writer => return true
-    :offered(running) => running
-    :sold(sale) => sale.turn
-  }
-
-  (past.last()?.turn.ends else turn.starts) <= turn.starts <= turn.ends
-}
-
 // ## What's true of every saved verse
 
 // The publisher who has the verse counts as being in its line-up.

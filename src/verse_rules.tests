@@ -135,7 +135,7 @@ test "a pass is recorded just as it happened, and no turn is made up" {
 
 test "turns that overlap are refused, unless an earlier release saved them" {
   first = PastTurn { turn: turn("dogwood", -10, 0), ending: :ran_out }
-  expect turns_are_in_order(Journey { ..with_alder(), past: [first] })
+  expect Journey { ..with_alder(), past: [first] }.is_in_order()
 
   past = each<List<PastTurn>>(
     [PastTurn { ..first, turn: turn("dogwood", -10, 1) }],
@@ -143,11 +143,11 @@ test "turns that overlap are refused, unless an earlier release saved them" {
     [first, first],
   )
   misdated = Verse { ..sample(), journey: Journey { ..with_alder(), past } }
-  expect not turns_are_in_order(misdated.journey)
+  expect not misdated.journey.is_in_order()
 
   var sold = copy misdated
   sold.journey.buy("alder", "al", day(2))
-  expect not turns_are_in_order(sold.journey) and broken_by("al", 2, misdated, sold) == ""
+  expect not sold.journey.is_in_order() and broken_by("al", 2, misdated, sold) == ""
 }
 
 test "no change puts a publisher in a line-up twice, even the one who has the verse" {
