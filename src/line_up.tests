@@ -1,11 +1,13 @@
 import calls { Edit }
+import tasks
 import test_tabs { BrowserTab, css }
-import server/scenarios { becomes_true, day, wait }
+import server/scenarios { becomes_true, checkpoint, day, wait }
 import ./account { signed_in }
 import ./desk { first_offer }
 import ./main { play }
 import ./people { invited }
 import ./publishers { Profile, add_publisher }
+import ./roles { Role }
 import ./studio { details, drafted, house, sent_out, skip_days }
 import ./verses { Details }
 import ./tracking
@@ -51,6 +53,95 @@ test "the same words can't be out under two titles" with scenarios {
       and e.message == "“Candles” has the same words, and is already out or sold."
     wait(day * 10)
     ann.send(Server.line_up.send_out(Seen.of(twin)))
+  })
+}
+
+fn worded(title: Str, text: Str) -> Details { Details { ..details(title), text } }
+
+test "a verse with a curly apostrophe waits until its twin is back, and keeps its punctuation"
+    with scenarios, test_tabs {
+  play(() => {
+    ((ann, _), alder, birch) = (invited("ann"), house("Alder"), house("Birch"))
+    _ = sent_out(ann, worded("Best", "You're the best, Mom."), [alder.id])
+    (twin, since) = (drafted(ann, worded("Mom", "You’re the best, Mom."), [birch.id]), checkpoint())
+    expect ann.send(Server.line_up.send_out(Seen.of(twin))) fails e
+      and e.message == "“Best” has the same words, and is already out or sold."
+    wait(5s)
+    expect birch.editor.send(Server.desk.offers()).offers.is_empty()
+    expect since.outgoing_calls("MAIL birch@example.com").is_empty()
+    expect ann.send(Server.tracking.one(twin.id)).plan == twin
+
+    alder.editor.send(Server.desk.pass(first_offer(alder.editor), ""))
+    ann.send(Server.line_up.send_out(Seen.of(twin)))
+    expect birch.editor.open_tab("/").is_visible("You’re the best, Mom.")
+    wait(5s)
+    expect since.outgoing_calls("MAIL birch@example.com").size == 1
+  })
+}
+
+test "a verse that's out or sold isn't sent out again with other punctuation" with scenarios {
+  (first, second) = each(
+    ("Forty... and fabulous - just like you!", "Forty… and fabulous — just like you"),
+    ("¡Feliz cumpleaños, mamá!", "«Feliz cumpleaños mamá»"),
+    ("お誕生日、おめでとう。", "「お誕生日おめでとう」"),
+    ("?!", "…"),
+  )
+
+  is_sold = each(false, true)
+  play(() => {
+    ((ann, _), alder, birch) = (invited("ann"), house("Alder"), add_publisher("Birch"))
+    _ = sent_out(ann, worded("First", first), [alder.id])
+    if is_sold {
+      alder.editor.send(Server.desk.buy(first_offer(alder.editor)))
+    }
+
+    expect sent_out(ann, worded("Second", second), [birch]) fails e
+      and e.message == "“First” has the same words, and is already out or sold."
+  })
+}
+
+test "verses that differ in a letter, an accent, a digit, a symbol or an emoji are out at once"
+    with scenarios {
+  (first, second) = each(
+    ("¡Feliz cumpleaños, mamá!", "Feliz cumpleaños, papá"),
+    ("Happy 40th!", "Happy 50th!"),
+    ("Love you 🌹", "Love you 🎂"),
+    ("Café for two", "Cafe for two"),
+    ("You + me", "You = me"),
+    // These two emoji are spelled with a # and a *, which are punctuation by themselves.
+    ("My #\u{fe0f}\u{20e3}", "My *\u{fe0f}\u{20e3}"),
+  )
+
+  play(() => {
+    ((ann, _), alder) = (invited("ann"), house("Alder"))
+    _ = sent_out(ann, worded("First", first), [alder.id])
+    _ = sent_out(ann, worded("Second", second), [alder.id])
+    expect alder.editor.send(Server.desk.offers()).offers.size == 2
+  })
+}
+
+test "another writer's verse isn't a twin, even for an admin who can read it" with scenarios {
+  (role, text) =
+    (each(Role.writer, Role.admin), each("You’re the best, Mom.", "You're the best, Mom."))
+  play(() => {
+    ((ann, _), (bob, _), alder) = (invited("ann"), invited("bob", role), house("Alder"))
+    _ = sent_out(ann, worded("Best", "You're the best, Mom."), [alder.id])
+    _ = sent_out(bob, worded("Mom", text), [alder.id])
+    expect alder.editor.send(Server.desk.offers()).offers.size == 2
+  })
+}
+
+test "of two twins that are sent out at the same time, just one goes" with scenarios {
+  play(() => {
+    ((ann, _), alder) = (invited("ann"), house("Alder"))
+    sendings = ["You're the best", "You’re the best"].map(text => {
+      Server.line_up.send_out(Seen.of(drafted(ann, worded("Best", text), [alder.id])))
+    })
+
+    simulate(only: [], () => {
+      expect tasks.map_index(2, i => ann.post_call(sendings[i]).status()).sorted() == [200, 400]
+      expect alder.editor.send(Server.desk.offers()).offers.size == 1
+    })
   })
 }
 
