@@ -47,6 +47,11 @@ export mutation send_out(user: User, edit db: State, edit tx: Tx, seen: Seen<Pla
       and sent.waiting == seen.value.waiting[1..]
   }
 
+  claim if succeeds {
+    access.open(old db, user, tx.now, seen.value.id) is some(sent)
+      and every id: Text { not is_twin_out(old db, user, tx.now, sent, id) }
+  }
+
   verse = access.own_verse(db, user, tx.now, seen.value.id)
   var journey = copy verse.journey
   journey.send_out(tx.now)
@@ -57,11 +62,24 @@ export mutation send_out(user: User, edit db: State, edit tx: Tx, seen: Seen<Pla
 
 // A verse that was entered twice by mistake would otherwise reach two publishers at once.
 fn check_no_twin_is_out(db: State, user: User, now: Now, verse: OpenVerse) {
+  // Different words are never refused, and nor is a copy of another writer's.
+  claim if access.standing(db, user) is :writer | :admin {
+    fails == any id: Text { is_twin_out(db, user, now, verse, id) }
+  }
+
   text = plain(verse.words.text)
   for other in access.own_verses(db, user, now) {
     if other.journey.stage is :with_writer or plain(other.words.text) != text { continue }
     fail calls.invalid("“{other.words.title}” has the same words, and is already out or sold.")
   }
+}
+
+// Whether `id` is a verse of the user's own that's out or sold, with the same words as `verse`.
+spec fn is_twin_out(db: State, user: User, now: Now, verse: OpenVerse, id: Str) -> Bool {
+  access.open(db, user, now, id) is some(other)
+    and other.writer_id == user.id
+    and other.journey.stage is :offered(_) | :sold(_)
+    and plain(other.words.text) == plain(verse.words.text)
 }
 
 // Leaves out case, how the words are spaced or broken into lines, and whatever is invisible.

@@ -145,30 +145,59 @@ test "of two twins that are sent out at the same time, just one goes" with scena
   })
 }
 
-type Letter = a | b | c
+// What a verse is made of, in some of the ways that it can be typed.
+table Sign | spellings: List<Text> {
+  e        | ["e", "E"]
+  accented | ["é", "É", "e\u{301}", "E\u{301}"]
+  cyrillic | ["ж", "Ж"]
+  four     | ["4"]
+  plus     | ["+"]
+  rose     | ["🌹"]
+  hash_key | ["#\u{fe0f}\u{20e3}", "#\u{20e3}"]
+  star_key | ["*\u{fe0f}\u{20e3}", "*\u{20e3}"]
+}
 
 // Unicode's spaces and line breaks, and those that have no width.
 const spaces = " \t\n\r\u{85}\u{a0}\u{1680}\u{2002}\u{2009}\u{200b}\u{2028}\u{202f}\u{3000}\u{feff}"
+const punctuation = "'’\"“”.…,-—_()!?#*&¡«»。、「」؟।"
 
-// Each letter comes with how it's typed: in which case, and after what space, if any.
-fn typed(letters: [(Letter, Bool, u8?)]) -> Text {
-  all_spaces = spaces.chars.list()
+// Each sign comes with how it's typed: in which spelling, and with what after it.
+fn typed(signs: [(Sign, u8, List<u8>)]) -> Text {
+  fillers = "{spaces}{punctuation}".chars.list()
   var text = ""
-  for (letter, is_capital, space) in letters {
-    if space is some(n) { text.push_char(all_spaces[Int(n) % all_spaces.size]) }
-    text.add(if is_capital { letter.name.upper_ascii() } else { Text(letter.name) })
+  for (sign, spelling, after) in signs {
+    text.add(sign.spellings[Int(spelling) % sign.spellings.size])
+    for n in after { text.push_char(fillers[Int(n) % fillers.size]) }
   }
 
   text
 }
 
-test "two verses are twins just when they have the same letters" (
-  one: List<(Letter, Bool, u8?)>,
-  other: List<(Letter, Bool, u8?)>,
+test "two verses are twins just when they have the same letters, digits, symbols and emoji" (
+  one: List<(Sign, u8, List<u8>)>,
+  other: List<(Sign, u8, List<u8>)>,
 ) {
-  expect plain(typed(one)) == plain(one.map(it => it.0.name).join(""))
+  expect plain(typed(one)) == plain(one.map(it => it.0.spellings[0]).join(""))
   expect (plain(typed(one)) == plain(typed(other)))
     == (one.map(it => it.0) == other.map(it => it.0))
+}
+
+test "of all Unicode's characters, just the punctuation, spaces and invisible ones don't count" {
+  set_time_limit(2m)
+  var uncounted = Set<Int>()
+  for property in ["Punctuation", "White_Space", "Default_Ignorable_Code_Point"] {
+    ranges = unicode.property_ranges(property) else panic("Unicode has that property")
+    for range in ranges.chunks(2) {
+      for code in range[0]..=range[1] { _ = uncounted.add(code) }
+    }
+  }
+
+  for code in 0..=0x10ffff {
+    c = Char.of(u32(code)) else continue
+    text = "a{c}b"
+    expect (code, plain(text))
+      == (code, if uncounted.has(code) { "ab" } else { unicode.name_key(text) })
+  }
 }
 
 // ## Through the page
