@@ -10,7 +10,6 @@ The brief is silent on these. Each says what the app does today.
 - **May a publisher have a second look?** Yes, if the writer lines them up again. That's a new turn, with an extension of its own.
 - **What if the server's clock is set back to before a turn began?** The turn has still begun, since the last one is over for good. So its publisher can decide, and a purchase or a pass is dated at the start of their turn. A verse that's sent out again meanwhile starts its turn when the last one ended, so that publisher has it for longer, by as much as the clock is behind. Refusing would shut everyone out until the clock caught up.
 - **What if the clock jumps ahead by mistake?** The turns that it skips are over for good, once the server has saved their end, which takes a moment. If the clock goes back within that moment, the last publisher has the verse again, though the next may have glimpsed it. Stopping that would take a write at every read.
-- **When are two verses the same one?** When one writer has entered the same words twice. A copy with other punctuation, such as a curly apostrophe, or one that's another writer's, is a different verse. So it can be with a second publisher at once, and be sold too.
 - **May a writer erase the record of who has seen a verse?** Yes, by deleting a verse that has come back. The other choice is to keep it, hidden.
 - **May a publisher learn how old a verse is?** No screen says, but its id has the time at which it was added. From that, someone could guess that others have passed, though not who.
 
@@ -40,11 +39,16 @@ The brief is silent on these. Each says what the app does today.
 11. A publisher is never told who else is in a line-up, who has passed, or what became of a verse after their turn, on a screen or by mail.
 12. Only an admin decides who the publishers are, and who speaks for each.
 
+### Copies
+13. A writer can't send out a verse while another of theirs is out or sold that differs from it only in case, spacing, invisible characters or punctuation.
+14. A verse with different words is never refused as a copy, and no refusal tells a writer of another writer's verse.
+
 ## Other rules that a user would notice
 - A verse that has run out of buyers comes back to its writer, and stays there until they send it out again.
 - A writer can add, remove and reorder the publishers who are still waiting, at any time before a sale.
 - A publisher is in a line-up at most once at a time, counting the one who has the verse.
-- A writer can't send out a verse while another of theirs with the same words is out or sold. Case, spacing and invisible characters don't count, but punctuation does. Other writers' verses aren't compared, since a refusal would give their words away.
+- Punctuation is whatever Unicode classes so, in any script. That takes in & % # @ and the emoji ‼️ ⁉️ 〰️ 〽️, so "We're" is the same as "Were", and "1.5" as "15". Letters, accents, digits, symbols and other emoji count, even #️⃣ and *️⃣, and even those that look like an apostrophe: \` ´ ʼ. Verses of nothing but punctuation are all the same verse.
+- Verses are compared only as one is sent out, and their words are saved and shown as they were entered. Copies that an earlier release let out keep their turns and their sales, until one comes back and is sent out again.
 - A desk that can't reach the server hides each verse at its deadline, and all of them after two minutes, since a colleague may have passed. They come back when it can.
 - An extension is added to the deadline, whenever in the turn it's asked for.
 - A publisher who passes can leave a note, which the writer and admins see.

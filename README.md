@@ -21,6 +21,7 @@ Anyone can also join by themselves, and then sees nothing until an admin gives t
 - **The record is true.** It gains each turn that runs out or is passed on, with its publisher, its dates, whether it was extended and how it ended. It gains nothing else, and is never rewritten, though it goes with a verse that its writer deletes. No turn starts before the last one ended, even if the clock is set back.
 - **Only its writer changes a verse's words, terms or line-up,** and the words and terms don't change while a publisher has it.
 - **A publisher is in a line-up at most once,** counting the one who has the verse. Adding puts them last, dropping takes out just them, and moving puts them where they were asked for, while the rest keep their order. That the writer's mutations call the right one of those functions is only tested. A verse is sent out to just the line-up that its writer saw.
+- **A writer doesn't send out the same words twice.** Sending out is refused while another verse of theirs with the same words is out or sold. No other verse, and none of another writer's, gets it refused as a copy. Which words count as the same, and which title the refusal names, are only tested.
 - **A writer's list has all their verses and nobody else's,** and an admin's has everyone's. The list and a verse's own screen are sent the forecast of when it runs out of buyers, and no editor can open either. The rest of what they say is only tested.
 - **Only admins change publishers, or say who speaks for one,** and no publisher is removed.
 
@@ -33,8 +34,11 @@ The rules about changes say nothing of what an earlier release saved, such as a 
 - Colleagues who decide at once, lost replies, crashes, and that a turn whose end has been saved stays over if the clock is set back.
 - Which publishers have no editor who can sign in.
 - That each mail goes only to someone who may still see its verse. The two functions that say who may are proved, but not that the sender asks them.
-- The rest of mail, accounts, paused publishers, and the refusal to send out the same words twice.
+- That case, spacing, invisible characters and punctuation don't count when verses are compared, and that the rest does. The test tries every character in Unicode.
+- The rest of mail, accounts and paused publishers.
 - That only an admin sets someone else's name. This is also checked on every change.
+
+A copy that's reworded, or is another writer's, counts as a different verse. So it can be with a second publisher at once, and be sold too.
 
 The server can't take back what an editor has already read. An open desk drops a verse at its deadline, even offline, and later only by as long as the server's last answer took to arrive. After a colleague's pass, it drops it within seconds, or two minutes if it's offline.
 

@@ -82,8 +82,20 @@ spec fn is_twin_out(db: State, user: User, now: Now, verse: OpenVerse, id: Str) 
     and plain(other.words.text) == plain(verse.words.text)
 }
 
-// Leaves out case, how the words are spaced or broken into lines, and whatever is invisible.
+// Leaves out case, punctuation, how the words are spaced or broken into lines, and whatever is
+// invisible.
 fn plain(text: Str) -> Text {
-  pieces = unicode.split_where(text, c => c.is_space() or unicode.is_default_ignorable(c))
-  unicode.name_key(pieces.join(""))
+  visible = unicode.split_where(text, c => c.is_space() or unicode.is_default_ignorable(c)).join("")
+  var kept = ""
+  for (at, c) in unicode.char_indices(visible) {
+    is_emoji = c is '#' | '*' and visible[at + 1..].starts_with(keycap)
+    if is_emoji or not is_punctuation(c) { kept.push_char(c) }
+  }
+
+  unicode.name_key(kept)
 }
+
+// This makes an emoji of the # or * before it.
+const keycap = "\u{20e3}"
+
+fn is_punctuation(c: Char) -> Bool { unicode.category(c).label.starts_with("P") }
