@@ -1,9 +1,10 @@
 import test_tabs { css }
-import server/scenarios { day, wait }
+import server/scenarios { becomes_true, day, wait }
 import ./account { joined, signed_in }
 import ./main { play }
-import ./people { invited }
+import ./people { Post, invited }
 import ./publishers { add_publisher }
+import ./roles { Role }
 import ./studio { details, drafted, house, sent_out }
 import ./line_up
 
@@ -94,5 +95,58 @@ test "a verse that's half written survives a reload" with scenarios, test_tabs {
     wait(2s)
     tab.reload()
     expect tab.value("Verse") == "Roses are"
+  })
+}
+
+const only_for_writers = "That's only for the studio's writers."
+
+test "an editor or a newcomer gets no form for a new verse" with scenarios, test_tabs {
+  play(() => {
+    for other in [house("Alder").editor, joined("cy")] {
+      tab = other.open_tab("/verses/new")
+      expect tab.is_visible(only_for_writers) and tab.count(css("form")) == 0
+    }
+  })
+}
+
+test "a writer or an admin gets the form for a new verse, and can save it"
+    with scenarios, test_tabs {
+  role = each(Role.writer, Role.admin)
+  play(() => {
+    tab = invited("ann", role).0.open_tab("/verses/new")
+    tab.type("Title", "Best")
+    tab.type("Verse", "You’re the best, Mom.")
+    tab.type("Price in dollars", "150")
+    tab.click("Save and line up publishers")
+    expect tab.is_visible("Draft") and tab.is_visible("You’re the best, Mom.")
+  })
+}
+
+test "the form for a new verse goes with its writer's role, and their draft comes back with it"
+    with scenarios, test_tabs {
+  play(() => {
+    ((ann, ann_id), admin) = (invited("ann"), signed_in("admin"))
+    (tab, newcomer) = (ann.open_tab("/verses/new"), Post { role: :newcomer })
+    tab.type("Verse", "Roses are")
+    _ = admin.send(Server.people.set_post(ann_id, Edit.of(Post {}, newcomer)))
+    expect becomes_true(5s, () => tab.count(css("form")) == 0) and tab.is_visible(only_for_writers)
+
+    _ = admin.send(Server.people.set_post(ann_id, Edit.of(newcomer, Post {})))
+    tab.reload()
+    expect tab.value("Verse") == "Roses are"
+  })
+}
+
+test "a verse that's half written outlasts a promotion and an outage" with scenarios, test_tabs {
+  play(() => {
+    (ann, ann_id) = invited("ann")
+    tab = ann.open_tab("/verses/new")
+    tab.type("Verse", "Roses are")
+    _ = signed_in("admin")
+      .send(Server.people.set_post(ann_id, Edit.of(Post {}, Post { role: :admin })))
+    expect becomes_true(5s, () => tab.is_visible("People"))
+    tab.set_network(:offline)
+    wait(2m)
+    expect tab.value("Verse") == "Roses are" and tab.is_focused("Verse")
   })
 }
