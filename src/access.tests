@@ -1,7 +1,7 @@
 import calls { Edit, ExportCall, Seen }
 import test_tabs { css }
 import server/access_test { Customer }
-import server/scenarios { Reply, TestClient, anonymous, becomes_true }
+import server/scenarios { Reply, TestClient, anonymous, becomes_true, wait }
 import server/two_worlds
 import ./account { joined, signed_in }
 import ./desk { first_offer }
@@ -101,6 +101,42 @@ test "a screen that's open drops a verse once its reader may not see it" with sc
     moving = Edit.of(post, Post { role, publisher_id: birch.id })
     _ = signed_in("admin").send(Server.people.set_post(reader_id, moving))
     expect becomes_true(5s, () => not tab.screen().contains("Candles"))
+  })
+}
+
+// Each form that needs a role, the buttons that lead to it, and who can save it.
+table Form       | address: Str  | buttons: List<Text>                        | savers: List<Role> {
+  new_verse      | "/verses/new" | []                                         | [:admin, :writer]
+  edit_verse     | "/"           | ["Cake", "Edit"]                           | [:admin, :writer]
+  passing        | "/"           | ["Pass"]                                   | [:editor]
+  new_publisher  | "/publishers" | ["Add a publisher"]                        | [:admin]
+  edit_publisher | "/publishers" | ["Edit Alder"]                             | [:admin]
+  inviting       | "/people"     | ["Invite someone"]                         | [:admin]
+  giving_role    | "/people"     | ["Change ann@example.com", "Give a role…"] | [:admin]
+}
+
+test "a form stays open just while its reader has a role that can save it"
+    with scenarios, test_tabs {
+  set_time_limit(2m)
+  (form, role) = (each(Form.all), each(Role.all))
+  play(() => {
+    alder = add_publisher("Alder")
+    _ = sent_out(invited("ann").0, details("Candles"), [alder])
+    post = Post {
+      role: form.savers[0],
+      publisher_id: if form.savers[0] is :editor { alder } else { none },
+    }
+
+    (reader, reader_id) = invited("al", post.role, post.publisher_id)
+    if form is :edit_verse { _ = drafted(reader, details("Cake"), []) }
+    tab = reader.open_tab(form.address)
+    for button in form.buttons { tab.click(button) }
+    expect tab.count(css("form")) == 1
+
+    moving = Edit.of(post, Post { role, publisher_id: alder })
+    _ = signed_in("admin").send(Server.people.set_post(reader_id, moving))
+    wait(5s)
+    expect (tab.count(css("form")) == 1) == form.savers.has(role)
   })
 }
 
