@@ -44,6 +44,7 @@ The brief is silent on these. Each says what the app does today.
 14. A verse with different words is never refused as a copy, and no refusal tells a writer of another writer's verse.
 
 ## Other rules that a user would notice
+- A form is only shown to someone whose role can save it, and goes within seconds if they lose that role. At /verses/new, an editor or a newcomer sees "That's only for the studio's writers." instead.
 - A verse that has run out of buyers comes back to its writer, and stays there until they send it out again.
 - A writer can add, remove and reorder the publishers who are still waiting, at any time before a sale.
 - A publisher is in a line-up at most once at a time, counting the one who has the verse.

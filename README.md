@@ -29,7 +29,7 @@ The rules about changes say nothing of what an earlier release saved, such as a 
 
 ## What's only tested
 `stet test --thorough --scripts` covers the rest:
-- All of the page, including each figure and date that it shows, that an open screen drops a verse which its reader may no longer see, and that an offline desk hides its verses.
+- All of the page, including each figure and date that it shows, that an open screen drops a verse which its reader may no longer see and a form which they can no longer save, and that an offline desk hides its verses.
 - That no other route, and no detail of the desk, tells a publisher about a line-up, or about a verse after their turn.
 - Colleagues who decide at once, lost replies, crashes, and that a turn whose end has been saved stays over if the clock is set back.
 - Which publishers have no editor who can sign in.

@@ -4,6 +4,7 @@ import calls
 import server/backend { Now, User }
 import server/members { Member }
 import server/private_rows { Private }
+import ../share/refusals { only_for_writers }
 import ./journey { Journey, Turn, turn_has_ended }
 import ./roles { Role }
 import ./state { State, Words }
@@ -33,9 +34,7 @@ fn standing_of(db: State, user_id: Str, rank: Int) -> Standing {
 
 // Refuses all but the studio's own people, who are its writers and its admins.
 pub fn check_in_studio(db: State, user: User) {
-  if standing(db, user) is not (:writer | :admin) {
-    fail calls.forbidden("That's only for the studio's writers.")
-  }
+  if standing(db, user) is not (:writer | :admin) { fail calls.forbidden(only_for_writers) }
 }
 
 // ## Verses

@@ -132,8 +132,16 @@ test "the form for a new verse goes with its writer's role, and their draft come
     expect becomes_true(5s, () => tab.count(css("form")) == 0) and tab.is_visible(only_for_writers)
 
     _ = admin.send(Server.people.set_post(ann_id, Edit.of(newcomer, Post {})))
-    tab.reload()
-    expect tab.value("Verse") == "Roses are"
+    expect becomes_true(5s, () => tab.count(css("form")) == 1) and tab.value("Verse") == "Roses are"
+  })
+}
+
+test "a writer who is offline can start a verse" with scenarios, test_tabs {
+  play(() => {
+    tab = invited("ann").0.open_tab("/")
+    tab.set_network(:offline)
+    tab.click("New verse")
+    expect tab.is_visible("Save and line up publishers")
   })
 }
 

@@ -4,6 +4,7 @@ import site
 import ./layout { Layout }
 import ./account_screen
 import ./home_screen
+import ./parts { Refusal }
 import ./people_screen
 import ./porch { Frame }
 import ./publishers_screen
@@ -23,9 +24,6 @@ view ErrorPage(error: CallError) at else in Layout {
   if error.kind is :signed_out and not Server.session_ended {
     <Frame><SignInForm/></Frame>
   } else {
-    <main class="flow narrow refusal">
-      <h1>{error.message}</h1>
-      <p><a class="button primary" href="/">"Back to First Look"</a></p>
-    </main>
+    <Refusal message={error.message}/>
   }
 }

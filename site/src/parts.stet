@@ -12,6 +12,14 @@ pub view Empty(icon: icons.Drawing, title: Str, children: view()) {
   </div>
 }
 
+// What takes the place of a screen that can't be shown.
+pub view Refusal(message: Str) {
+  <main class="flow narrow refusal">
+    <h1>{message}</h1>
+    <p><a class="button primary" href="/">"Back to First Look"</a></p>
+  </main>
+}
+
 pub view StatusBadge(status: Status) {
   <span
     class="badge"

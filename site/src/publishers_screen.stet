@@ -46,7 +46,7 @@ view PublishersScreen() at "/publishers" in Shell {
       />
     }
   </div>
-  if @is_adding { <NewPublisher on.close={@is_adding = false}/> }
+  if @is_adding and @is_admin { <NewPublisher on.close={@is_adding = false}/> }
 }
 
 view PublisherCard(publisher: Listed, record: Record, may_edit: Bool) {
@@ -77,7 +77,7 @@ view PublisherCard(publisher: Listed, record: Record, may_edit: Bool) {
       <div><dt>"Passed"</dt><dd>"{record.passed}"</dd></div>
       <div><dt>"Ran out"</dt><dd>"{record.ran_out}"</dd></div>
     </dl>
-    if @is_editing {
+    if @is_editing and may_edit {
       <PublisherEditor publisher={publisher} on.close={@is_editing = false}/>
     }
   </article>

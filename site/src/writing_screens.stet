@@ -3,12 +3,26 @@ import drafts
 import editing { Draft }
 import router
 import ../../share/occasion { Occasion }
+import ../../share/refusals { only_for_writers }
+import ../../src/account
 import ../../src/verses { Details }
 import ./layout { Field }
+import ./parts { Refusal }
 import ./shell { Shell }
 import ./verse_card { VerseCard }
 
 view NewVerse() at "/verses/new" in Shell {
+  // Shell already has this. Awaiting it would keep the form from a writer who is offline.
+  live me = Server.account.me()
+
+  if @me is some(me) and me.role is not (:writer | :admin) {
+    <Refusal message={only_for_writers}/>
+  } else {
+    <NewVerseForm/>
+  }
+}
+
+view NewVerseForm() {
   var draft = Draft<Details>.blank()
 
   <title>"New verse"</title>
