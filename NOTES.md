@@ -1,17 +1,7 @@
 # Notes
 
 ## Open questions
-The brief is silent on these. Each says what the app does today.
-
-- **How long is a turn, and an extension?** The writer sets both for each verse, from 1 to 90 days. A day is 24 hours, counted from the moment that the turn began, with weekends included.
-- **Who sets the price?** The writer, in US dollars. The app records a sale, and takes no payment.
-- **Is a publisher one person?** No. It's a company, and any of its editors decides for it.
-- **May a writer take a verse back during a turn?** No, since the publisher was promised those days. The writer can empty the rest of the line-up, and the verse comes back when the turn ends.
-- **May a publisher have a second look?** Yes, if the writer lines them up again. That's a new turn, with an extension of its own.
-- **What if the server's clock is set back to before a turn began?** The turn has still begun, since the last one is over for good. So its publisher can decide, and a purchase or a pass is dated at the start of their turn. A verse that's sent out again meanwhile starts its turn when the last one ended, so that publisher has it for longer, by as much as the clock is behind. Refusing would shut everyone out until the clock caught up.
-- **What if the clock jumps ahead by mistake?** The turns that it skips are over for good, once the server has saved their end, which takes a moment. If the clock goes back within that moment, the last publisher has the verse again, though the next may have glimpsed it. Stopping that would take a write at every read.
-- **May a writer erase the record of who has seen a verse?** Yes, by deleting a verse that has come back. The other choice is to keep it, hidden.
-- **May a publisher learn how old a verse is?** No screen says, but its id has the time at which it was added. From that, someone could guess that others have passed, though not who.
+There are none.
 
 ## Rules that must always hold
 
@@ -44,6 +34,23 @@ The brief is silent on these. Each says what the app does today.
 14. A verse with different words is never refused as a copy, and no refusal tells a writer of another writer's verse.
 
 ## Other rules that a user would notice
+
+### Settled by the owner
+- The writer sets the length of a turn and of an extension for each verse, from 1 to 90 days. A day is 24 hours, counted from the moment that the turn began, with weekends included.
+- The writer sets the price, in US dollars. The app records a sale, and takes no payment.
+- A publisher is a company, and any of its editors decides for it.
+- A writer can't take a verse back during a turn, since the publisher was promised those days. The writer can empty the rest of the line-up, and the verse comes back when the turn ends.
+- A publisher has a second look if the writer lines them up again. That's a new turn, with an extension of its own.
+- If the server's clock is set back to before a turn began, the turn has still begun, since the last one is over for good. So its publisher can decide, and a purchase or a pass is dated at the start of their turn. A verse that's sent out again meanwhile starts its turn when the last one ended, so that publisher has it for longer, by as much as the clock is behind.
+- If the clock jumps ahead by mistake, the turns that it skips are over for good, once the server has saved their end, which takes a moment. If the clock goes back within that moment, the last publisher has the verse again, though the next may have glimpsed it.
+- A copy that's reworded, or is another writer's, is a different verse. So it can be with a second publisher at once, and be sold too.
+- A writer can erase the record of who has seen a verse, by deleting a verse that has come back.
+- No screen tells a publisher how old a verse is, but its id has the time at which it was added. From that, someone could guess that others have passed, though not who.
+- Dates that an earlier release saved aren't corrected.
+- A slow reply can keep a verse on an open desk past its deadline, by as long as the reply took.
+- A writer can have any number of verses.
+
+### The rest
 - A form is only shown to someone whose role can save it, and goes within seconds if they lose that role. At /verses/new, an editor or a newcomer sees "That's only for the studio's writers." instead.
 - A verse that has run out of buyers comes back to its writer, and stays there until they send it out again.
 - A writer can add, remove and reorder the publishers who are still waiting, at any time before a sale.
