@@ -21,7 +21,7 @@ Anyone can also join by themselves, and then sees nothing until an admin gives t
 - **The record is true.** It gains each turn that runs out or is passed on, with its publisher, its dates, whether it was extended and how it ended. It gains nothing else, and is never rewritten, though it goes with a verse that its writer deletes. No turn starts before the last one ended, even if the clock is set back.
 - **Only its writer changes a verse's words, terms or line-up,** and the words and terms don't change while a publisher has it.
 - **A publisher is in a line-up at most once,** counting the one who has the verse. Adding puts them last, dropping takes out just them, and moving puts them where they were asked for, while the rest keep their order. That the writer's mutations call the right one of those functions is only tested. A verse is sent out to just the line-up that its writer saw.
-- **A writer doesn't send out the same words twice.** Sending out is refused while another verse of theirs with the same words is out or sold. No other verse, and none of another writer's, gets it refused as a copy. Which words count as the same, and which title the refusal names, are only tested.
+- **A writer can't send out a copy** while another verse of theirs with the same words is out or sold. The check for copies objects to nothing else, and never to another writer's verse. Which words count as the same, which title the refusal names, and that a verse which passes the check does go out, are only tested.
 - **A writer's list has all their verses and nobody else's,** and an admin's has everyone's. The list and a verse's own screen are sent the forecast of when it runs out of buyers, and no editor can open either. The rest of what they say is only tested.
 - **Only admins change publishers, or say who speaks for one,** and no publisher is removed.
 
