@@ -1,7 +1,7 @@
 # Notes
 
 ## Open questions
-There are none.
+- Does "among those shown" mean the page of a writer's list that's on the screen, or every page that matches their search? It's taken as the page, which has 25 rows unless they choose more, so that nothing is ticked unseen. Ticks add up across pages, to 50.
 
 ## Rules that must always hold
 
@@ -21,9 +21,9 @@ There are none.
 |-|-|-|
 | A visitor | Nothing | Signs in, or joins |
 | A newcomer | Nothing | Waits for an admin to give them a role |
-| A writer | Their own verses, where each one is, when it will run out of buyers, and their sales. The list of publishers | Adds verses, lines up publishers and sends a verse out. Edits or deletes one that's neither out nor sold |
-| A publisher's editor | The verses that are on offer to their publisher now, and those that it has bought | Buys, passes or extends |
-| An admin of the studio | Every verse and sale, and everyone's account | Adds publishers, invites people and gives roles. Writes verses of their own |
+| A writer | Their own verses, where each one is, when it will run out of buyers, and their sales. The list of publishers, and their own saved line-ups | Adds verses, saves line-ups, lines up publishers and sends verses out, alone or in a batch. Edits or deletes one that's neither out nor sold |
+| A publisher's editor | The verses that are on offer to their publisher now, and those that it has bought | Buys or extends one verse at a time, and passes on one or several |
+| An admin of the studio | Every verse and sale, and everyone's account | Adds publishers, invites people and gives roles. Writes verses and saves line-ups of their own |
 
 10. Only its writer changes a verse's words, terms or line-up. An admin can't.
 11. A publisher is never told who else is in a line-up, who has passed, or what became of a verse after their turn, on a screen or by mail.
@@ -33,6 +33,11 @@ There are none.
 13. A writer can't send out a verse while another of theirs is out or sold that differs from it only in case, spacing, invisible characters or punctuation.
 14. A verse with different words is never refused as a copy, and no refusal tells a writer of another writer's verse.
 
+### Batches
+15. A batch is sent, or passed on, whole or not at all, and each verse is sent to just the publishers that its preview showed, in that order.
+16. Sending or passing on verses together does nothing that couldn't be done to them one at a time.
+17. Only its owner sees, uses or changes a saved line-up. An admin can't. No publisher learns of one, or of any verse in a batch that hasn't been offered to them.
+
 ## Other rules that a user would notice
 
 ### Settled by the owner
@@ -40,7 +45,7 @@ There are none.
 - The writer sets the price, in US dollars. The app records a sale, and takes no payment.
 - A publisher is a company, and any of its editors decides for it.
 - A writer can't take a verse back during a turn, since the publisher was promised those days. The writer can empty the rest of the line-up, and the verse comes back when the turn ends.
-- A publisher has a second look if the writer lines them up again. That's a new turn, with an extension of its own.
+- A publisher has a second look if the writer lines them up again, by hand. That's a new turn, with an extension of its own.
 - If the server's clock is set back to before a turn began, the turn has still begun, since the last one is over for good. So its publisher can decide, and a purchase or a pass is dated at the start of their turn. A verse that's sent out again meanwhile starts its turn when the last one ended, so that publisher has it for longer, by as much as the clock is behind.
 - If the clock jumps ahead by mistake, the turns that it skips are over for good, once the server has saved their end, which takes a moment. If the clock goes back within that moment, the last publisher has the verse again, though the next may have glimpsed it.
 - A copy that's reworded, or is another writer's, is a different verse. So it can be with a second publisher at once, and be sold too.
@@ -49,6 +54,16 @@ There are none.
 - Dates that an earlier release saved aren't corrected.
 - A slow reply can keep a verse on an open desk past its deadline, by as long as the reply took.
 - A writer can have any number of verses.
+
+### Saved line-ups and batches
+- A saved line-up has one or more publishers, in order and none twice, who may be paused. Changing or deleting it changes no verse.
+- Its name has 1 to 60 characters and isn't blank. It has to differ from its owner's others by more than case, spaces at either end or how an accent was typed, as publishers' names do.
+- A batch is 1 to 50 of a writer's own verses that are drafts or out of buyers. The saved line-up replaces each one's own, without the publishers who are paused or have had a turn with it. One who is both is said to have had a turn.
+- A batch is refused if any verse is out, sold, deleted or someone else's, has no publisher left, or is a copy of one that's out, sold or in the batch. It's also refused if a verse's words, title, occasion, terms or publishers aren't as previewed, or the saved line-up has been deleted. Renaming that, or time passing, is no reason.
+- A refusal changes nothing and mails nobody. It names a verse at fault if the writer still has it. A verse only loses its tick once it can't be ticked.
+- A preview marks each verse that has no publisher left or is a copy, and can't be confirmed until there's none. Its verses, terms and publishers stay as they were first shown, and are brought up to date after a refusal.
+- An editor can pass on 1 to 50 offers together, and the one note goes with each. If any of those turns has ended, none is passed on, even if the verse has since returned to them. A colleague's extension is no reason to refuse.
+- "Tick all" adds those that can be ticked to the ticks that there are, from the top, until there are 50.
 
 ### The rest
 - A form is only shown to someone whose role can save it, and goes within seconds if they lose that role. At /verses/new, an editor or a newcomer sees "That's only for the studio's writers." instead.
@@ -65,5 +80,7 @@ There are none.
 - A turn runs even if its publisher has no editors. Writers are shown which have none, in the list of publishers and beside a line-up. An editor who is disabled, or hasn't accepted their invitation, doesn't count.
 - Disabling a writer, or changing their role, doesn't stop the verses that they've sent out.
 - Every editor at a publisher is mailed when its turn begins, and a writer when their verse sells or comes back. No mail has a verse's words or title.
+- Verses that are sent in one batch, are passed on together or run out at the same deadline make one mail to each editor whom they reach, and one to each writer whom they come back to. That holds even if the server was down at the deadline.
+- An editor's mail counts the verses that are still on offer to them when it's sent, and gives the earliest of their deadlines. A writer's counts those that they haven't deleted, and links to their list. If that leaves one, it's the mail for a single verse, and if none, there's no mail.
 - Mail goes only to someone who may see the verse when it's sent. So a writer who has become an editor, or has no role, hears nothing more of their verses. Mail that an outage has held up is dropped if the turn is over, or the editor has moved.
 - Dates are shown in the reader's time zone, and in UTC in mail.
