@@ -7,7 +7,7 @@ import server/private_rows { Private }
 import ../share/refusals { only_for_writers }
 import ./journey { Journey, Turn, turn_has_ended }
 import ./roles { Role }
-import ./state { State, Words }
+import ./state { SavedLineUp, State, Words }
 
 // What someone is to the studio. An editor speaks for one publisher.
 pub type Standing = newcomer | writer | editor(publisher_id: Text) | admin
@@ -119,6 +119,24 @@ pub fn studio_verses(db: State, user: User, now: Now) -> List<OpenVerse> {
 
   if standing(db, user) is not :admin { return own_verses(db, user, now) }
   db.verses.all().keys().filter_map(id => open(db, user, now, id))
+}
+
+// ## Saved line-ups
+// Each is its owner's alone, so an admin gets no more than a writer does.
+
+pub fn own_line_ups(db: State, user: User) -> List<(Text, SavedLineUp)> {
+  check_in_studio(db, user)
+  db.line_ups.all().under(user.id).to_list().map(((key, saved)) => (key.1, saved))
+}
+
+pub fn own_line_up(db: State, user: User, id: Str) -> SavedLineUp {
+  claim succeeds
+    == (standing(db, user) is :writer | :admin and db.line_ups.row((user.id, id)) is not none)
+  claim if succeeds { db.line_ups.row((user.id, id)) == result }
+
+  check_in_studio(db, user)
+  db.line_ups.get((user.id, id))
+    else fail calls.not_found("That line-up isn't here. It may have been deleted.")
 }
 
 // ## A publisher's verses

@@ -10,6 +10,7 @@ import ./main { play }
 import ./people { Post, id_of, invited }
 import ./publishers { add_publisher }
 import ./roles { Role }
+import ./saved_line_ups { LineUp, saved }
 import ./studio { House, details, drafted, house, sent_out, skip_days }
 import ./verses { Plan }
 
@@ -22,6 +23,7 @@ test "each route keeps users apart" with scenarios {
     :shared("/_calls/reset/*"),
     :shared("/_calls/publishers/list"),
     :shared_input("/_calls/line_up/add", "publisher_id"),
+    :shared_input("/_calls/saved_line_ups/*", "publisher_ids"),
   ])
 }
 
@@ -67,6 +69,7 @@ fn trade(name: Str, writer: TestClient, buyer: House) {
   offered = sent_out(writer, details("{name} offered"), line)
   writer.send(Server.line_up.move(offered, line[2], line[1]))
   _ = drafted(writer, details("{name} drafted"), line)
+  _ = saved(writer, "{name} usual", line)
   writer.send(Server.verses.delete(Seen.of(drafted(writer, details("{name} deleted"), []))))
 }
 
@@ -187,6 +190,22 @@ test "a publisher can't tell who comes after them, or that they're in a line-up"
     )
 
     for editor in [copy alder.editor, copy birch.editor] { _ = editor.post_call(deleting(id)) }
+  })
+}
+
+test "nobody else can tell what's in a saved line-up, not even an admin" with scenarios {
+  set_time_limit(10m)
+  two_worlds.run(play, worlds => {
+    ((ann, _), (bo, _), alder) = (invited("ann"), invited("bo"), house("Alder"))
+    (outsiders, usual) =
+      ([bo, copy alder.editor, signed_in("admin")], saved(ann, "Usual", [alder.id]))
+    renaming = Edit.of(usual.line_up, LineUp { ..usual.line_up, name: "Christmas" })
+    updating = Server.saved_line_ups.update(usual.id, renaming)
+    _ = worlds.secretly(owner: ann, outsiders: outsiders, () => ann.post_call(updating))
+    for outsider in outsiders {
+      _ = outsider.post_call(updating)
+      _ = outsider.post_call(Server.saved_line_ups.delete(Seen.of(usual)))
+    }
   })
 }
 

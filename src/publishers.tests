@@ -10,6 +10,12 @@ pub fn add_publisher(name: Str, wants: Str = "") -> Text {
   signed_in("admin").send(Server.publishers.add(Profile { name, wants }))
 }
 
+pub fn pause(id: Str, name: Str) {
+  open = Profile { name, wants: "" }
+  pausing = Server.publishers.update(id, Edit.of(open, Profile { ..open, is_paused: true }))
+  _ = signed_in("admin").send(pausing)
+}
+
 test "an admin adds publishers, which are listed by name, and pauses one"
     with scenarios, test_tabs {
   play(() => {

@@ -12,6 +12,7 @@ import ./people
 import ./publishers
 import ./reset
 import ./sales
+import ./saved_line_ups
 import ./state { database }
 import ./track_record
 import ./tracking
@@ -33,6 +34,7 @@ pub fn add(edit router: backend.Router) {
   publishers.add_routes(edit router)
   reset.add_routes(edit router)
   sales.add_routes(edit router)
+  saved_line_ups.add_routes(edit router)
   track_record.add_routes(edit router)
   tracking.add_routes(edit router)
   verses.add_routes(edit router)

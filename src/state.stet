@@ -67,6 +67,12 @@ pub VerseIndexes is store.Indexes<Text, Verse> {
   }
 }
 
+pub type LineUpName = Text
+  where not it.is_blank() and it.char_count() <= 60, "Enter a name of up to 60 characters."
+
+// Publishers in the order that a writer likes to try them. A verse that's sent with it gets a copy.
+pub data SavedLineUp { name: LineUpName, publisher_ids: List<Text> }
+
 pub type State {
   // By user id. Show these to others, and not email addresses.
   pub names: store.Table<Text, UserName> = store.Table(),
@@ -75,6 +81,9 @@ pub type State {
   // The id of the publisher that each editor speaks for, by user id.
   pub editors: store.Table<Text, Text> = store.Table(),
   pub verses: store.Table<Text, Verse, store.InMemory, VerseIndexes> = store.Table(),  // by id
+
+  // By their owner's id, and then their own.
+  pub line_ups: store.Table<(Text, Text), SavedLineUp> = store.Table(),
 }
 
 pub State is store.Tables
@@ -100,7 +109,7 @@ pub State is saved_state.Stored {
   // This runs after every change, whichever mutation, job or sign-up made it. If a rule is broken,
   // nothing is saved. Each `keeps_rule` is also proved. The tests break each one on purpose.
   fn rules(before: State, after: State, edit tx: saved_state.Tx) {
-    State { names, publishers, editors, verses } = after
+    State { names, publishers, editors, verses, line_ups } = after
 
     only_own_name = names.all_changes(before.names, (member_id, _, _) => member_id == tx.user_id)
     tx.guard_rule(
@@ -119,6 +128,10 @@ pub State is saved_state.Stored {
     admin_chooses = editors.all_changes(before.editors, (_, _, _) => tx.role >= Role.admin.rank())
     kept_editors = tx.keeps_rule("only an admin says who speaks for a publisher", admin_chooses)
     proved require kept_editors
+
+    only_own_line_ups = line_ups.all_changes(before.line_ups, (key, _, _) => key.0 == tx.user_id)
+    kept_line_ups = tx.keeps_rule("only its owner changes a saved line-up", only_own_line_ups)
+    proved require kept_line_ups
 
     publisher_id = if tx.role == Role.editor.rank() { before.editors.get(tx.user_id) } else { none }
     actor = Actor { user_id: tx.user_id, publisher_id, now: tx.now }

@@ -30,6 +30,12 @@ test "only an admin says who speaks for a publisher" {
   expect not is_allowed("bo", Role.editor.rank(), current => current.editors.put("bo", "alder"))
 }
 
+test "only its owner changes a saved line-up, and not even an admin" {
+  (usual, admin) = (SavedLineUp { name: "Usual", publisher_ids: ["alder"] }, Role.admin.rank())
+  expect is_allowed("ann", current => current.line_ups.put(("ann", "1"), usual))
+  expect not is_allowed("bo", admin, current => current.line_ups.put(("ann", "1"), usual))
+}
+
 // The job that saves a turn's end may be late, and the next publisher's desk mustn't wait for it.
 test "a verse that's out is indexed under each publisher who may have it next" {
   var db = State {}
