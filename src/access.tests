@@ -112,6 +112,8 @@ table Form       | address: Str  | buttons: List<Text>                        | 
   new_verse      | "/verses/new" | []                                         | [:admin, :writer]
   edit_verse     | "/"           | ["Cake", "Edit"]                           | [:admin, :writer]
   passing        | "/"           | ["Pass"]                                   | [:editor]
+  new_line_up    | "/line-ups"   | ["New line-up"]                            | [:admin, :writer]
+  edit_line_up   | "/line-ups"   | ["Edit Usual"]                             | [:admin, :writer]
   new_publisher  | "/publishers" | ["Add a publisher"]                        | [:admin]
   edit_publisher | "/publishers" | ["Edit Alder"]                             | [:admin]
   inviting       | "/people"     | ["Invite someone"]                         | [:admin]
@@ -132,6 +134,7 @@ test "a form stays open just while its reader has a role that can save it"
 
     (reader, reader_id) = invited("al", post.role, post.publisher_id)
     if form is :edit_verse { _ = drafted(reader, details("Cake"), []) }
+    if form is :edit_line_up { _ = saved(reader, "Usual", [alder]) }
     tab = reader.open_tab(form.address)
     for button in form.buttons { tab.click(button) }
     expect tab.count(css("form")) == 1

@@ -1,4 +1,5 @@
 import tasks
+import test_tabs { css }
 import server/scenarios { TestClient, kill, start }
 import ./account { joined, signed_in }
 import ./main { play }
@@ -109,5 +110,47 @@ test "of two line-ups that are saved at once under one name, just one is kept" w
     simulate(only: [], () => {
       expect tasks.map_index(2, i => ann.post_call(savings[i]).status()).sorted() == [200, 400]
     })
+  })
+}
+
+// ## Through the page
+
+test "a writer saves a line-up, renames it, rearranges it and deletes it"
+    with scenarios, test_tabs {
+  play(() => {
+    (alder, birch, cedar) = (house("Alder").id, house("Birch").id, add_publisher("Cedar"))
+    pause(birch, "Birch")
+    (ann, _) = invited("ann")
+    tab = ann.open_tab("/")
+    tab.click("Line-ups")
+    expect tab.is_visible("No line-ups yet") and tab.texts(css("[aria-current]")) == ["Line-ups"]
+    tab.click("New line-up")
+    tab.type("Name", "Usual")
+    tab.click("Save")
+    expect tab.has_text(css("dialog"), "Line up at least one publisher.")
+    for name in ["Cedar", "Alder", "Birch"] { tab.click("Line up {name}") }
+    tab.click("Save")
+    expect tab.texts(css(".saved li")) == ["Cedar (no editors yet)", "Alder", "Birch (paused)"]
+
+    tab.click("Edit Usual")
+    tab.type("Name", "Best first")
+    tab.click("Remove Birch")
+    tab.press_in("Move Alder", "space")
+    tab.press("up")
+    tab.press("space")
+    tab.click("Save")
+    expect listed(ann).map(it => it.line_up)
+      == [LineUp { name: "Best first", publisher_ids: [alder, cedar] }]
+
+    tab.click("New line-up")
+    tab.type("Name", "best FIRST")
+    tab.click("Line up Alder")
+    tab.click("Save")
+    expect tab.is_visible(name_is_taken)
+    tab.click("Cancel")
+
+    tab.click("Delete Best first")
+    tab.click("Delete it")
+    expect tab.is_visible("No line-ups yet")
   })
 }

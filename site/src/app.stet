@@ -4,6 +4,7 @@ import site
 import ./layout { Layout }
 import ./account_screen
 import ./home_screen
+import ./line_ups_screen
 import ./parts { Refusal }
 import ./people_screen
 import ./porch { Frame }

@@ -9,6 +9,7 @@ import ./layout { Layout }
 
 table Section | label: Str   | address: Href | icon: icons.Drawing {
   verses      | "Verses"     | "/"           | icons.feather
+  line_ups    | "Line-ups"   | "/line-ups"   | icons.list_ordered
   sales       | "Sales"      | "/sales"      | icons.receipt
   publishers  | "Publishers" | "/publishers" | icons.store
   people      | "People"     | "/people"     | icons.users
@@ -18,9 +19,9 @@ table Section | label: Str   | address: Href | icon: icons.Drawing {
 
 table sections_for(role: Role) -> List<Section> {
   :newcomer => []
-  :writer   => [:verses, :sales, :publishers]
+  :writer   => [:verses, :line_ups, :sales, :publishers]
   :editor   => [:offers, :purchases]
-  :admin    => [:verses, :sales, :publishers, :people]
+  :admin    => [:verses, :line_ups, :sales, :publishers, :people]
 }
 
 pub view Shell(children: view()) in Layout {
@@ -49,7 +50,7 @@ pub view Shell(children: view()) in Layout {
 // A verse's own screens count as part of the list on the first screen.
 fn is_showing(section: Section) -> Bool {
   first = router.segments().first() else ""
-  first == section.name or (first.is_empty() and section is :verses | :offers)
+  first.replace("-", "_") == section.name or (first.is_empty() and section is :verses | :offers)
 }
 
 view AccountMenu(name: Str) {
