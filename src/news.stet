@@ -1,5 +1,7 @@
 // Tells people by mail when a verse reaches them. A mail can't be taken back when a turn ends, so
 // none has a verse's words or its title.
+//
+// Each verse gets letters of its own, and those about verses that moved together go as one mail.
 import json { Json }
 import locale
 import messages
@@ -15,7 +17,7 @@ import ./mail_settings
 import ./state { State, Verse, database }
 
 // `verse_id` is the verse to link to. A publisher's link is to their desk.
-data Letter {
+pub data Letter {
   user_id: Text,
   subject: Text,
   text: Text,
@@ -24,7 +26,7 @@ data Letter {
 }
 
 // The turn that a letter to an editor is about.
-data Announced { verse_id: Text, publisher_id: Text, starts: Moment }
+pub data Announced { verse_id: Text, publisher_id: Text, starts: Moment }
 
 Letter is Json { is_saved = true }
 Announced is Json
@@ -36,15 +38,58 @@ Letters is jobs.Queue {
   Value = Letter
 }
 
+// Two or more letters to one person, which go as one mail.
+data Bundle { letters: List<Letter> }
+
+Bundle is Json { is_saved = true }
+
+data Bundles {}
+
+Bundles is jobs.Queue {
+  name = "bundles"
+  Value = Bundle
+}
+
 // Saves a verse's journey, and in the same change, the mail that it calls for. It compares with
 // what was saved, so whichever change first records a new turn sends the news of it.
 pub fn save_journey(edit db: State, edit tx: Tx, id: Str, journey: Journey) {
-  verse = db.verses.get(id) else panic("the caller has just read it")
-  for letter in letters_about(db, id, verse, journey) {
-    Letters {}.add(edit tx, letter.user_id, letter)
+  post(edit tx, record(edit db, tx.now, id, journey))
+  post_held(edit db, edit tx)
+}
+
+// Returns the letters about what this change decides, and holds those about a deadline.
+fn record(edit db: State, now: Now, id: Str, journey: Journey) -> List<Letter> {
+  saved = db.verses.get(id) else panic("the caller has just read it")
+  current = Verse { ..saved, journey: saved.journey.as_of(now) }
+  if current.journey.past.size > saved.journey.past.size
+      and current.journey.past.last() is some(ran_out) {
+    db.held_letters.put((ran_out.turn.ends, id), letters_about(db, id, saved, current.journey))
   }
 
-  db.verses.put(id, Verse { ..verse, journey })
+  db.verses.put(id, Verse { ..saved, journey })
+  letters_about(db, id, current, journey)
+}
+
+// Verses that share a deadline are saved one by one, by the job or by whoever gets to them first.
+// So their letters wait for the change that saves the last verse that's overdue.
+fn post_held(edit db: State, edit tx: Tx) {
+  overdue = db.verses.all_by(it => it.deadline.index).through(tx.now)
+  if overdue.limit(1).count() > 0 { return }
+  for _, held in db.held_letters.all().to_list().group_by(((key, _)) => key.0) {
+    post(edit tx, held.flat_map(((_, letters)) => letters))
+    for (key, _) in held { db.held_letters.remove(key) }
+  }
+}
+
+// Queues one mail for each person and each kind of news.
+fn post(edit tx: Tx, letters: [Letter]) {
+  for _, alike in letters.group_by(it => (it.user_id, it.subject)) {
+    if alike is [only] {
+      Letters {}.add(edit tx, only.user_id, only)
+    } else {
+      Bundles {}.add(edit tx, alike[0].user_id, Bundle { letters: alike })
+    }
+  }
 }
 
 fn letters_about(db: State, id: Str, saved: Verse, journey: Journey) -> List<Letter> {
@@ -60,7 +105,7 @@ fn letters_about(db: State, id: Str, saved: Verse, journey: Journey) -> List<Let
 
 fn to_editors(db: State, verse_id: Str, turn: Turn) -> List<Letter> {
   publisher = db.publisher_name(turn.publisher_id)
-  ends = with Intl = messages.English {} { locale.date_time(turn.ends) }
+  ends = deadline(turn.ends)
   editor_ids = db.editors.all().keys().filter(id => db.editors.get(id) == turn.publisher_id)
   editor_ids.map(user_id => Letter {
     user_id,
@@ -68,6 +113,10 @@ fn to_editors(db: State, verse_id: Str, turn: Turn) -> List<Letter> {
     text: "It's on offer to {publisher} alone until {ends}. You can buy it, pass or extend once.",
     announces: Announced { verse_id, publisher_id: turn.publisher_id, starts: turn.starts },
   })
+}
+
+fn deadline(at: Moment) -> Text {
+  with Intl = messages.English {} { locale.date_time(at) }
 }
 
 fn came_back(user_id: Str, verse_id: Str) -> Letter {
@@ -89,15 +138,19 @@ fn sold(db: State, verse: Verse, verse_id: Str, sale: Sale) -> Letter {
 }
 
 pub fn add_job(edit router: backend.Router) {
-  router.background(() => Letters {}.run_calls(database, :one_peer, job => send(job.value)))
+  // allow(mass-assignment): only `post` adds to this queue
+  router.background(() => Letters {}.run_calls(database, :one_peer, job => send([job.value])))
+
+  // allow(mass-assignment): only `post` adds to this queue
+  router.background(() => Bundles {}.run_calls(database, :one_peer, job => send(job.value.letters)))
 }
 
 // If mail isn't set up, which account_mail.stet logs, letters are dropped so that they don't pile
 // up.
-fn send(letter: Letter) {
+fn send(queued: [Letter]) {
   (mailer, site_url) = (mail_settings.mailer(), mail_settings.site_url()) catch _ { return }
-  member = database.members().get(letter.user_id) else return
-  if not may_send(database.state(), letter, member, Clock.now()) { return }
+  member = database.members().get(queued[0].user_id) else return
+  letter = still_to_tell(database.state(), queued, member, Clock.now()) else return
   address = smtp.Address.parse_international(member.name) else return
   link: Href = if letter.verse_id is some(id) { "{site_url}/verses/{id}" } else { site_url }
   message = smtp.Mail {
@@ -108,6 +161,36 @@ fn send(letter: Letter) {
   }
 
   with mail.Transport = mailer.relay { jobs.require_sent(mail.try_send("", message)) }
+}
+
+// One letter that stands for all of these that may still be sent.
+fn still_to_tell(db: State, queued: [Letter], member: Member, now: Now) -> Letter? {
+  letters = queued.filter(letter => may_send(db, letter, member, now))
+  if letters.size <= 1 { return letters.first() }
+
+  // Only editors are told of turns, and a verse is always sold by itself.
+  turns =
+    letters.filter_map(it => access.turn_to_mail(db, member, now, (try it.announces).verse_id))
+  soonest = turns.min_by(turn => turn.ends) else return several_came_back(member.id, letters.size)
+  several_on_offer(db, member.id, letters.size, soonest)
+}
+
+fn several_on_offer(db: State, user_id: Str, count: Int, soonest: Turn) -> Letter {
+  (publisher, ends) = (db.publisher_name(soonest.publisher_id), deadline(soonest.ends))
+  Letter {
+    user_id,
+    subject: "{count} verses are waiting for your first look",
+    text: "They're on offer to {publisher} alone, and the earliest deadline is {ends}. "
+      + "You can buy each one, pass or extend once.",
+  }
+}
+
+fn several_came_back(user_id: Str, count: Int) -> Letter {
+  Letter {
+    user_id,
+    subject: "{count} verses of yours have run out of buyers",
+    text: "Their last turns have ended with no sale. You can revise them, or line up more publishers.",
+  }
 }
 
 // Since a letter was written, its reader's post may have changed, or the turn may have ended.

@@ -1,4 +1,6 @@
 import calls { Edit }
+import server/private_rows { Private }
+import server/saved_state
 import server/scenarios {
   Checkpoint, TestClient, checkpoint, day, last_as_reply, move_clock, set_peer, wait,
 }
@@ -7,6 +9,7 @@ import ./desk { first_offer }
 import ./line_up
 import ./main { play }
 import ./people { Post, invited }
+import ./state { Words }
 import ./studio { details, house, priced, sent_out, skip_days }
 import ./tracking
 import ./verses
@@ -193,4 +196,41 @@ test "a letter that an earlier release left waiting is still sent" {
   letter = json.decode<Letter>(`{"user_id": "al", "subject": "A verse is waiting", "text": "Hi"}`)
   member = Member { id: "al", name: "al@example.com", role: 2, disabled: each(true, false) }
   expect may_send(State {}, letter, member, Moment.epoch()) == not member.disabled
+}
+
+// ## Verses that run out at the same deadline
+
+// Alder has had Ann's verses "1" and "2" since day 0, and Bea is the editor at Birch, which is
+// next.
+fn two_with_alder() -> State {
+  var db = State {}
+  words = Private("ann", Words { title: "Candles", occasion: :birthday, text: "Many returns" })
+  for id in ["1", "2"] {
+    db.verses.put(id, Verse { writer_id: "ann", words, journey: journey.with_alder() })
+  }
+
+  db.editors.put("bea", "birch")
+  db
+}
+
+test "the letters about a deadline wait for the last verse that shares it, and go as one mail" {
+  now = journey.day(10)
+  var db = two_with_alder(), tx = saved_state.fake_tx("", now, 0)
+  save_journey(edit db, edit tx, "1", journey.with_alder().as_of(now))
+  expect (Letters {}.count_for(tx, "bea"), Bundles {}.count_for(tx, "bea")) == (0, 0)
+  save_journey(edit db, edit tx, "2", journey.with_alder().as_of(now))
+  expect (Letters {}.count_for(tx, "bea"), Bundles {}.count_for(tx, "bea")) == (0, 1)
+  expect db.held_letters.size() == 0
+}
+
+test "a mail counts the verses that are on offer when it's sent" {
+  var db = two_with_alder()
+  letters = ["1", "2"].flat_map(id => to_editors(db, id, journey.turn("birch", 10, 20)))
+  bea = Member { id: "bea", name: "bea@example.com", role: 2, disabled: false }
+  expect still_to_tell(db, letters, bea, journey.day(10))?.subject
+    == "2 verses are waiting for your first look"
+  expect still_to_tell(db, letters, bea, journey.day(20)) is none
+
+  db.verses.remove("1")
+  expect still_to_tell(db, letters, bea, journey.day(10)) == letters[1]
 }

@@ -6,6 +6,7 @@ import server/saved_state
 import server/store
 import ../share/occasion { Occasion }
 import ./journey { Journey }
+import ./news { Letter }
 import ./roles { Role }
 import ./verse_rules { Actor }
 
@@ -84,6 +85,9 @@ pub type State {
 
   // By their owner's id, and then their own.
   pub line_ups: store.Table<(Text, Text), SavedLineUp> = store.Table(),
+
+  // Letters about a turn that has run out, until they're queued. By its deadline and verse's id.
+  pub held_letters: store.Table<(Moment, Text), List<Letter>> = store.Table(),
 }
 
 pub State is store.Tables
@@ -109,7 +113,7 @@ pub State is saved_state.Stored {
   // This runs after every change, whichever mutation, job or sign-up made it. If a rule is broken,
   // nothing is saved. Each `keeps_rule` is also proved. The tests break each one on purpose.
   fn rules(before: State, after: State, edit tx: saved_state.Tx) {
-    State { names, publishers, editors, verses, line_ups } = after
+    State { names, publishers, editors, verses, line_ups, held_letters: _ } = after
 
     only_own_name = names.all_changes(before.names, (member_id, _, _) => member_id == tx.user_id)
     tx.guard_rule(

@@ -52,6 +52,9 @@ export mutation update(
 export mutation delete(user: User, edit db: State, edit tx: Tx, seen: Seen<Plan>) {
   verse = editable(db, user, tx.now, seen.value.id)
   seen.check_unchanged(Plan(verse))
+
+  // Its last turn may have only just run out, and the mail about others may be waiting for that.
+  news.save_journey(edit db, edit tx, verse.id, verse.journey)
   db.verses.remove(verse.id)
 }
 
