@@ -99,6 +99,14 @@ pub fn own_verse(db: State, user: User, now: Now, id: Str) -> OpenVerse {
   verse
 }
 
+// The same for one of a batch. Another's verse is refused just as a deleted one is, even to an
+// admin.
+pub fn verse_to_batch(db: State, user: User, now: Now, id: Str) -> OpenVerse {
+  own_verse(db, user, now, id) catch _ {
+    fail calls.not_found("One of those verses has been deleted, or isn't yours.")
+  }
+}
+
 pub fn own_verses(db: State, user: User, now: Now) -> List<OpenVerse> {
   check_in_studio(db, user)
   db.verses.all_with_key(it => it.writer, user.id).keys().filter_map(id => open(db, user, now, id))

@@ -4,6 +4,7 @@ import server/access_test { Customer }
 import server/scenarios { Reply, TestClient, anonymous, becomes_true, wait }
 import server/two_worlds
 import ./account { joined, signed_in }
+import ./batches { confirming, drafts, send_batch }
 import ./desk { first_offer }
 import ./line_up
 import ./main { play }
@@ -46,6 +47,9 @@ fn set_up_users(name: Str) -> Customer {
   // A call that only works once is tried just by those whom the set-up has finished with. So these
   // come last, and the editor who tries them is a colleague of the one who buys.
   trade(name, writer, buyer)
+  batch =
+    drafts(writer, ["{name} first of three", "{name} second of three", "{name} third of three"])
+  send_batch(writer, saved(writer, "{name} usual", [buyer.id]), batch[..2])
   at_buyer = Post { role: :editor, publisher_id: buyer.id }
   _ = admin.send(Server.people.set_post(spare_id, Edit.of(Post {}, at_buyer)))
   admin.send(Server.people.withdraw(unwanted_id))
@@ -69,7 +73,6 @@ fn trade(name: Str, writer: TestClient, buyer: House) {
   offered = sent_out(writer, details("{name} offered"), line)
   writer.send(Server.line_up.move(offered, line[2], line[1]))
   _ = drafted(writer, details("{name} drafted"), line)
-  _ = saved(writer, "{name} usual", line)
   writer.send(Server.verses.delete(Seen.of(drafted(writer, details("{name} deleted"), []))))
 }
 
@@ -181,6 +184,11 @@ fn deleting(id: Str) -> ExportCall<()> {
   Server.verses.delete(Seen.of(Plan { id, details: details("Candles"), waiting: [] }))
 }
 
+// Nor this one.
+fn batching(id: Str) -> ExportCall<()> {
+  Server.batches.send("usual", Seen.of([Plan { id, details: details("Candles"), waiting: [] }]))
+}
+
 test "a publisher can't tell who comes after them, or that they're in a line-up" with scenarios {
   set_time_limit(10m)
   two_worlds.run(play, worlds => {
@@ -192,7 +200,10 @@ test "a publisher can't tell who comes after them, or that they're in a line-up"
       () => ann.post_call(Server.line_up.add(id, birch.id)),
     )
 
-    for editor in [copy alder.editor, copy birch.editor] { _ = editor.post_call(deleting(id)) }
+    for editor in [copy alder.editor, copy birch.editor] {
+      _ = editor.post_call(deleting(id))
+      _ = editor.post_call(batching(id))
+    }
   })
 }
 
@@ -212,6 +223,30 @@ test "nobody else can tell what's in a saved line-up, not even an admin" with sc
   })
 }
 
+test "a publisher can't tell what else was in a batch" with scenarios {
+  set_time_limit(10m)
+  two_worlds.run(play, worlds => {
+    ((ann, _), alder, birch) = (invited("ann"), house("Alder"), house("Birch"))
+    usual = saved(ann, "Usual", [alder.id, birch.id])
+
+    // Alder has had a turn with this one, so in a batch it goes straight to Birch.
+    seen_before = sent_out(ann, details("Candles"), [alder.id])
+    alder.editor.send(Server.desk.pass(first_offer(alder.editor), ""))
+    cake = drafts(ann, ["Cake"])
+    (larger, smaller) = (confirming(ann, usual, cake + [seen_before]), confirming(ann, usual, cake))
+    _ = worlds.secretly_either(
+      owner: ann,
+      outsiders: [alder.editor],
+      () => ann.post_call(larger),
+      () => ann.post_call(smaller),
+    )
+
+    _ = alder.editor.post_call(larger)
+    _ = alder.editor.post_call(deleting(seen_before))
+    _ = alder.editor.post_call(Server.batches.preview(usual.id, [seen_before]))
+  })
+}
+
 test "a publisher who has passed can't tell whether the next one bought it" with scenarios {
   set_time_limit(10m)
   two_worlds.run(play, worlds => {
@@ -223,6 +258,7 @@ test "a publisher who has passed can't tell whether the next one bought it" with
     _ = worlds.secretly(owner: ann, outsiders: [alder.editor], () => birch.editor.post_call(buying))
     _ = alder.editor.post_call(Server.desk.buy(old_screen))
     _ = alder.editor.post_call(deleting(old_screen.value.id))
+    _ = alder.editor.post_call(batching(old_screen.value.id))
   })
 }
 

@@ -108,6 +108,13 @@ pub fn Journey.send_out(edit self, now: ChangeTime) {
   @start_next_turn(starts)
 }
 
+// Replaces the line-up of a verse that's with its writer, and sends it out.
+pub fn Journey.send_out_to(edit self, line: [Text], now: ChangeTime) {
+  @catch_up_while_unsold(now)
+  @waiting = line
+  @send_out(now)
+}
+
 pub fn Journey.line_up(edit self, publisher_id: Str, now: ChangeTime) {
   spec was = (old self).as_of(now)
   claim succeeds

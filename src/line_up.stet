@@ -84,7 +84,7 @@ spec fn is_twin_out(db: State, user: User, now: Now, verse: OpenVerse, id: Str) 
 
 // Leaves out case, punctuation, how the words are spaced or broken into lines, and whatever is
 // invisible.
-fn plain(text: Str) -> Text {
+pub fn plain(text: Str) -> Text {
   visible = unicode.split_where(text, c => c.is_space() or unicode.is_default_ignorable(c)).join("")
   var kept = ""
   for (at, c) in unicode.char_indices(visible) {

@@ -56,7 +56,7 @@ test "the same words can't be out under two titles" with scenarios {
   })
 }
 
-fn worded(title: Str, text: Str) -> Details { Details { ..details(title), text } }
+pub fn worded(title: Str, text: Str) -> Details { Details { ..details(title), text } }
 
 test "a verse with a curly apostrophe waits until its twin is back, and keeps its punctuation"
     with scenarios, test_tabs {

@@ -57,6 +57,14 @@ pub fn save_journey(edit db: State, edit tx: Tx, id: Str, journey: Journey) {
   post_held(edit db, edit tx)
 }
 
+// The same for verses that move together, by id.
+pub fn save_journeys(edit db: State, edit tx: Tx, journeys: [(Text, Journey)]) {
+  var letters = List<Letter>()
+  for (id, journey) in journeys { letters += record(edit db, tx.now, id, journey) }
+  post(edit tx, letters)
+  post_held(edit db, edit tx)
+}
+
 // Returns the letters about what this change decides, and holds those about a deadline.
 fn record(edit db: State, now: Now, id: Str, journey: Journey) -> List<Letter> {
   saved = db.verses.get(id) else panic("the caller has just read it")

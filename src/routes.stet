@@ -3,6 +3,7 @@ import server/backend
 import server/http
 import ./account
 import ./account_mail
+import ./batches
 import ./board
 import ./deadlines
 import ./desk
@@ -27,6 +28,7 @@ pub fn config() -> http.Config {
 // A file's add_routes serves its queries and mutations.
 pub fn add(edit router: backend.Router) {
   account.add_routes(edit router)
+  batches.add_routes(edit router)
   board.add_routes(edit router)
   desk.add_routes(edit router)
   line_up.add_routes(edit router)

@@ -52,7 +52,9 @@ pub fn turns_are_full(before: Verse, after: Verse, actor: Actor) -> Bool {
   was = before.journey.as_of(actor.now)
   if after.journey.stage == was.stage { return true }
   match after.journey.stage {
-    :offered(turn) => is_next_turn(was, turn, actor.now) or is_first_extension(was, turn)
+    :offered(turn) => is_next_turn(was, turn, actor.now)
+      or is_first_extension(was, turn)
+      or begins_new_line_up(was, turn, actor.now)
     :with_writer => was.waiting.is_empty()
     :sold(_) => true
   }
@@ -63,6 +65,13 @@ fn is_next_turn(was: Journey, turn: Turn, now: Moment) -> Bool {
   came_back = was.past.last()?.turn.ends else now
   starts = max(now, if was.stage is :offered(passed) { passed.starts } else { came_back })
   turn == Turn { publisher_id, starts, ends: starts + 24h * was.terms.days }
+}
+
+// A batch replaces a verse's line-up and sends it out in one change, and never for a second look.
+fn begins_new_line_up(was: Journey, turn: Turn, now: Moment) -> Bool {
+  was.stage is :with_writer
+    and was.past.all(record => record.turn.publisher_id != turn.publisher_id)
+    and is_next_turn(Journey { ..was, waiting: [turn.publisher_id] }, turn, now)
 }
 
 fn is_first_extension(was: Journey, turn: Turn) -> Bool {

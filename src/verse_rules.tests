@@ -100,6 +100,19 @@ test "the next turn is a full one that starts at once, and a turn is extended on
   expect broken_by("al", 2, sample(), once) == "" and broken_by("al", 2, once, twice) == rule
 }
 
+test "a new line-up begins with a full turn, by its writer's choice, and not with a second look" {
+  rule = "the next publisher gets a full turn at once, and can extend it once"
+  expect broken_by_edit("ann", 31, journey => journey.send_out_to(["dogwood"], day(31))) == ""
+  expect broken_by_edit("ann", 31, journey => journey.send_out_to(["birch"], day(31))) == rule
+  expect broken_by_edit("bo", 31, journey => journey.send_out_to(["dogwood"], day(31)))
+    == "only whoever has a verse can move it on"
+
+  wrong = each(turn("dogwood", 31, 40), turn("dogwood", 30, 40))
+  expect broken_by_edit("ann", 31, journey => { journey.stage = :offered(wrong) }) == rule
+  expect broken_by_edit("al", 2, journey => { journey.stage = :offered(turn("dogwood", 2, 12)) })
+    == rule
+}
+
 test "only its writer arranges a line-up" {
   expect broken_by_edit("ann", 2, journey => journey.waiting.reverse()) == ""
   expect broken_by_edit(each("al", "bo"), 2, journey => journey.drop_from_line("birch", day(2)))
