@@ -157,6 +157,8 @@ fn publisher_of(db: State, user: User) -> Text {
   publisher_id
 }
 
+pub fn check_is_editor(db: State, user: User) { _ = publisher_of(db, user) }
+
 // A verse that's on offer to the user's publisher, and their turn with it.
 pub data HeldVerse { verse: OpenVerse, turn: Turn }
 

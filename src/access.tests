@@ -5,7 +5,7 @@ import server/scenarios { Reply, TestClient, anonymous, becomes_true, wait }
 import server/two_worlds
 import ./account { joined, signed_in }
 import ./batches { confirming, drafts, send_batch }
-import ./desk { first_offer }
+import ./desk { first_offer, offers_titled, passing }
 import ./line_up
 import ./main { play }
 import ./people { Post, id_of, invited }
@@ -50,6 +50,7 @@ fn set_up_users(name: Str) -> Customer {
   batch =
     drafts(writer, ["{name} first of three", "{name} second of three", "{name} third of three"])
   send_batch(writer, saved(writer, "{name} usual", [buyer.id]), batch[..2])
+  buyer.editor.send(passing(offers_titled(buyer.editor, ["{name} first of three"])))
   at_buyer = Post { role: :editor, publisher_id: buyer.id }
   _ = admin.send(Server.people.set_post(spare_id, Edit.of(Post {}, at_buyer)))
   admin.send(Server.people.withdraw(unwanted_id))
@@ -257,6 +258,7 @@ test "a publisher who has passed can't tell whether the next one bought it" with
     buying = Server.desk.buy(first_offer(birch.editor))
     _ = worlds.secretly(owner: ann, outsiders: [alder.editor], () => birch.editor.post_call(buying))
     _ = alder.editor.post_call(Server.desk.buy(old_screen))
+    _ = alder.editor.post_call(passing([old_screen.value]))
     _ = alder.editor.post_call(deleting(old_screen.value.id))
     _ = alder.editor.post_call(batching(old_screen.value.id))
   })

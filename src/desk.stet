@@ -3,6 +3,7 @@
 import calls { CallError, Seen }
 import time
 import server/backend { Now, Tx, User }
+import ../share/batch { largest_batch, some_turn_has_ended }
 import ../share/occasion { Occasion }
 import ./access { HeldVerse }
 import ./account
@@ -163,6 +164,38 @@ export mutation pass(user: User, edit db: State, edit tx: Tx, seen: Seen<Offer>,
   var journey = copy verse.journey
   journey.pass(turn.publisher_id, note, tx.now)
   news.save_journey(edit db, edit tx, verse.id, journey)
+}
+
+// A mutation that fails saves nothing, so these are passed on all together or not at all.
+export mutation pass_several(
+  user: User,
+  edit db: State,
+  edit tx: Tx,
+  seen: Seen<List<Offer>>,
+  note: Note,
+) {
+  access.check_is_editor(db, user)
+  if not 1 <= seen.value.size <= largest_batch {
+    fail calls.invalid("You can pass on from 1 to {largest_batch} verses at once.")
+  }
+
+  for place, offer in seen.value {
+    if seen.value[..place].any(it => it.id == offer.id) {
+      fail calls.invalid("A verse can only be passed on once.")
+    }
+  }
+
+  journeys = seen.value.map(offer => {
+    HeldVerse { verse, turn } = as_seen(db, user, tx.now, Seen.of(offer)) catch _ {
+      fail calls.not_found(some_turn_has_ended)
+    }
+
+    var journey = copy verse.journey
+    journey.pass(turn.publisher_id, note, tx.now)
+    (offer.id, journey)
+  })
+
+  news.save_journeys(edit db, edit tx, journeys)
 }
 
 export mutation extend(user: User, edit db: State, edit tx: Tx, seen: Seen<Offer>) {

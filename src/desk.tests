@@ -1,12 +1,13 @@
-import calls { Edit }
+import calls { Edit, ExportCall }
 import tasks
-import server/scenarios { TestClient, anonymous, day, kill, move_clock, start, wait }
+import server/scenarios { TestClient, anonymous, checkpoint, day, kill, move_clock, start, wait }
 import ./account { joined, signed_in }
+import ./batches { Cast, cast, drafts, numbered, send_batch, titles_at }
 import ./journey { turn_has_ended }
 import ./line_up
 import ./main { play }
 import ./people { Post, invited }
-import ./studio { House, details, drafted, house, sent_out, skip_days }
+import ./studio { House, details, drafted, house, priced, sent_out, skip_days }
 import ./tracking { Outcome }
 
 // The first offer on this editor's desk, as their page would send it back.
@@ -117,6 +118,101 @@ test "an editor who moves to another publisher leaves the old desk behind" with 
   })
 }
 
+// ## Passing on several
+
+// The offers on this editor's desk that have these titles, in this order.
+pub fn offers_titled(editor: TestClient, titles: [Text]) -> List<Offer> {
+  on_desk = editor.send(Server.desk.offers()).offers.map(it => it.offer)
+  titles.map(title => on_desk.first_where(it => it.title == title) else panic("it's on the desk"))
+}
+
+pub fn passing(offers: [Offer], note: Note = "") -> ExportCall<()> {
+  Server.desk.pass_several(Seen.of<List<Offer>>(offers), note)
+}
+
+test "verses that are passed on together each start their next turn at once, and get the note"
+    with scenarios {
+  play(() => {
+    Cast { ann, alder, birch, usual, .. } = cast()
+    titles = numbered(12)
+    ids = drafts(ann, titles)
+    send_batch(ann, usual, ids)
+    skip_days(2)
+    seen = offers_titled(alder.editor, titles)
+    for offer in seen[..2] { alder.editor.send(Server.desk.buy(Seen.of(offer))) }
+    alder.editor.send(Server.desk.extend(Seen.of(seen[2])))
+    alder.editor.send(passing(seen[3..], "Not this season"))
+    expect titles_at(alder) == ["Verse 3"] and titles_at(birch) == titles[3..].sorted()
+
+    passed_at = ann.send(Server.tracking.one(ids[3])).stops[0].ends
+    expect "{passed_at}".starts_with("2027-03-03")
+    expect birch.editor.send(Server.desk.offers()).offers.all(it => it.ends == passed_at + day * 10)
+    expect not birch.editor.post_call(Server.desk.offers()).contains("season")
+    expect ids.map(id => ann.send(Server.tracking.one(id)).stops[0].note)
+      == List.filled(3, Text("")) + List.filled(9, Text("Not this season"))
+
+    skip_days(10)
+    expect titles_at(birch).is_empty()
+    skip_days(1)
+    expect titles_at(birch) == ["Verse 3"]
+  })
+}
+
+type TurnEnd = bought | passed | ran_out | returned
+
+test "none is passed on if one of the turns has ended, even if that verse is back" with scenarios {
+  ending = each(TurnEnd.all)
+  play(() => {
+    Cast { ann, alder, birch, usual, .. } = cast()
+    ids = drafts(ann, ["A", "B"]) + [drafted(ann, priced("C", 5.00, days: 5), []).id]
+    send_batch(ann, usual, ids)
+    (seen, colleague) =
+      (offers_titled(alder.editor, ["A", "B", "C"]), invited("al", :editor, alder.id).0)
+    match ending {
+      :bought => colleague.send(Server.desk.buy(Seen.of(seen[2])))
+      :passed | :returned => colleague.send(passing(seen[2..]))
+      :ran_out => skip_days(5)
+    }
+
+    if ending is :returned {
+      ann.send(Server.line_up.add(ids[2], alder.id))
+      ann.send(Server.line_up.move(ids[2], alder.id, usual.line_up.publisher_ids[2]))
+      birch.editor.send(Server.desk.pass(first_offer(birch.editor), ""))
+    }
+
+    wait(5s)
+    since = checkpoint()
+    expect alder.editor.send(passing(seen)) fails e and e.message == some_turn_has_ended
+    wait(5s)
+    expect titles_at(alder) == if ending is :returned { ["A", "B", "C"] } else { ["A", "B"] }
+    expect titles_at(birch) == if ending is :passed | :ran_out { ["C"] } else { [] }
+    expect since.outgoing_calls("MAIL").is_empty()
+  })
+}
+
+test "from 1 to 50 offers are passed on together, each once, and only by their publisher"
+    with scenarios {
+  play(() => {
+    Cast { ann, alder, birch, usual, .. } = cast()
+    ids = drafts(ann, numbered(51))
+    send_batch(ann, usual, ids[..50])
+    send_batch(ann, usual, ids[50..])
+    seen = offers_titled(alder.editor, numbered(51))
+    for offers in [[], copy seen, [seen[0], seen[1], seen[0]]] {
+      expect alder.editor.send(passing(offers)) fails e and e.kind is :invalid
+    }
+
+    for other in [copy birch.editor, copy ann, signed_in("admin"), joined("cy"), anonymous()] {
+      expect other.send(passing(seen[..2])) fails e
+        and e.kind is :not_found | :forbidden | :signed_out
+    }
+
+    alder.editor.send(Server.desk.extend(Seen.of(seen[0])))
+    alder.editor.send(passing(seen[..50]))
+    expect offer_counts([alder, birch]) == [1, 50]
+  })
+}
+
 // ## At the same time, and when things break
 
 test "when colleagues decide at once, one decision stands and there's one extension"
@@ -147,6 +243,36 @@ test "a pass moves a verse on by one publisher, even if the server crashes" with
     _ = simulate(() => same_call.post_call(passing))
     same_call.send(passing)
     expect outcomes(ann, id) == [:passed, :reading]
+  })
+}
+
+test "when one colleague buys a verse as another passes on several, just one of them succeeds"
+    with scenarios {
+  play(() => {
+    Cast { ann, alder, birch, usual, .. } = cast()
+    editors = [copy alder.editor, invited("al", :editor, alder.id).0]
+    send_batch(ann, usual, drafts(ann, ["A", "B", "C"]))
+    seen = offers_titled(alder.editor, ["A", "B", "C"])
+    decisions = [Server.desk.buy(Seen.of(seen[1])), passing(seen)]
+    simulate(only: [], () => {
+      statuses = tasks.map_index(2, i => editors[i].post_call(decisions[i]).status())
+      counts = offer_counts([copy alder, copy birch])
+      expect (statuses == [200, 404] and counts == [2, 0])
+        or (statuses == [404, 200] and counts == [0, 3])
+    })
+  })
+}
+
+test "several verses are passed on whole and once, even if the server crashes" with scenarios {
+  play(() => {
+    Cast { ann, alder, birch, usual, .. } = cast()
+    send_batch(ann, usual, drafts(ann, ["A", "B", "C"]))
+    call = passing(offers_titled(alder.editor, ["A", "B", "C"]))
+    same_call = alder.editor.with_header("idempotency-key", "the-pass")
+    _ = simulate(() => same_call.post_call(call))
+    expect titles_at(birch).size is 0 | 3
+    same_call.send(call)
+    expect offer_counts([alder, birch]) == [0, 3]
   })
 }
 
