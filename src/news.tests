@@ -20,7 +20,7 @@ fn counts(since: Checkpoint, names: [Text]) -> List<Int> {
   names.map(name => since.outgoing_calls("MAIL {name}@example.com").size)
 }
 
-fn last_mail(since: Checkpoint, name: Str) -> Text {
+pub fn last_mail(since: Checkpoint, name: Str) -> Text {
   last_as_reply(since.outgoing_calls("MAIL {name}@example.com")).body
 }
 
