@@ -16,6 +16,7 @@ pub data Row {
   text: Text,
   occasion: Occasion,
   writer: Text,
+  is_mine: Bool,
   price: Usd,
   status: Status,
   publisher: Text,
@@ -45,10 +46,10 @@ export query rows(user: User, db: State, now: Now) -> List<Row> {
     }
   }
 
-  access.studio_verses(db, user, now).map(verse => row_for(db, verse, now))
+  access.studio_verses(db, user, now).map(verse => row_for(db, user, verse, now))
 }
 
-fn row_for(db: State, verse: OpenVerse, now: Now) -> Row {
+fn row_for(db: State, user: User, verse: OpenVerse, now: Now) -> Row {
   stops = tracking.stops_of(db, verse.journey, now)
   latest = stops.last_where(stop => stop.outcome is not :waiting)
   Row {
@@ -57,6 +58,7 @@ fn row_for(db: State, verse: OpenVerse, now: Now) -> Row {
     text: verse.words.text,
     occasion: verse.words.occasion,
     writer: account.name_of(db, verse.writer_id),
+    is_mine: verse.writer_id == user.id,
     price: verse.journey.terms.price,
     status: tracking.status_of(verse.journey),
     publisher: if verse.journey.stage is :with_writer { "" } else { latest?.publisher else "" },

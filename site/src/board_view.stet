@@ -5,12 +5,27 @@ import locale
 import extra/data_table { Column, DataTable, FilterOption }
 import ../../src/board { Row, TurnMark }
 import ../../src/tracking { Outcome, Status }
+import ./batch_dialog { BatchDialog }
 import ./parts { Empty, StatusBadge }
+import ./ticking { Tick, TickBar }
 import ./verse_card { VerseLabel }
 import ./wording
 
+// The ids of the verses that are ticked for a batch. They outlast a visit to another screen.
+var ticks: List<Text> = []
+
+fn can_tick(row: Row) -> Bool { row.is_mine and row.status is :draft | :out_of_buyers }
+
 pub view BoardView(is_admin: Bool) {
   live shown = Server.board.rows()
+  var is_sending = false
+
+  task drop_stale_ticks {
+    restart on @shown
+
+    rows = @shown else return
+    @ticks.retain(id => rows.any(row => row.id == id and can_tick(row)))
+  }
 
   <title>"Verses"</title>
   <header>
@@ -30,9 +45,20 @@ pub view BoardView(is_admin: Bool) {
       </Empty>
     } else {
       <Totals rows={rows}/>
-      <VerseTable rows={rows} shows_writer={is_admin}/>
+      <VerseTable rows={rows} shows_writer={is_admin} on.send={@is_sending = true}/>
       <Legend/>
     }
+  }
+  if @is_sending {
+    <BatchDialog
+      ids={@ticks}
+      on.untick={
+        @ticks.retain(id => id != value)
+        @is_sending = not @ticks.is_empty()
+      }
+      on.sent={(@ticks, @is_sending) = ([], false)}
+      on.close={@is_sending = false}
+    />
   }
 }
 
@@ -70,17 +96,36 @@ fn columns(shows_writer: Bool) -> List<Column> {
   all
 }
 
-view VerseTable(rows: List<Row>, shows_writer: Bool) {
+view VerseTable(rows: List<Row>, shows_writer: Bool, on.send) {
   live shown_columns = columns(shows_writer)
   live table =
     data_table.table(rows, row => row.id, @shown_columns, default_sort: "status,runs_out")
 
+  live has_ticks = rows.any(can_tick)
+
+  if @has_ticks {
+    <TickBar
+      ticks={@ticks}
+      shown={@table.page.filter(row => can_tick(row.record)).map(row => row.id)}
+      on.change={@ticks = value}
+    >
+      <button class="primary" disabled={@ticks.is_empty()} on.click={on.send()}>
+        <Icon name={icons.send}/>
+        if @ticks.is_empty() { "Send a batch…" } else { "Send {wording.verses(@ticks.size)}…" }
+      </button>
+    </TickBar>
+  }
   <DataTable table={@table} label="Verses">
     view cell(row, field) {
       match field {
-        "title" => <VerseLabel occasion={row.occasion} text={row.text}>
-          <a class="row-link" href="/verses/{row.id}">{row.title}</a>
-        </VerseLabel>
+        "title" => <div class="titled" class.indented={@has_ticks and not can_tick(row)}>
+          if can_tick(row) {
+            <Tick ticks={@ticks} item={row.id} title={row.title} on.change={@ticks = value}/>
+          }
+          <VerseLabel occasion={row.occasion} text={row.text}>
+            <a class="row-link" href="/verses/{row.id}">{row.title}</a>
+          </VerseLabel>
+        </div>
         "status" => <StatusBadge status={row.status}/>
         "publisher" => <Whereabouts row={row}/>
         "line_up" => <Beads turns={row.turns}/>

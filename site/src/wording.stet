@@ -7,6 +7,8 @@ pub fn dollars(amount: Usd) -> Text { locale.money(amount, "USD") }
 
 pub fn days(count: Int) -> Text { count.with_noun("day", "days") }
 
+pub fn verses(count: Int) -> Text { count.with_noun("verse", "verses") }
+
 // A deadline falls at a time of day, so it's always given with one.
 pub fn deadline(at: Moment) -> Text { locale.date_time(at) }
 
