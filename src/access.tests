@@ -78,15 +78,16 @@ fn trade(name: Str, writer: TestClient, buyer: House) {
 }
 
 // Each screen that shows a verse to someone other than its writer, and what they've opened on it.
-table Screen | is_admins: Bool | address: Str | button: Str {
-  desk       | false           | "/"          | ""
-  buying     | false           | "/"          | "Buy for $150.00"
-  passing    | false           | "/"          | "Pass"
-  extending  | false           | "/"          | "Extend 3 days"
-  purchase   | false           | "/purchases" | "Candles sold"
-  board      | true            | "/"          | ""
-  verse      | true            | "/"          | "Candles offered"
-  sale       | true            | "/sales"     | "Candles sold"
+table Screen      | is_admins: Bool | address: Str | buttons: List<Text> {
+  desk            | false           | "/"          | []
+  buying          | false           | "/"          | ["Buy for $150.00"]
+  passing         | false           | "/"          | ["Pass"]
+  passing_several | false           | "/"          | ["Tick all", "Pass on 1 verse…"]
+  extending       | false           | "/"          | ["Extend 3 days"]
+  purchase        | false           | "/purchases" | ["Candles sold"]
+  board           | true            | "/"          | []
+  verse           | true            | "/"          | ["Candles offered"]
+  sale            | true            | "/sales"     | ["Candles sold"]
 }
 
 test "a screen that's open drops a verse once its reader may not see it" with scenarios, test_tabs {
@@ -102,7 +103,7 @@ test "a screen that's open drops a verse once its reader may not see it" with sc
     // Their next post has rows of its own, so that the screen isn't simply emptied.
     trade("Cake", if screen.is_admins { copy reader } else { invited("bo").0 }, birch)
     tab = reader.open_tab(screen.address)
-    if not screen.button.is_empty() { tab.click(screen.button) }
+    for button in screen.buttons { tab.click(button) }
     expect tab.has_text(css("body"), "The words of Candles")
 
     moving = Edit.of(post, Post { role, publisher_id: birch.id })
@@ -112,16 +113,17 @@ test "a screen that's open drops a verse once its reader may not see it" with sc
 }
 
 // Each form that needs a role, the buttons that lead to it, and who can save it.
-table Form       | address: Str  | buttons: List<Text>                        | savers: List<Role> {
-  new_verse      | "/verses/new" | []                                         | [:admin, :writer]
-  edit_verse     | "/"           | ["Cake", "Edit"]                           | [:admin, :writer]
-  passing        | "/"           | ["Pass"]                                   | [:editor]
-  new_line_up    | "/line-ups"   | ["New line-up"]                            | [:admin, :writer]
-  edit_line_up   | "/line-ups"   | ["Edit Usual"]                             | [:admin, :writer]
-  new_publisher  | "/publishers" | ["Add a publisher"]                        | [:admin]
-  edit_publisher | "/publishers" | ["Edit Alder"]                             | [:admin]
-  inviting       | "/people"     | ["Invite someone"]                         | [:admin]
-  giving_role    | "/people"     | ["Change ann@example.com", "Give a role…"] | [:admin]
+table Form        | address: Str  | buttons: List<Text>                        | savers: List<Role> {
+  new_verse       | "/verses/new" | []                                         | [:admin, :writer]
+  edit_verse      | "/"           | ["Cake", "Edit"]                           | [:admin, :writer]
+  passing         | "/"           | ["Pass"]                                   | [:editor]
+  passing_several | "/"           | ["Tick all", "Pass on 1 verse…"]           | [:editor]
+  new_line_up     | "/line-ups"   | ["New line-up"]                            | [:admin, :writer]
+  edit_line_up    | "/line-ups"   | ["Edit Usual"]                             | [:admin, :writer]
+  new_publisher   | "/publishers" | ["Add a publisher"]                        | [:admin]
+  edit_publisher  | "/publishers" | ["Edit Alder"]                             | [:admin]
+  inviting        | "/people"     | ["Invite someone"]                         | [:admin]
+  giving_role     | "/people"     | ["Change ann@example.com", "Give a role…"] | [:admin]
 }
 
 test "a form stays open just while its reader has a role that can save it"

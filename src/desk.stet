@@ -187,7 +187,8 @@ export mutation pass_several(
 
   journeys = seen.value.map(offer => {
     HeldVerse { verse, turn } = as_seen(db, user, tx.now, Seen.of(offer)) catch _ {
-      fail calls.not_found(some_turn_has_ended)
+      // The code tells the page that its reader has heard of the change.
+      fail calls.not_found(some_turn_has_ended).with_code("changed_elsewhere")
     }
 
     var journey = copy verse.journey

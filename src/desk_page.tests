@@ -1,13 +1,15 @@
 // An editor's desk, through the page.
 import calls { Seen }
-import test_tabs { css }
+import test_tabs { BrowserTab, css }
 import server/scenarios { becomes_true, day, move_clock, wait }
-import ./desk { first_offer }
+import ../share/batch { some_turn_has_ended }
+import ./batches { Cast, cast, drafts, numbered, send_batch, titles_at }
+import ./desk { first_offer, offers_titled }
 import ./journey { Terms, turn_has_ended }
 import ./line_up { turns_shown }
 import ./main { play }
 import ./people { invited }
-import ./studio { details, house, priced, sent_out, skip_days }
+import ./studio { details, drafted, house, priced, sent_out, skip_days }
 import ./tracking
 import ./verses { Details }
 
@@ -146,6 +148,108 @@ test "a purchase whose reply is lost is still reported as made" with scenarios, 
     tab.click("Buy it")
     expect becomes_true(20s, () => tab.screen().contains("“Candles” is yours"))
     expect ann.send(Server.tracking.one(id)).status is :sold
+  })
+}
+
+// ## Passing on several
+
+const note_for_each = "A note to go with each, if you like"
+
+fn ticked(tab: BrowserTab) -> List<Text> { tab.texts(css(".offer:has(:checked) figure h2")) }
+
+test "an editor ticks offers, reads their titles and passes on them with one note"
+    with scenarios, test_tabs {
+  play(() => {
+    Cast { ann, alder, birch, usual, .. } = cast()
+    ids = drafts(ann, ["A", "B", "C"])
+    send_batch(ann, usual, ids)
+    tab = alder.editor.open_tab("/")
+    expect tab.is_disabled("Pass on several…")
+    tab.click("Tick all")
+    tab.click("Tick B")
+    tab.click("Pass on 2 verses…")
+    expect tab.texts(css("dialog li")) == ["A", "C"]
+    tab.type(note_for_each, "Not this season")
+
+    // Neither a colleague's extension nor a spell in a background tab gets in the way.
+    alder.editor.send(Server.desk.extend(first_offer(alder.editor)))
+    tab.hide()
+    wait(10m)
+    tab.show()
+    expect becomes_true(3s, () => tab.texts(css("dialog li")) == ["C", "A"])
+    tab.set_network(each(:ok, :lost_request(1), :lost_reply(1)))
+    tab.click("Pass on them")
+    expect becomes_true(20s, () => tab.is_visible("You've passed on 2 verses."))
+    expect tab.texts(css(".offer h2")) == ["B"] and titles_at(birch) == ["A", "C"]
+    expect ids.map(id => ann.send(Server.tracking.one(id)).stops[0].note)
+      == ["Not this season", "", "Not this season"]
+  })
+}
+
+test "one press ticks the first 50 offers" with scenarios, test_tabs {
+  play(() => {
+    Cast { ann, alder, usual, .. } = cast()
+    ids = drafts(ann, numbered(51))
+    send_batch(ann, usual, ids[..50])
+    send_batch(ann, usual, ids[50..])
+    tab = alder.editor.open_tab("/")
+    tab.click("Tick all")
+    expect tab.is_disabled("Tick Verse 51")
+    tab.click("Pass on 50 verses…")
+    tab.click("Pass on them")
+    expect titles_at(alder) == ["Verse 51"]
+  })
+}
+
+test "passing on several is refused if one has gone since they were listed"
+    with scenarios, test_tabs {
+  (is_bought, has_caught_up) = (each(true, false), each(true, false))
+  play(() => {
+    Cast { ann, alder, birch, usual, .. } = cast()
+    send_batch(
+      ann,
+      usual,
+      drafts(ann, ["A", "B"]) + [drafted(ann, priced("Cake", 5.00, days: 5), []).id],
+    )
+    move_clock(day * 5 - 30s)
+    tab = alder.editor.open_tab("/")
+    tab.click("Tick all")
+    tab.click("Pass on 3 verses…")
+    if not has_caught_up { tab.set_network(:offline) }
+    if is_bought {
+      alder.editor.send(Server.desk.buy(Seen.of(offers_titled(alder.editor, ["Cake"])[0])))
+    }
+
+    wait(35s)
+    expect not tab.screen().contains("Cake")
+    tab.click("Pass on them")
+    tab.set_network(:ok)
+    wait(20s)
+    expect tab.has_text(css("dialog"), some_turn_has_ended)
+    expect titles_at(alder) == ["A", "B"]
+      and titles_at(birch) == if is_bought { [] } else { ["Cake"] }
+    expect ticked(tab) == ["A", "B"] and tab.texts(css("dialog li")) == ["A", "B"]
+
+    tab.click("Pass on them")
+    expect titles_at(alder).is_empty()
+  })
+}
+
+test "a tick doesn't carry over to a second look" with scenarios, test_tabs {
+  play(() => {
+    ((ann, _), alder) = (invited("ann"), house("Alder"))
+    id = sent_out(ann, details("Candles"), [alder.id])
+    tab = alder.editor.open_tab("/")
+    tab.click("Tick all")
+    tab.click("Pass on 1 verse…")
+    tab.hide()
+    skip_days(10)
+    ann.send(Server.line_up.add(id, alder.id))
+    ann.send(Server.line_up.send_out(Seen.of(ann.send(Server.tracking.one(id)).plan)))
+    tab.show()
+    expect becomes_true(3s, () => tab.count(css(".offer")) == 1) and ticked(tab).is_empty()
+    tab.click("Tick all")
+    expect tab.count(css("dialog")) == 0
   })
 }
 

@@ -1,15 +1,20 @@
 // An editor's first screen: the verses that are on offer to their publisher.
-import calls
+import calls { Seen }
 import icons { Icon }
 import widgets/dialog
 import widgets/toasts
-import ../../src/desk { OnDesk }
+import ../../share/batch { some_turn_has_ended }
+import ../../src/desk { Offer, OnDesk }
 import ../../src/journey { Note }
 import ./parts { Empty, TurnMeter }
+import ./ticking { Tick, TickBar }
 import ./verse_card { VerseCard }
 import ./wording
 
 const tick = 1s
+
+// A tick belongs to one turn, so it doesn't carry over to a second look.
+fn turn_key(item: OnDesk) -> (Text, Int) { (item.offer.id, item.offer.earlier_looks) }
 
 pub view DeskView(publisher: Str) {
   live shown = Server.desk.offers()
@@ -30,6 +35,29 @@ pub view DeskView(publisher: Str) {
 
   fn is_current(item: OnDesk) -> Bool { @age <= item.show_for }
 
+  var ticks: List<(Text, Int)> = []
+  var is_passing = false
+  live offers = @shown?.offers else []
+  live in_view = @offers.filter(item => is_current(item)).map(turn_key)
+  live ticks_in_view = @ticks.filter(it => @in_view.has(it))
+
+  task drop_stale_ticks {
+    restart on @offers
+
+    @ticks.retain(it => @offers.any(item => turn_key(item) == it))
+    if @ticks.is_empty() { @is_passing = false }
+  }
+
+  fn pass_ticked(seen: Seen<List<Offer>>, note: Note) {
+    await Server.desk.pass_several(seen, note) catch error {
+      if error.code == "changed_elsewhere" { fail calls.invalid(some_turn_has_ended) }
+      fail error
+    }
+
+    toasts.show("You've passed on {wording.verses(seen.value.size)}.")
+    (@ticks, @is_passing) = ([], false)
+  }
+
   <title>"On offer"</title>
   <header>
     <hgroup>
@@ -47,18 +75,47 @@ pub view DeskView(publisher: Str) {
         <p>"A turn may have ended, so offers are hidden until this page can reach the studio."</p>
       </Empty>
     }
+    if not @in_view.is_empty() {
+      <TickBar ticks={@ticks_in_view} shown={@in_view} on.change={@ticks = value}>
+        <button
+          disabled={@ticks_in_view.is_empty()}
+          on.click={(@ticks, @is_passing) = (@ticks_in_view, true)}
+        >
+          if @ticks_in_view.is_empty() {
+            "Pass on several…"
+          } else {
+            "Pass on {wording.verses(@ticks_in_view.size)}…"
+          }
+        </button>
+      </TickBar>
+    }
     <div class="offers">
       // Each turn gets a card of its own, so no open question carries over to a second look.
-      for item in on_desk.offers key (item.offer.id, item.offer.earlier_looks) {
-        <OfferCard item={item} now={on_desk.now} is_current={is_current(item)}/>
+      for item in on_desk.offers key turn_key(item) {
+        <OfferCard item={item} now={on_desk.now} is_current={is_current(item)}>
+          <Tick
+            ticks={@ticks_in_view}
+            item={turn_key(item)}
+            title={item.offer.title}
+            on.change={@ticks = value}
+          />
+        </OfferCard>
       }
     </div>
+  }
+  if @is_passing {
+    <PassSeveral
+      ticked={@offers.filter(item => @ticks.has(turn_key(item)))}
+      in_view={@in_view}
+      on.pass={await pass_ticked(value.0, value.1)}
+      on.close={@is_passing = false}
+    />
   }
 }
 
 // An offer that isn't known to be current draws nothing, but keeps a half-written note. That
-// happens in a background tab too, which doesn't ask the server.
-view OfferCard(item: OnDesk, now: Moment, is_current: Bool) {
+// happens in a background tab too, which doesn't ask the server. `children` is its tick.
+view OfferCard(item: OnDesk, now: Moment, is_current: Bool, children: view()) {
   live offer = item.offer
   live decision = calls.deciding_on(@offer)
   var is_passing = false
@@ -112,6 +169,7 @@ view OfferCard(item: OnDesk, now: Moment, is_current: Bool) {
       text={@offer.text}
       writer={item.writer}
     />
+    <span class="corner">children()</span>
     <div>
       <TurnMeter starts={@offer.starts} ends={item.ends} now={now}/>
       <p class="until">
@@ -162,6 +220,53 @@ view PassDialog(title: Str, edit draft: Text, on.pass: Note, on.close) {
       <footer>
         <button type="button" on.click={on.close()}>"Keep it for now"</button>
         <button class="primary">"Pass on it"</button>
+      </footer>
+    </form>
+  </dialog.Dialog>
+}
+
+// If a turn ends while this is open, its title goes and the next press is refused. As a card does,
+// this keeps a half-written note while there's nothing that it may show.
+view PassSeveral(
+  ticked: List<OnDesk>,
+  in_view: List<(Text, Int)>,
+  on.pass: (Seen<List<Offer>>, Note),
+  on.close,
+) {
+  // A colleague's extension reorders the desk, and is no reason to refuse.
+  live offers = ticked.map(item => item.offer).sorted_by(offer => offer.id[..])
+  live decision = calls.deciding_on(@offers)
+  var draft = ""
+
+  fn pass(note: Note) { await on.pass((@decision.seen, note)) }
+
+  if not ticked.any(item => in_view.has(turn_key(item))) { return }
+  <dialog.Dialog aria-label="Pass on several" on.close={on.close()}>
+    <form on.submit={await pass(form)}>
+      <hgroup>
+        <h2>"Pass on {wording.verses(ticked.size)}?"</h2>
+        <p>"Your turns end at once, and you won't be able to see these verses or buy them."</p>
+      </hgroup>
+      <ul class="titles">
+        for item in ticked key turn_key(item) {
+          <li>
+            if in_view.has(turn_key(item)) {
+              {item.offer.title}
+            } else {
+              <em>"One whose turn may have ended"</em>
+            }
+          </li>
+        }
+      </ul>
+      <div>
+        <label>
+          "A note to go with each, if you like"
+          <textarea name="note" value={edit @draft}></textarea>
+        </label>
+      </div>
+      <footer>
+        <button type="button" on.click={on.close()}>"Keep them for now"</button>
+        <button class="primary">"Pass on them"</button>
       </footer>
     </form>
   </dialog.Dialog>

@@ -3,5 +3,5 @@
 .tick-bar > small { flex-basis: 100% }
 
 /* This is big enough for a thumb, and sits above a row's link. */
-.tick { position: relative; z-index: 1; display: grid; flex: none; place-content: center; width: 2.75rem; height: 2.75rem; margin: 0; cursor: pointer }
+.tick { position: relative; z-index: 1; display: grid; flex: none; place-content: center; place-items: center; grid-template-columns: 1fr; width: 2.75rem; height: 2.75rem; margin: 0; cursor: pointer }
 .tick input { width: 1.2rem; height: 1.2rem; margin: 0 }
