@@ -61,7 +61,7 @@
 - A batch is 1 to 50 of a writer's own verses that are drafts or out of buyers. The saved line-up replaces each one's own, without the publishers who are paused or have had a turn with it. One who is both is said to have had a turn.
 - A batch is refused if any verse is out, sold, deleted or someone else's, has no publisher left, or is a copy of one that's out, sold or in the batch. It's also refused if a verse's words, title, occasion, terms or publishers aren't as previewed, or the saved line-up has been deleted. Renaming that, or time passing, is no reason.
 - A refusal changes nothing and mails nobody. It names a verse at fault if the writer still has it. A verse only loses its tick once it can't be ticked.
-- A preview marks each verse that has no publisher left or is a copy, and can't be confirmed until there's none. Its verses, terms and publishers stay as they were first shown, and are brought up to date after a refusal.
+- A preview marks each verse that has no publisher left or is a copy, and can't be confirmed until there's none. Its verses, terms and publishers stay as they were first shown, until a refusal, after which the writer asks for a new one.
 - An editor can pass on 1 to 50 offers together, and the one note goes with each. If any of those turns has ended, none is passed on, even if the verse has since returned to them. A colleague's extension is no reason to refuse.
 - "Tick all" adds those that can be ticked to the ticks that there are, from the top, until there are 50.
 

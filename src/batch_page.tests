@@ -162,6 +162,7 @@ test "an open preview is refused once it's out of date, and is then shown afresh
     wait(20s)
     expect tab.has_text(css("dialog"), change.why) and ticked(tab) == change.still_ticked
     expect titles_at(alder).is_empty() and titles_at(cedar).is_empty()
+    tab.click("Preview again")
     expect tab.texts(css(".previews strong")) == change.still_ticked
     expect tab.has_text(css(".previews"), "$9.00") == (change is :repriced)
 

@@ -71,6 +71,7 @@ view Preview(line_up_id: Text, ids: List<Text>, on.untick: Text, on.sent, on.can
   // The dates and faults are kept fresh, but what the writer would confirm doesn't change under
   // them. If that's out of date, the server refuses it and says why.
   task follow {
+    run while @refusal.is_empty() and @publishers is not none
     restart on @latest, @can_confirm
 
     fresh = @latest else return
@@ -81,7 +82,6 @@ view Preview(line_up_id: Text, ids: List<Text>, on.untick: Text, on.sent, on.can
     skip if running
 
     count = wording.verses(@shown.size)
-    @refusal = ""
 
     // allow(unchecked-edit): `follow` never lets a refresh change the plans that can be confirmed
     await Server.batches.send(line_up_id, Seen.of(plans(@shown))) catch error {
@@ -97,7 +97,6 @@ view Preview(line_up_id: Text, ids: List<Text>, on.untick: Text, on.sent, on.can
 
   fn untick(id: Text) {
     @shown.retain(it => it.plan.id != id)
-    @refusal = ""
     on.untick(id)
   }
 
@@ -122,7 +121,9 @@ view Preview(line_up_id: Text, ids: List<Text>, on.untick: Text, on.sent, on.can
       </small>
     }
     <button on.click={on.cancel()}>"Cancel"</button>
-    if not @shown.is_empty() {
+    if not @refusal.is_empty() and not ids.is_empty() {
+      <button class="primary" on.click={@refusal = ""}>"Preview again"</button>
+    } else if not @shown.is_empty() {
       <button class="primary" disabled={not @can_confirm or send.running} on.click={send()}>
         "Send out {wording.verses(@shown.size)}"
       </button>
