@@ -4,11 +4,13 @@ import calls { Seen }
 import server/backend { Now, Tx, User }
 import ../share/batch { largest_batch }
 import ./access { OpenVerse }
-import ./journey { Journey }
-import ./line_up
+import ./journey { Journey, Turn }
+import ./line_up { is_twin_out, plain }
 import ./news
 import ./state { State }
 import ./verses { Plan }
+
+// ## The preview
 
 pub type Reason = had_a_turn | paused
 
@@ -25,42 +27,97 @@ export query preview(
   line_up_id: Text,
   ids: List<Text>,
 ) -> List<Previewed> {
+  claim if succeeds { result.size == ids.size and 1 <= ids.size <= 50 }
+  claim if succeeds {
+    every it in result {
+      if it.fault is none { may_send(it.plan, line_up_id, db, user, now) }
+    }
+  }
+
+  claim if succeeds { has_no_copies(result) }
+
   line = access.own_line_up(db, user, line_up_id).publisher_ids
   if not 1 <= ids.size <= largest_batch {
     fail calls.invalid("A batch has from 1 to {largest_batch} verses.")
   }
 
-  batch = ids.map(id => at_rest(db, user, now, id))
-  faults = copies(db, user, now, batch)
-  List.filled_by(batch.size, i => previewed(db, batch[i], line, faults[i], now))
+  // Making a text plain is slow, so it's done once for each verse and not for each pair.
+  out = titles_out(db, user, now)
+  var batch = List<Previewed>(), texts = List<Text>()
+  for done, id in ids {
+    invariant batch.size == texts.size == done and has_no_copies(batch)
+    invariant every i, it in batch { texts[i] == plain(it.plan.details.text) }
+    invariant every it in batch {
+      if it.fault is none { may_send(it.plan, line_up_id, db, user, now) }
+    }
+
+    verse = at_rest(db, user, now, id)
+    (title, text) = (verse.words.title, plain(verse.words.text))
+    var next = previewed(db, verse, line, now)
+    if out.get(text) is some(other) {
+      next.fault = "“{title}” has the same words as “{other}”, which is already out or sold."
+    } else if texts.find(text) is some(place) {
+      other = batch[place].plan.details.title
+      next.fault = "“{title}” has the same words as “{other}”, which is in this batch too."
+    }
+
+    batch.push(next)
+    texts.push(text)
+  }
+
+  batch
 }
 
-export mutation send(
-  user: User,
-  edit db: State,
-  edit tx: Tx,
-  line_up_id: Text,
-  seen: Seen<List<Plan>>,
-) {
-  current = preview(user, db, tx.now, line_up_id, seen.value.map(plan => plan.id))
-  for i, plan in seen.value { check_as_previewed(plan, current[i]) }
-
-  journeys = seen.value.map(plan => {
-    var journey = access.own_verse(db, user, tx.now, plan.id).journey
-    journey.send_out_to(plan.waiting, tx.now)
-    (plan.id, journey)
-  })
-
-  news.save_journeys(edit db, edit tx, journeys)
+// Whether this is the user's own verse as it stands, is with them and has no copy that's out or
+// sold, and is for just those in their saved line-up who may have it, in order.
+spec fn may_send(plan: Plan, line_up_id: Str, db: State, user: User, now: Now) -> Bool {
+  verse = access.open(db, user, now, plan.id) else return false
+  chosen = db.line_ups.row((user.id, line_up_id)) else return false
+  access.standing(db, user) is :writer | :admin
+    and verse.writer_id == user.id
+    and verse.journey.stage is :with_writer
+    and plan.details == Plan(verse).details
+    and plan.waiting == chosen.publisher_ids.filter(id => may_have(db, verse.journey, id))
+    and not plan.waiting.is_empty()
+    and plan.waiting.all_distinct(id => id)
+    and every id: Text { not is_twin_out(db, user, now, verse, id) }
 }
 
-fn check_as_previewed(seen: Plan, current: Previewed) {
-  if current.fault is some(why) { fail calls.invalid("{why} Nothing was sent.") }
-  if seen == current.plan { return }
-  changed = if seen.details == current.plan.details { "publishers" } else { "words or terms" }
-  fail calls.invalid(
-    "The {changed} for “{current.plan.details.title}” have changed since the preview. Nothing was sent."
-  )
+spec fn may_have(db: State, journey: Journey, publisher_id: Str) -> Bool {
+  db.publishers.row(publisher_id)?.is_paused == false
+    and every record in journey.past { record.turn.publisher_id != publisher_id }
+}
+
+// Whether each verse that's a copy of an earlier one has a fault.
+spec fn has_no_copies(batch: [Previewed]) -> Bool {
+  every i, it in batch {
+    it.fault is not none or every j in 0..i {
+      plain(batch[j].plan.details.text) != plain(it.plan.details.text)
+    }
+  }
+}
+
+// The titles of the user's verses that are out or sold, by their plain words.
+fn titles_out(db: State, user: User, now: Now) -> Map<Text, Text> {
+  claim if succeeds {
+    every verse: OpenVerse, id: Text {
+      if is_twin_out(db, user, now, verse, id) { result.has(plain(verse.words.text)) }
+    }
+  }
+
+  own = access.own_verses(db, user, now)
+  var titles = Map<Text, Text>()
+  for done, verse in own {
+    invariant every it in own[..done] {
+      it.journey.stage is :with_writer or titles.has(plain(it.words.text))
+    }
+
+    if verse.journey.stage is not :with_writer {
+      titles[plain(verse.words.text)] = verse.words.title
+    }
+  }
+
+  titles
 }
 
 fn at_rest(db: State, user: User, now: Now, id: Str) -> OpenVerse {
@@ -72,45 +129,94 @@ fn at_rest(db: State, user: User, now: Now, id: Str) -> OpenVerse {
   }
 }
 
-fn previewed(db: State, verse: OpenVerse, line: [Text], as_copy: Text?, now: Now) -> Previewed {
-  waiting = line.filter(id => reason_to_leave_out(db, verse.journey, id) is none)
+fn previewed(db: State, verse: OpenVerse, line: [Text], now: Now) -> Previewed {
+  claim result.plan == Plan { ..Plan(verse), waiting: result.plan.waiting }
+  claim result.plan.waiting == line.filter(id => may_have(db, verse.journey, id))
+  claim if line.all_distinct(id => id) { result.plan.waiting.all_distinct(id => id) }
+  claim (result.fault is none) == not result.plan.waiting.is_empty()
+
+  var waiting = List<Text>(), left_out = List<LeftOut>()
+  for publisher_id in line {
+    publisher = db.publishers.get(publisher_id) else panic("no publisher is ever removed")
+    if verse.journey.past.any(record => record.turn.publisher_id == publisher_id) {
+      left_out.push(LeftOut { publisher_id, reason: :had_a_turn })
+    } else if publisher.is_paused {
+      left_out.push(LeftOut { publisher_id, reason: :paused })
+    } else {
+      waiting.push(publisher_id)
+    }
+  }
+
+  no_publisher: Text = "“{verse.words.title}” has no publisher left in this line-up."
   Previewed {
     plan: Plan { ..Plan(verse), waiting },
-    left_out: line.filter_map(publisher_id => {
-      LeftOut { publisher_id, reason: try reason_to_leave_out(db, verse.journey, publisher_id) }
-    }),
+    left_out,
     runs_out: Journey { ..verse.journey, waiting }.forecast(now).last()?.ends,
-    fault: if waiting.is_empty() {
-      "“{verse.words.title}” has no publisher left in this line-up."
-    } else {
-      as_copy
-    },
+    fault: if waiting.is_empty() { no_publisher } else { none },
   }
 }
 
-fn reason_to_leave_out(db: State, journey: Journey, publisher_id: Str) -> Reason? {
-  if journey.past.any(record => record.turn.publisher_id == publisher_id) { return :had_a_turn }
-  publisher = db.publishers.get(publisher_id) else panic("no publisher is ever removed")
-  if publisher.is_paused { :paused } else { none }
-}
+// ## Sending
 
-// For each verse, what it's a copy of, if anything. That's slow to work out from a verse's words,
-// so it's done once for each and not for each pair.
-fn copies(db: State, user: User, now: Now, batch: [OpenVerse]) -> List<Text?> {
-  out = access.own_verses(db, user, now).filter(it => it.journey.stage is not :with_writer)
-  texts_out = out.map(it => line_up.plain(it.words.text))
-  texts = batch.map(it => line_up.plain(it.words.text))
-  List.filled_by(batch.size, i => {
-    if texts_out.find(texts[i]) is some(place) {
-      some(copy_of(batch[i], out[place], "is already out or sold"))
-    } else if texts[..i].find(texts[i]) is some(place) {
-      some(copy_of(batch[i], batch[place], "is in this batch too"))
-    } else {
-      none
+export mutation send(
+  user: User,
+  edit db: State,
+  edit tx: Tx,
+  line_up_id: Text,
+  seen: Seen<List<Plan>>,
+) {
+  spec plans = seen.value
+  claim if succeeds { 1 <= plans.size <= 50 }
+  claim if succeeds { plans.all_distinct(plan => plain(plan.details.text)) }
+  claim if succeeds {
+    every plan in plans {
+      may_send(plan, line_up_id, old db, user, old tx.now)
+        and db.verses.row(plan.id) is some(saved)
+        and is_sent(saved.journey, plan, old db, old tx.now)
     }
-  })
+  }
+
+  claim every id: Text {
+    plans.any(plan => plan.id == id) or db.verses.row(id) == (old db).verses.row(id)
+  }
+
+  current = preview(user, db, tx.now, line_up_id, seen.value.map(plan => plan.id))
+  var journeys = List<(Text, Journey)>()
+  for place, plan in seen.value {
+    invariant journeys.size == place
+    invariant every i, (id, journey) in journeys {
+      id == plans[i].id
+        and current[i].plan == plans[i]
+        and current[i].fault is none
+        and is_sent(journey, plans[i], db, tx.now)
+    }
+
+    check_as_previewed(plan, current[place])
+    var journey = access.own_verse(db, user, tx.now, plan.id).journey
+    journey.send_out_to(plan.waiting, tx.now)
+    journeys.push((plan.id, journey))
+  }
+
+  news.save_journeys(edit db, edit tx, journeys)
 }
 
-fn copy_of(verse: OpenVerse, other: OpenVerse, whereabouts: Str) -> Text {
-  "“{verse.words.title}” has the same words as “{other.words.title}”, which {whereabouts}."
+// Whether the plan's first publisher has begun a full turn, with the rest waiting in order.
+spec fn is_sent(journey: Journey, plan: Plan, db: State, now: Now) -> Bool {
+  was = db.verses.row(plan.id)?.journey.as_of(now) else return false
+  publisher_id = plan.waiting.first() else return false
+  starts = max(now, was.past.last()?.turn.ends else now)
+  (journey.terms, journey.past) == (was.terms, was.past)
+    and journey.stage
+      == :offered(Turn { publisher_id, starts, ends: starts + 24h * was.terms.days })
+    and starts < starts + 24h * was.terms.days
+    and journey.waiting == plan.waiting[1..]
+}
+
+fn check_as_previewed(seen: Plan, current: Previewed) {
+  if current.fault is some(why) { fail calls.invalid("{why} Nothing was sent.") }
+  if seen == current.plan { return }
+  changed = if seen.details == current.plan.details { "publishers" } else { "words or terms" }
+  fail calls.invalid(
+    "The {changed} for “{current.plan.details.title}” have changed since the preview. Nothing was sent."
+  )
 }

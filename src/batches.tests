@@ -2,7 +2,7 @@ import calls { Edit, ExportCall }
 import tasks
 import server/scenarios { TestClient, checkpoint, day, move_clock, wait }
 import ./account { joined, signed_in }
-import ./desk { first_offer }
+import ./desk { first_offer, offers_titled, passing }
 import ./line_up { worded }
 import ./main { play }
 import ./people { invited }
@@ -163,6 +163,21 @@ test "a batch has from 1 to 50 verses" with scenarios {
     expect_refusal(ann, forged(usual, plans[..each(0, 51)]), "A batch has from 1 to 50 verses.")
     ann.send(forged(usual, plans[..50]))
     expect titles_at(alder).size == 50
+  })
+}
+
+test "50 of the longest verses can be sent together, and passed on with the longest note"
+    with scenarios {
+  filler = each("🌹", "\u{1}")  // These take the most bytes to save, and to send.
+  play(() => {
+    Cast { ann, alder, birch, usual, .. } = cast()
+    titles = numbered(50).map(title => title + filler.repeat(80 - title.size))
+    ids = titles.map(
+      title => ann.send(Server.verses.add(worded(title, title + filler.repeat(920))))
+    )
+    send_batch(ann, usual, ids)
+    alder.editor.send(passing(offers_titled(alder.editor, titles), filler.repeat(500)))
+    expect titles_at(birch) == titles.sorted()
   })
 }
 

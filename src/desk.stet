@@ -7,7 +7,7 @@ import ../share/batch { largest_batch, some_turn_has_ended }
 import ../share/occasion { Occasion }
 import ./access { HeldVerse }
 import ./account
-import ./journey { Note, Price, Sale, Turn, turn_has_ended }
+import ./journey { Journey, Note, PastTurn, Price, Sale, Turn, turn_has_ended }
 import ./news
 import ./state { State, Words }
 import ./tracking
@@ -174,29 +174,80 @@ export mutation pass_several(
   seen: Seen<List<Offer>>,
   note: Note,
 ) {
+  spec offers = seen.value
+  claim succeeds
+    == (1 <= offers.size <= 50
+      and offers.all_distinct(it => it.id)
+      and every offer in offers { turn_offered(offer, old db, user, old tx.now) is not none })
+
+  claim if succeeds {
+    every offer in offers {
+      db.verses.row(offer.id) is some(saved)
+        and is_passed(saved.journey, offer, note, old db, user, old tx.now)
+    }
+  }
+
+  claim every id: Text {
+    offers.any(it => it.id == id) or db.verses.row(id) == (old db).verses.row(id)
+  }
+
   access.check_is_editor(db, user)
   if not 1 <= seen.value.size <= largest_batch {
     fail calls.invalid("You can pass on from 1 to {largest_batch} verses at once.")
   }
 
+  var journeys = List<(Text, Journey)>()
   for place, offer in seen.value {
+    invariant journeys.size == place and offers[..place].all_distinct(it => it.id)
+    invariant every i, (id, journey) in journeys {
+      id == offers[i].id and is_passed(journey, offers[i], note, db, user, tx.now)
+    }
+
     if seen.value[..place].any(it => it.id == offer.id) {
       fail calls.invalid("A verse can only be passed on once.")
     }
+
+    journeys.push((offer.id, passed(offer, note, db, user, tx.now)))
   }
 
-  journeys = seen.value.map(offer => {
-    HeldVerse { verse, turn } = as_seen(db, user, tx.now, Seen.of(offer)) catch _ {
-      // The code tells the page that its reader has heard of the change.
-      fail calls.not_found(some_turn_has_ended).with_code("changed_elsewhere")
-    }
-
-    var journey = copy verse.journey
-    journey.pass(turn.publisher_id, note, tx.now)
-    (offer.id, journey)
-  })
-
   news.save_journeys(edit db, edit tx, journeys)
+}
+
+fn passed(offer: Offer, note: Note, db: State, user: User, now: Now) -> Journey {
+  claim succeeds == (turn_offered(offer, db, user, now) is not none)
+  claim if succeeds { is_passed(result, offer, note, db, user, now) }
+
+  HeldVerse { verse, turn } = as_seen(db, user, now, Seen.of(offer)) catch _ {
+    // The code tells the page that its reader has heard of the change.
+    fail calls.not_found(some_turn_has_ended).with_code("changed_elsewhere")
+  }
+
+  var journey = copy verse.journey
+  journey.pass(turn.publisher_id, note, now)
+  journey
+}
+
+// Whether the offer's turn is on the record with the note, and the next one has begun in full.
+spec fn is_passed(
+  journey: Journey,
+  offer: Offer,
+  note: Note,
+  db: State,
+  user: User,
+  now: Now,
+) -> Bool {
+  turn = turn_offered(offer, db, user, now) else return false
+  was = db.verses.row(offer.id)?.journey.as_of(now) else return false
+  at = max(now, turn.starts)
+  journey.terms == was.terms
+    and journey.past
+      == was.past + [PastTurn { turn: Turn { ..turn, ends: at }, ending: :passed(note) }]
+    and if was.waiting.first() is some(publisher_id) {
+      journey.stage == :offered(Turn { publisher_id, starts: at, ends: at + 24h * was.terms.days })
+        and journey.waiting == was.waiting[1..]
+    } else {
+      journey.stage is :with_writer and journey.waiting.is_empty()
+    }
 }
 
 export mutation extend(user: User, edit db: State, edit tx: Tx, seen: Seen<Offer>) {

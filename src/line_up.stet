@@ -75,7 +75,7 @@ fn check_no_twin_is_out(db: State, user: User, now: Now, verse: OpenVerse) {
 }
 
 // Whether `id` is a verse of the user's own that's out or sold, with the same words as `verse`.
-spec fn is_twin_out(db: State, user: User, now: Now, verse: OpenVerse, id: Str) -> Bool {
+pub spec fn is_twin_out(db: State, user: User, now: Now, verse: OpenVerse, id: Str) -> Bool {
   access.open(db, user, now, id) is some(other)
     and other.writer_id == user.id
     and other.journey.stage is :offered(_) | :sold(_)

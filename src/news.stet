@@ -59,10 +59,30 @@ pub fn save_journey(edit db: State, edit tx: Tx, id: Str, journey: Journey) {
 
 // The same for verses that move together, by id.
 pub fn save_journeys(edit db: State, edit tx: Tx, journeys: [(Text, Journey)]) {
+  proved require journeys.all_distinct(it => it.0)
+  claim are_saved(journeys, old db, db)
+
+  spec before = db
   var letters = List<Letter>()
-  for (id, journey) in journeys { letters += record(edit db, tx.now, id, journey) }
+  for done, (id, journey) in journeys {
+    invariant are_saved(journeys[..done], before, db)
+
+    letters += record(edit db, tx.now, id, journey)
+  }
+
   post(edit tx, letters)
   post_held(edit db, edit tx)
+}
+
+// Whether these verses have these journeys, and no verse has changed in any other way.
+spec fn are_saved(journeys: [(Text, Journey)], before: State, after: State) -> Bool {
+  (every it in journeys {
+    before.verses.row(it.0) is some(saved)
+      and after.verses.row(it.0) == Verse { ..saved, journey: it.1 }
+  })
+    and every id: Text {
+      journeys.any(it => it.0 == id) or after.verses.row(id) == before.verses.row(id)
+    }
 }
 
 // Returns the letters about what this change decides, and holds those about a deadline.

@@ -73,6 +73,7 @@ pub type LineUpName = Text
 
 // Publishers in the order that a writer likes to try them. A verse that's sent with it gets a copy.
 pub data SavedLineUp { name: LineUpName, publisher_ids: List<Text> }
+  where 1 <= publisher_ids.size == Set.of(publisher_ids).size
 
 pub type State {
   // By user id. Show these to others, and not email addresses.
