@@ -1,6 +1,6 @@
 # First Look at a Verse
 
-A verse studio's portal. A writer adds a greeting card verse and lines up publishers for it. Each has it alone for a set number of days, and can buy it, pass or extend once. The app works out whose turn it is from those dates and decisions, and mails each publisher when their turn begins. [NOTES.md](NOTES.md) has the rules, and the choices that the brief left open.
+A verse studio's portal. A writer adds a greeting card verse and lines up publishers for it. Each has it alone for a set number of days, and can buy it, pass or extend once. The app works out whose turn it is from those dates and decisions, and mails each publisher when their turn begins. A writer can also save line-ups and send up to 50 verses at once, an editor can pass on up to 50 at once, and verses that move together make one mail. [NOTES.md](NOTES.md) has the rules, and the choices that the brief left open.
 
 ## Starting it
     ADMIN_EMAIL=you@example.com ADMIN_PASSWORD=a-long-password stet run --watch
@@ -22,6 +22,9 @@ Anyone can also join by themselves, and then sees nothing until an admin gives t
 - **Only its writer changes a verse's words, terms or line-up,** and the words and terms don't change while a publisher has it.
 - **A publisher is in a line-up at most once,** counting the one who has the verse. Adding puts them last, dropping takes out just them, and moving puts them where they were asked for, while the rest keep their order. That the writer's mutations call the right one of those functions is only tested. A verse is sent out to just the line-up that its writer saw.
 - **A writer can't send out a copy** while another verse of theirs with the same words is out or sold. The check for copies objects to nothing else, and never to another writer's verse. Which words count as the same, which title the refusal names, and that a verse which passes the check does go out, are only tested.
+- **A batch is sent as it was confirmed.** If it's accepted, it has 1 to 50 verses, each of which is the writer's own, was with them, and has the words and terms that they confirmed. Each begins a full turn, and goes to just the publishers that they confirmed, in order. Those are their saved line-up's, without any who are paused or have had a turn with it. None is a copy of one that's out, sold or in the batch, and no other verse changes. That a batch with no fault is accepted, and that the page confirms what it showed, are only tested.
+- **Passing on several is passing on each.** It succeeds just when there are 1 to 50 different offers, each of which could be passed on by itself. Each turn is then recorded with the note, the next begins at once and in full, and no other verse changes. A batch of either kind keeps every rule about changes that a single verse does, and it's Stet's store that saves nothing of one that's refused.
+- **Only its owner changes a saved line-up,** lists it or sends a batch with it, and saving or deleting one changes no verse. That their list misses none, and that no other route shows one, are only tested.
 - **A writer's list has all their verses and nobody else's,** and an admin's has everyone's. The list and a verse's own screen are sent the forecast of when it runs out of buyers, and no editor can open either. The rest of what they say is only tested.
 - **Only admins change publishers, or say who speaks for one,** and no publisher is removed.
 
@@ -30,7 +33,9 @@ The rules about changes say nothing of what an earlier release saved, such as a 
 ## What's only tested
 `stet test --thorough --scripts` covers the rest:
 - All of the page, including each figure and date that it shows, that an open screen drops a verse which its reader may no longer see and a form which they can no longer save, and that an offline desk hides its verses.
-- That no other route, and no detail of the desk, tells a publisher about a line-up, or about a verse after their turn.
+- That no other route, and no detail of the desk, tells a publisher about a line-up or the rest of a batch, or about a verse after their turn.
+- The rules for a saved line-up's name, and a preview's dates and reasons.
+- That verses which move together make one mail, and its count and deadline.
 - Colleagues who decide at once, lost replies, crashes, and that a turn whose end has been saved stays over if the clock is set back.
 - Which publishers have no editor who can sign in.
 - That each mail goes only to someone who may still see its verse. The two functions that say who may are proved, but not that the sender asks them.
@@ -45,10 +50,11 @@ The server can't take back what an editor has already read. An open desk drops a
 ## Finding your way
 - src/journey.stet and src/decisions.stet work out the turns. Start there.
 - src/state.stet has the saved data, src/verse_rules.stet what every change to a verse must keep to, and src/access.stet who may see what. The other files in src/ are mostly the queries and mutations that the screens call.
+- src/batches.stet previews and sends a batch, and src/news.stet decides which letters go as one mail.
 - site/src/ is the page, which starts in app.stet.
 - After changing a saved type, run `stet accept` and commit saved/.
 
-The page uses Stet's own tables, sortable list, dialogs, menus, toasts and tooltips. It leaves two parts that might have fitted. `MultiSelect` can't put its choices in order or show their dates, so a line-up is a sortable list. `relative_time` would call 13 days "1 week", by the device's clock, so deadlines are counted down in days and hours by the server's.
+The page uses Stet's own tables, sortable list, dialogs, menus, toasts and tooltips. It leaves three parts that might have fitted. The table's own selection can't leave out a row or stop at 50, so the list has the same ticks as the desk. `MultiSelect` can't put its choices in order or show their dates, so a line-up is a sortable list. `relative_time` would call 13 days "1 week", by the device's clock, so deadlines are counted down in days and hours by the server's.
 
 ## Putting it online
 Stet's pages are experimental.
