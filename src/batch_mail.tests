@@ -1,5 +1,6 @@
 // The mail about verses that move together.
 import calls { Edit, Seen }
+import tasks
 import server/scenarios {
   Checkpoint, checkpoint, day, kill, last_as_reply, move_clock, set_peer, start, wait,
 }
@@ -157,6 +158,22 @@ test "verses that come back together make one mail, even if their writer gets to
       [back(if is_deleting { 2 } else { 3 })],
       if step is :send_two_again { [waiting(2)] } else { [] },
     ]
+  })
+}
+
+// The first change wakes the job, so only one that's sent with it can get to the last verse.
+test "a writer hears of a verse that's back, though they delete the other as it's being saved"
+    with scenarios {
+  play(() => {
+    Cast { ann, alder, .. } = cast()
+    plans = ["A", "B"].map(title => drafted(ann, details(title), []))
+    send_batch(ann, saved(ann, "Short", [alder.id]), plans.map(it => it.id))
+    wait(5s)
+    since = checkpoint()
+    move_clock(day * 10)
+    changes = [Server.line_up.add(plans[0].id, alder.id), Server.verses.delete(Seen.of(plans[1]))]
+    expect tasks.map_index(2, i => ann.post_call(changes[i]).status()) == [200, 200]
+    expect subjects(since, ["ann"]) == [[one_back]]
   })
 }
 
