@@ -1,7 +1,7 @@
 # Notes
 
 ## Open questions
-- Does "among those shown" mean the page of a writer's list that's on the screen, or every page that matches their search? It's taken as the page, which has 25 rows unless they choose more, so that nothing is ticked unseen. Ticks add up across pages, to 50.
+- Should a lower price also reach the publisher who has the verse when it's set? It's taken that no new price does, higher or lower, since rule 7 promises them their terms. So if Ann sets $120 while Alder has her verse at $150, Alder can still buy it, and pays $150.
 
 ## Rules that must always hold
 
@@ -12,8 +12,8 @@
 4. When a turn runs out, the next starts at that deadline, whether or not anyone is looking or the server is running.
 5. A publisher can extend a turn once, and only while it's running.
 6. Nobody but its publisher can cut a turn short or make it longer.
-7. A verse's words and terms don't change while a publisher has it.
-8. A verse is sold once, at its asking price. After that it's never changed or deleted.
+7. A verse's words and terms don't change while a publisher has it. So a new price waits until their turn ends.
+8. A verse is sold once, at the price that was asked of its buyer. After that it's never changed or deleted.
 9. The record of a verse's past turns has each one just as it was, and is never rewritten while the verse is kept. No two turns overlap.
 
 ### Who may see and do what
@@ -21,7 +21,7 @@
 |-|-|-|
 | A visitor | Nothing | Signs in, or joins |
 | A newcomer | Nothing | Waits for an admin to give them a role |
-| A writer | Their own verses, where each one is, when it will run out of buyers, and their sales. The list of publishers, and their own saved line-ups | Adds verses, saves line-ups, lines up publishers and sends verses out, alone or in a batch. Edits or deletes one that's neither out nor sold |
+| A writer | Their own verses, where each one is, when it will run out of buyers, and their sales. The list of publishers, and their own saved line-ups | Adds verses, saves line-ups, lines up publishers and sends verses out, alone or in a batch. Changes the price of one that's out. Edits or deletes one that's neither out nor sold |
 | A publisher's editor | The verses that are on offer to their publisher now, and those that it has bought | Buys or extends one verse at a time, and passes on one or several |
 | An admin of the studio | Every verse and sale, and everyone's account | Adds publishers, invites people and gives roles. Writes verses and saves line-ups of their own |
 
@@ -37,6 +37,10 @@
 15. A batch is sent, or passed on, whole or not at all, and each verse is sent to just the publishers that its preview showed, in that order.
 16. Sending or passing on verses together does nothing that couldn't be done to them one at a time.
 17. Only its owner sees, uses or changes a saved line-up. An admin can't. No publisher learns of one, or of any verse in a batch that hasn't been offered to them.
+
+### Prices
+18. Only its writer changes a verse's price, and nobody changes it once the verse is sold.
+19. A change of price moves no deadline, and changes no line-up and no other verse.
 
 ## Other rules that a user would notice
 
@@ -56,6 +60,7 @@
 - A writer can have any number of verses.
 
 ### Saved line-ups and batches
+The owner has settled these too.
 - A saved line-up has one or more publishers, in order and none twice, who may be paused. Changing or deleting it changes no verse.
 - Its name has 1 to 60 characters and isn't blank. It has to differ from its owner's others by more than case, spaces at either end or how an accent was typed, as publishers' names do.
 - A batch is 1 to 50 of a writer's own verses that are drafts or out of buyers. The saved line-up replaces each one's own, without the publishers who are paused or have had a turn with it. One who is both is said to have had a turn.
@@ -63,7 +68,14 @@
 - A refusal changes nothing and mails nobody. It names a verse at fault if the writer still has it. A verse only loses its tick once it can't be ticked.
 - A preview marks each verse that has no publisher left or is a copy, and can't be confirmed until there's none. Its verses, terms and publishers stay as they were first shown, until a refusal, after which the writer asks for a new one.
 - An editor can pass on 1 to 50 offers together, and the one note goes with each. If any of those turns has ended, none is passed on, even if the verse has since returned to them. A colleague's extension is no reason to refuse.
-- "Tick all" adds those that can be ticked to the ticks that there are, from the top, until there are 50.
+- "Tick all" adds those that can be ticked on the page that's on the screen to the ticks that there are, from the top, until there are 50. Ticks add up across pages.
+
+### Changing a price
+- A writer can set a new price for one verse that's out, higher or lower, from $0.01 to $100,000. They can do so as often as they like, and the last one counts, even from an old screen. It mails nobody.
+- The publisher who has the verse keeps the price that their turn began with, through an extension too, and isn't told of the new one. The verse goes on at the new price, or comes back at it, however the turn ends without a sale.
+- The writer and admins see the new price at once, on the verse's screen and in the list and its totals. The verse's screen also gives the price that its publisher keeps, if that differs.
+- A sale is shown everywhere at the price that was paid. A new price that no publisher was offered is forgotten.
+- A new price is refused, with the reason, for a verse that has been sold. It's also refused for a draft or one that has come back, whose price is changed by editing it.
 
 ### The rest
 - A form is only shown to someone whose role can save it, and goes within seconds if they lose that role. At /verses/new, an editor or a newcomer sees "That's only for the studio's writers." instead.
