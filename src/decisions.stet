@@ -1,5 +1,5 @@
-// What a publisher can decide in their turn, and what a writer can do to a line-up. Each of these
-// first brings the journey up to date, so none can act on a turn that has run out.
+// What a publisher can decide in their turn, and what a writer can do to a line-up or a price.
+// Each of these first brings the journey up to date, so none can act on a turn that has run out.
 part of journey
 
 // ## A publisher's decisions
@@ -21,6 +21,7 @@ pub fn Journey.buy(edit self, publisher_id: Str, editor_id: Str, now: ChangeTime
   turn = @catch_up_to_turn_of(publisher_id, now)
   @stage = :sold(Sale { turn, at: turn.decided_at(now), editor_id })
   @waiting = []
+  @new_price = none
 }
 
 pub fn Journey.pass(edit self, publisher_id: Str, note: Note, now: ChangeTime) {
@@ -183,6 +184,16 @@ pub fn Journey.move_in_line(edit self, publisher_id: Str, next_id: Text?, now: C
   if next_id == publisher_id { return }
   moved = @waiting.remove(@place_in_line(publisher_id))
   @waiting.insert(if next_id is some(next) { @place_in_line(next) } else { @waiting.size }, moved)
+}
+
+// The publisher who has the verse was promised its terms, so the price waits for their turn to end.
+pub fn Journey.set_price(edit self, price: Price, now: ChangeTime) {
+  @catch_up_while_unsold(now)
+  if @stage is :with_writer {
+    fail calls.invalid("This verse is with you now, so edit it to change its price.")
+  }
+
+  @new_price = price
 }
 
 spec fn holds(journey: Journey, publisher_id: Str) -> Bool {

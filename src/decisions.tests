@@ -1,4 +1,6 @@
-import ./journey { Journey, PastTurn, Sale, Terms, Turn, day, turn, turn_has_ended, with_alder }
+import ./journey {
+  Journey, PastTurn, Price, Sale, Terms, Turn, day, turn, turn_has_ended, with_alder,
+}
 
 test "a publisher can buy until the last moment of their turn, and no later" {
   var in_time = with_alder(), late = with_alder()
@@ -51,17 +53,57 @@ test "only those who are still waiting can be moved or dropped" {
   expect journey.move_in_line("cedar", "birch", day(10)) fails _
 }
 
+test "a new price waits for the turn to end, however that happens" {
+  var journey = with_alder()
+  journey.set_price(each<Price>(120.00, 175.50), day(2))
+  price = journey.latest_price()
+  expect journey == Journey { ..with_alder(), new_price: price }
+  expect journey.as_of(day(10) - 1us).terms.price == 150.00
+  expect journey.as_of(day(each(10, 25, 30, 100_000))).terms.price == price
+
+  journey.extend("alder", day(3))
+  expect journey.as_of(day(12)).terms.price == 150.00
+  journey.pass("alder", "", day(12))
+  expect journey.terms.price == price and journey.new_price is none
+}
+
+test "a price that's set at a deadline is too late for the turn that begins then" {
+  var journey = with_alder()
+  journey.set_price(120.00, day(10) - 1us)
+  journey.set_price(90.00, day(10))
+  expect journey.as_of(day(19)).terms.price == 120.00
+  expect journey.as_of(day(20)).terms.price == 90.00
+}
+
+test "a sale is at the buyer's own price, which is then final" {
+  var journey = with_alder()
+  journey.set_price(120.00, day(2))
+  journey.buy("alder", "al", day(3))
+  expect journey.terms.price == 150.00 and journey.latest_price() == 150.00
+  expect journey.set_price(90.00, day(4)) fails e and e.message == "This verse has been sold."
+}
+
 // ## Against a model
 // The model knows no dates. It counts the hours that are left, one at a time.
 
 type House = alder | birch | cedar
-type Step = wait(hours: u8) | buy(House) | pass(House) | extend(House) | line_up(House) | send_out
+
+type Step =
+  | wait(hours: u8)
+  | buy(House)
+  | pass(House)
+  | extend(House)
+  | line_up(House)
+  | send_out
+  | set_price(Price)
 
 data Model {
   line: List<House> = [],  // The first of these has the verse while any hours are left.
   hours_left: Int = 0,
   is_extended: Bool = false,
   buyer: House? = none,
+  asked: Price = 1.00,    // what the writer wants
+  offered: Price = 1.00,  // what they wanted when the latest turn began
 }
 
 fn Model.holder(self) -> House? {
@@ -71,6 +113,7 @@ fn Model.holder(self) -> House? {
 fn Model.begin_turn(edit self) {
   @hours_left = if @line.is_empty() { 0 } else { 96 }
   @is_extended = false
+  @offered = @asked
 }
 
 fn Model.end_turn(edit self) {
@@ -84,7 +127,11 @@ fn Model.apply(edit self, step: Step) -> Bool {
     :wait(hours) => for _ in 0..hours {
       if @hours_left == 1 { @end_turn() } else if @hours_left > 1 { @hours_left -= 1 }
     }
-    :buy(house) if @holder() == house => self = Model { buyer: house }
+    :buy(house) if @holder() == house => self = Model {
+      buyer: house,
+      asked: @offered,
+      offered: @offered,
+    }
     :pass(house) if @holder() == house => @end_turn()
     :extend(house) if @holder() == house and not @is_extended => {
       @hours_left += 48
@@ -92,6 +139,7 @@ fn Model.apply(edit self, step: Step) -> Bool {
     }
     :line_up(house) if @buyer is none and not @line.has(house) => @line.push(house)
     :send_out if @holder() is none and not @line.is_empty() => @begin_turn()
+    :set_price(price) if @holder() is not none => @asked = price
     else => return false
   }
 
@@ -106,6 +154,7 @@ fn apply(edit journey: Journey, step: Step, now: Moment) {
     :extend(house) => journey.extend(house.name, now)
     :line_up(house) => journey.line_up(house.name, now)
     :send_out => journey.send_out(now)
+    :set_price(price) => journey.set_price(price, now)
   }
 }
 
@@ -121,5 +170,7 @@ test "a journey agrees with a model that counts down the hours" (steps: List<Ste
     expect running?.publisher_id == model.holder()?.name
     expect (running?.ends else now) == now + 1h * model.hours_left
     expect (journey.stage is :sold(_)) == (model.buyer is not none)
+    expect journey.as_of(now).terms.price == model.offered
+    expect journey.as_of(now).latest_price() == model.asked
   }
 }

@@ -7,7 +7,7 @@ import ../share/batch { largest_batch, some_turn_has_ended }
 import ../share/occasion { Occasion }
 import ./access { HeldVerse }
 import ./account
-import ./journey { Journey, Note, PastTurn, Price, Sale, Turn, turn_has_ended }
+import ./journey { Journey, Note, PastTurn, Price, Sale, Terms, Turn, turn_has_ended }
 import ./news
 import ./state { State, Words }
 import ./tracking
@@ -119,7 +119,7 @@ spec fn turn_offered(offer: Offer, db: State, user: User, now: Now) -> Turn? {
       == journey.as_of(now).past.count(it => it.turn.publisher_id == turn.publisher_id)
     and starts == turn.starts
     and (title, occasion, text) == (words.title, words.occasion, words.text)
-    and (price, extra_days) == (journey.terms.price, journey.terms.extra_days)
+    and (price, extra_days) == (journey.as_of(now).terms.price, journey.terms.extra_days)
 
   if is_offered { turn } else { none }
 }
@@ -239,7 +239,8 @@ spec fn is_passed(
   turn = turn_offered(offer, db, user, now) else return false
   was = db.verses.row(offer.id)?.journey.as_of(now) else return false
   at = max(now, turn.starts)
-  journey.terms == was.terms
+  journey.terms == Terms { ..was.terms, price: was.new_price else was.terms.price }
+    and journey.new_price is none
     and journey.past
       == was.past + [PastTurn { turn: Turn { ..turn, ends: at }, ending: :passed(note) }]
     and if was.waiting.first() is some(publisher_id) {

@@ -12,7 +12,7 @@ pub type Price = Usd where 0.01 <= it <= 100_000.00, "Enter a price from $0.01 t
 pub type Days = Int where 1 <= it <= 90, "Enter a number of days from 1 to 90."
 pub type Note = Text where it.char_count() <= 500, "Keep the note to 500 characters."
 
-// What every publisher in the line-up is offered.
+// What a publisher is offered, for the whole of their turn.
 pub data Terms { price: Price, days: Days = 14, extra_days: Days = 7 }
 
 // A turn includes the moment that it starts, and not the moment that it ends.
@@ -34,7 +34,11 @@ pub data Journey {
   past: List<PastTurn> = [],  // oldest first
   stage: Stage = :with_writer,
   waiting: List<Text> = [],  // the ids of the publishers who are still to come, in order
+  new_price: Price? = none,  // It takes the place of the one in `terms` when the running turn ends.
 }
+
+// The price that its writer last set, or for a verse that's sold, the one that was paid.
+pub fn Journey.latest_price(self) -> Price { @new_price else @terms.price }
 
 pub fn Terms.turn_length(self) -> Duration {
   claim result.seconds() == @days * 86_400
@@ -93,9 +97,15 @@ pub fn Journey.as_of(self, now: ChangeTime) -> Journey {
       and are_run_out(result.past[@past.size..], first, @waiting, @terms)
   }
 
-  // Time alone sells nothing, and changes neither the terms nor what has already happened.
+  // The verse goes on, or comes back, at the price that its writer last set.
+  claim if @stage is :offered(first) and first.ends <= now {
+    result.terms == Terms { ..@terms, price: @new_price else @terms.price }
+      and result.new_price is none
+  }
+
+  // Time alone sells nothing, and changes neither the days nor what has already happened.
   claim (result.stage is :sold(_)) == (@stage is :sold(_))
-  claim result.terms == @terms
+  claim (result.terms.days, result.terms.extra_days) == (@terms.days, @terms.extra_days)
   claim result.past.starts_with(@past)
   claim if @is_in_order() { result.is_in_order() }
   claim terminates
@@ -165,8 +175,9 @@ pub fn Journey.turn_at(self, now: ChangeTime) -> Turn? {
   if @as_of(now).stage is :offered(turn) { turn } else { none }
 }
 
-// The next turn starts at the moment that this one ended.
+// The next turn starts at the moment that this one ended, and at any new price.
 fn Journey.hand_on(edit self, take ended: PastTurn) {
+  (@terms.price, @new_price) = (@latest_price(), none)
   @start_next_turn(ended.turn.ends)
   @past.push(ended)
 }

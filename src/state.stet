@@ -193,6 +193,12 @@ pub State is saved_state.Stored {
     )
     proved require kept_past
 
+    kept_price = tx.keeps_rule(
+      "only its writer sets a new price",
+      all_edits(before, after, (was, verse) => verse_rules.only_writer_sets_price(was, verse, actor)),
+    )
+    proved require kept_price
+
     kept_record = tx.keeps_rule(
       "a turn is recorded when it ends, just as it was",
       all_edits(
@@ -224,6 +230,12 @@ pub State is saved_state.Stored {
       stays_true(before, after, journey => verse_rules.turn_has_a_length(journey)),
     )
     proved require kept_length
+
+    kept_new_price = checks.keeps_rule(
+      "a new price only waits while a verse is out",
+      stays_true(before, after, journey => verse_rules.has_new_price_only_while_out(journey)),
+    )
+    proved require kept_new_price
   }
 }
 

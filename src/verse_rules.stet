@@ -3,7 +3,7 @@
 // They say again, from the outside, what decisions.stet does. Keep the two apart, so that one slip
 // can't change both.
 import server/change_time { ChangeTime }
-import ./journey { Journey, Turn }
+import ./journey { Journey, Terms, Turn }
 import ./state { Verse }
 
 // Who is making a change, and when. A job has no user, and only an editor has a publisher.
@@ -19,9 +19,23 @@ pub fn only_writer_adds_or_deletes(before: Verse?, after: Verse?, actor: Actor) 
   }
 }
 
+// The terms stay as they are for the whole of a turn, and any new price comes in as it ends.
 pub fn offer_stays_the_same(before: Verse, after: Verse, actor: Actor) -> Bool {
-  is_in_writers_hands(before, actor)
-    or (after.words == before.words and after.journey.terms == before.journey.terms)
+  if is_in_writers_hands(before, actor) { return true }
+  was = before.journey.as_of(actor.now)
+  has_turn_ended = after.journey.past.size > was.past.size
+  price = if has_turn_ended { was.new_price else was.terms.price } else { was.terms.price }
+  after.words == before.words and after.journey.terms == Terms { ..was.terms, price }
+}
+
+// Anyone else's change does away with a new price just when it ends the turn.
+pub fn only_writer_sets_price(before: Verse, after: Verse, actor: Actor) -> Bool {
+  (was, journey) = (before.journey.as_of(actor.now), after.journey)
+  if before.writer_id == actor.user_id { return true }
+  has_turn_ended =
+    journey.past.size > was.past.size or (was.stage is :offered(_) and journey.stage is :sold(_))
+
+  if has_turn_ended { journey.new_price is none } else { journey.new_price == was.new_price }
 }
 
 fn is_in_writers_hands(verse: Verse, actor: Actor) -> Bool {
@@ -132,6 +146,10 @@ pub fn has_no_publisher_twice(journey: Journey) -> Bool {
   }
 
   not (journey.stage is :offered(turn) and journey.waiting.has(turn.publisher_id))
+}
+
+pub fn has_new_price_only_while_out(journey: Journey) -> Bool {
+  journey.new_price is none or journey.stage is :offered(_)
 }
 
 pub fn turn_has_a_length(journey: Journey) -> Bool {

@@ -53,6 +53,53 @@ test "words and terms stay as they are while a verse is out" {
   expect broken_by("ann", 1, sample(), sample("Other words")) == rule
 }
 
+// The same for a verse whose writer has set a new price of $120.
+fn broken_after_new_price(user_id: Str, on_day: Int, make_edit: fn(edit Journey)) -> Text {
+  before = Verse { ..sample(), journey: Journey { ..with_alder(), new_price: 120.00 } }
+  var journey = before.journey.as_of(day(on_day))
+  make_edit(edit journey)
+  broken_by(user_id, on_day, before, Verse { ..before, journey })
+}
+
+test "a new price comes in just as the turn ends" {
+  rule = "only its writer edits a verse, and not while it's out"
+  expect broken_after_new_price("", each(10, 25, 30), _ => {}) == ""
+  expect broken_after_new_price("al", 2, journey => journey.pass("alder", "", day(2))) == ""
+  expect broken_after_new_price("ann", 2, journey => { journey.terms.price = 120.00 }) == rule
+  expect broken_after_new_price("", 10, journey => { journey.terms.price = 150.00 }) == rule
+  expect rule == broken_after_new_price("al", 2, journey => {
+    journey.pass("alder", "", day(2))
+    journey.terms.price = 150.00
+  })
+
+  expect rule == broken_after_new_price("al", 2, journey => {
+    journey.buy("alder", "al", day(2))
+    journey.terms.price = 120.00
+  })
+}
+
+test "only its writer sets a new price, or takes one back" {
+  (rule, other) = ("only its writer sets a new price", each("bo", "al", ""))
+  expect broken_by_edit("ann", 2, journey => journey.set_price(120.00, day(2))) == ""
+  expect broken_by_edit(other, 2, journey => journey.set_price(120.00, day(2))) == rule
+  expect broken_after_new_price(other, 2, journey => { journey.new_price = none }) == rule
+  expect broken_after_new_price("al", 2, journey => journey.buy("alder", "al", day(2))) == ""
+  expect rule == broken_by_edit("al", 2, journey => {
+    journey.pass("alder", "", day(2))
+    journey.set_price(120.00, day(2))
+  })
+}
+
+test "a verse that's sold or is with its writer has no new price" {
+  expect broken_by_edit("ann", 30, journey => { journey.new_price = 120.00 })
+    == "a new price only waits while a verse is out"
+
+  var repriced = sold_to_alder(8)
+  repriced.journey.new_price = 120.00
+  expect broken_by("ann", 9, sold_to_alder(8), repriced)
+    == "a verse is sold once, to the publisher whose turn it is"
+}
+
 fn sold_to_alder(on_day: Int) -> Verse {
   sale = Sale { turn: turn("alder", 0, 10), at: day(on_day), editor_id: "al" }
   Verse { ..sample(), journey: Journey { ..with_alder(), stage: :sold(sale), waiting: [] } }
