@@ -73,6 +73,7 @@ fn trade(name: Str, writer: TestClient, buyer: House) {
   buyer.editor.send(Server.desk.buy(first_offer(buyer.editor)))
   offered = sent_out(writer, details("{name} offered"), line)
   writer.send(Server.line_up.move(offered, line[2], line[1]))
+  writer.send(Server.verses.set_price(offered, 120.00))
   _ = drafted(writer, details("{name} drafted"), line)
   writer.send(Server.verses.delete(Seen.of(drafted(writer, details("{name} deleted"), []))))
 }
@@ -167,12 +168,15 @@ test "only the publisher whose turn it is can tell what a verse says" with scena
     skip_days(10)
 
     holder = house("Cedar")
+    outsiders = [passed.editor, ran_out.editor, next.editor, bo, anonymous()]
     _ = worlds.secretly_either(
       owner: holder.editor,
-      outsiders: [passed.editor, ran_out.editor, next.editor, bo, anonymous()],
+      outsiders: outsiders,
       () => revise_and_send(ann, plan.id, "Cake", [holder.id, next.id]),
       () => revise_and_send(ann, plan.id, "Balloons", [holder.id, next.id]),
     )
+
+    for outsider in outsiders { _ = outsider.post_call(repricing(plan.id)) }
   })
 }
 
@@ -187,10 +191,12 @@ fn deleting(id: Str) -> ExportCall<()> {
   Server.verses.delete(Seen.of(Plan { id, details: details("Candles"), waiting: [] }))
 }
 
-// Nor this one.
+// Nor these.
 fn batching(id: Str) -> ExportCall<()> {
   Server.batches.send("usual", Seen.of([Plan { id, details: details("Candles"), waiting: [] }]))
 }
+
+fn repricing(id: Str) -> ExportCall<()> { Server.verses.set_price(id, 120.00) }
 
 test "a publisher can't tell who comes after them, or that they're in a line-up" with scenarios {
   set_time_limit(10m)
@@ -201,6 +207,24 @@ test "a publisher can't tell who comes after them, or that they're in a line-up"
       owner: ann,
       outsiders: [alder.editor, birch.editor],
       () => ann.post_call(Server.line_up.add(id, birch.id)),
+    )
+
+    for editor in [copy alder.editor, copy birch.editor] {
+      _ = editor.post_call(deleting(id))
+      _ = editor.post_call(batching(id))
+    }
+  })
+}
+
+test "no publisher can tell that a new price is waiting" with scenarios {
+  set_time_limit(10m)
+  two_worlds.run(play, worlds => {
+    ((ann, _), alder, birch) = (invited("ann"), house("Alder"), house("Birch"))
+    id = sent_out(ann, details("Candles"), [alder.id, birch.id])
+    _ = worlds.secretly(
+      owner: ann,
+      outsiders: [alder.editor, birch.editor],
+      () => ann.post_call(repricing(id)),
     )
 
     for editor in [copy alder.editor, copy birch.editor] {
@@ -221,6 +245,7 @@ test "nobody else can tell what's in a saved line-up, not even an admin" with sc
     _ = worlds.secretly(owner: ann, outsiders: outsiders, () => ann.post_call(updating))
     for outsider in outsiders {
       _ = outsider.post_call(updating)
+      _ = outsider.post_call(repricing(usual.id))
       _ = outsider.post_call(Server.saved_line_ups.delete(Seen.of(usual)))
     }
   })
@@ -246,6 +271,7 @@ test "a publisher can't tell what else was in a batch" with scenarios {
 
     _ = alder.editor.post_call(larger)
     _ = alder.editor.post_call(deleting(seen_before))
+    _ = alder.editor.post_call(repricing(seen_before))
     _ = alder.editor.post_call(Server.batches.preview(usual.id, [seen_before]))
   })
 }
@@ -263,6 +289,7 @@ test "a publisher who has passed can't tell whether the next one bought it" with
     _ = alder.editor.post_call(passing([old_screen.value]))
     _ = alder.editor.post_call(deleting(old_screen.value.id))
     _ = alder.editor.post_call(batching(old_screen.value.id))
+    _ = alder.editor.post_call(repricing(old_screen.value.id))
   })
 }
 
@@ -276,5 +303,7 @@ test "only an admin can tell what a member's email address is" with scenarios {
       () => admin.post_call(Server.people.invite("Ann", "ann@example.com", Post {})),
       () => admin.post_call(Server.people.invite("Ann", "amy@example.com", Post {})),
     )
+
+    for outsider in [bo, anonymous()] { _ = outsider.post_call(repricing("no verse")) }
   })
 }

@@ -59,7 +59,7 @@ fn row_for(db: State, user: User, verse: OpenVerse, now: Now) -> Row {
     occasion: verse.words.occasion,
     writer: account.name_of(db, verse.writer_id),
     is_mine: verse.writer_id == user.id,
-    price: verse.journey.terms.price,
+    price: verse.journey.latest_price(),
     status: tracking.status_of(verse.journey),
     publisher: if verse.journey.stage is :with_writer { "" } else { latest?.publisher else "" },
     turn_ends: latest?.ends,

@@ -195,7 +195,11 @@ pub State is saved_state.Stored {
 
     kept_price = tx.keeps_rule(
       "only its writer sets a new price",
-      all_edits(before, after, (was, verse) => verse_rules.only_writer_sets_price(was, verse, actor)),
+      all_edits(
+        before,
+        after,
+        (was, verse) => verse_rules.only_writer_sets_price(was, verse, actor),
+      ),
     )
     proved require kept_price
 

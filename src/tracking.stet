@@ -2,7 +2,7 @@
 import server/backend { Now, User }
 import ./access
 import ./account
-import ./journey { Journey, PastTurn, Turn }
+import ./journey { Journey, PastTurn, Price, Turn }
 import ./state { State }
 import ./verses { Plan }
 
@@ -21,8 +21,10 @@ pub data Stop {
   note: Text = "",
 }
 
+// `price` is the latest. The plan has the one that the publisher who has the verse was offered.
 pub data Tracked {
   plan: Plan,
+  price: Price,
   writer: Text,
   is_mine: Bool,
   status: Status,
@@ -49,6 +51,7 @@ export query one(user: User, db: State, now: Now, id: Text) -> Tracked {
   verse = access.studio_verse(db, user, now, id)
   Tracked {
     plan: Plan(verse),
+    price: verse.journey.latest_price(),
     writer: account.name_of(db, verse.writer_id),
     is_mine: verse.writer_id == user.id,
     status: status_of(verse.journey),

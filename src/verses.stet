@@ -1,10 +1,10 @@
-// Writing, editing and deleting a verse.
+// Writing, editing and deleting a verse, and changing its price while it's out.
 import calls { Edit, Seen }
 import server/backend { Now, Tx, User }
 import server/private_rows { Private }
 import ../share/occasion { Occasion }
 import ./access { OpenVerse }
-import ./journey { Journey, Terms }
+import ./journey { Journey, Price, Terms }
 import ./news
 import ./state { Lines, State, Title, Verse, Words }
 
@@ -47,6 +47,13 @@ export mutation update(
   _ = db.verses.update(id, saved => { saved.words = details.words(user.id) })
   news.save_journey(edit db, edit tx, id, Journey { ..verse.journey, terms: details.terms })
   details
+}
+
+// The last price counts, so this takes no Edit of the one that the writer saw.
+export mutation set_price(user: User, edit db: State, edit tx: Tx, id: Text, price: Price) {
+  var journey = access.own_verse(db, user, tx.now, id).journey
+  journey.set_price(price, tx.now)
+  news.save_journey(edit db, edit tx, id, journey)
 }
 
 export mutation delete(user: User, edit db: State, edit tx: Tx, seen: Seen<Plan>) {
