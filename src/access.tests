@@ -117,6 +117,7 @@ test "a screen that's open drops a verse once its reader may not see it" with sc
 table Form        | address: Str  | buttons: List<Text>                        | savers: List<Role> {
   new_verse       | "/verses/new" | []                                         | [:admin, :writer]
   edit_verse      | "/"           | ["Cake", "Edit"]                           | [:admin, :writer]
+  new_price       | "/"           | ["Cake", "Change price"]                   | [:admin, :writer]
   passing         | "/"           | ["Pass"]                                   | [:editor]
   passing_several | "/"           | ["Tick all", "Pass on 1 verse…"]           | [:editor]
   new_line_up     | "/line-ups"   | ["New line-up"]                            | [:admin, :writer]
@@ -141,6 +142,7 @@ test "a form stays open just while its reader has a role that can save it"
 
     (reader, reader_id) = invited("al", post.role, post.publisher_id)
     if form is :edit_verse { _ = drafted(reader, details("Cake"), []) }
+    if form is :new_price { _ = sent_out(reader, details("Cake"), [alder]) }
     if form is :edit_line_up { _ = saved(reader, "Usual", [alder]) }
     tab = reader.open_tab(form.address)
     for button in form.buttons { tab.click(button) }
