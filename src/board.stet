@@ -46,6 +46,13 @@ export query rows(user: User, db: State, now: Now) -> List<Row> {
     }
   }
 
+  claim if succeeds {
+    every row in result {
+      db.verses.row(row.id) is some(saved)
+        and row.price == (saved.journey.new_price else saved.journey.terms.price)
+    }
+  }
+
   access.studio_verses(db, user, now).map(verse => row_for(db, user, verse, now))
 }
 

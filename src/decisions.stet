@@ -16,6 +16,9 @@ pub fn Journey.buy(edit self, publisher_id: Str, editor_id: Str, now: ChangeTime
     @stage is :sold(sale) and sale.turn.starts <= sale.at < sale.turn.ends
   }
 
+  // They pay the price that their turn has, and any new one is forgotten.
+  claim if succeeds { @terms == (old self).as_of(now).terms and @new_price is none }
+
   claim if old @stage is :sold(_) { fails and self == old self }
 
   turn = @catch_up_to_turn_of(publisher_id, now)
@@ -37,6 +40,12 @@ pub fn Journey.pass(edit self, publisher_id: Str, note: Note, now: ChangeTime) {
     } else {
       @stage is :with_writer
     }
+  }
+
+  // It goes on, or comes back, at the price that its writer last set.
+  claim if succeeds {
+    @terms == Terms { ..was.terms, price: was.new_price else was.terms.price }
+      and @new_price is none
   }
 
   // The record gains their turn as it stood, cut short, and their note.
@@ -188,6 +197,10 @@ pub fn Journey.move_in_line(edit self, publisher_id: Str, next_id: Text?, now: C
 
 // The publisher who has the verse was promised its terms, so the price waits for their turn to end.
 pub fn Journey.set_price(edit self, price: Price, now: ChangeTime) {
+  spec was = (old self).as_of(now)
+  claim succeeds == (was.stage is :offered(_))
+  claim if succeeds { self == Journey { ..was, new_price: price } }
+
   @catch_up_while_unsold(now)
   if @stage is :with_writer {
     fail calls.invalid("This verse is with you now, so edit it to change its price.")

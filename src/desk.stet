@@ -135,6 +135,13 @@ export mutation buy(user: User, edit db: State, edit tx: Tx, seen: Seen<Offer>) 
       and sale.editor_id == user.id
   }
 
+  // Whatever its writer has set since, the sale is for the price on the buyer's screen.
+  claim if succeeds {
+    db.verses.row(seen.value.id)?.journey is some(sold)
+      and sold.terms.price == seen.value.price
+      and sold.latest_price() == seen.value.price
+  }
+
   claim db.verses.differs_only_at(old db.verses, seen.value.id)
   claim if is_shut_out(old db, user, old tx.now, seen.value.id) {
     fails CallError(e) and e == calls.not_found(turn_has_ended)

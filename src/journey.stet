@@ -123,6 +123,9 @@ pub fn Journey.as_of(self, now: ChangeTime) -> Journey {
         }
     }
 
+    invariant journey == self
+      or (journey.terms.price == @latest_price() and journey.new_price is none)
+
     invariant if @is_in_order() { journey.is_in_order() }
 
     journey.hand_on(PastTurn { turn, ending: :ran_out })
@@ -255,4 +258,11 @@ pub proof fn runs_out_when_forecast(journey: Journey, now: ChangeTime, later: Ch
   claim if now <= later and journey.runs_out(now) is some(forecast) {
     (journey.as_of(now).as_of(later).stage is :with_writer) == (forecast <= later)
   }
+}
+
+// Whatever the new price, each publisher has the verse for just the days that they would have had.
+pub proof fn new_price_moves_no_turn(journey: Journey, price: Price, later: ChangeTime) {
+  spec repriced = Journey { ..journey, new_price: price }
+  claim repriced.turn_at(later) == journey.turn_at(later)
+  claim repriced.runs_out(later) == journey.runs_out(later)
 }

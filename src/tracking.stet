@@ -48,6 +48,11 @@ export query one(user: User, db: State, now: Now, id: Text) -> Tracked {
     db.verses.row(id) is some(saved) and result.runs_out == saved.journey.runs_out(now)
   }
 
+  claim if succeeds {
+    db.verses.row(id) is some(saved)
+      and result.price == (saved.journey.new_price else saved.journey.terms.price)
+  }
+
   verse = access.studio_verse(db, user, now, id)
   Tracked {
     plan: Plan(verse),

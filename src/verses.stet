@@ -51,6 +51,21 @@ export mutation update(
 
 // The last price counts, so this takes no Edit of the one that the writer saw.
 export mutation set_price(user: User, edit db: State, edit tx: Tx, id: Text, price: Price) {
+  spec before = (old db).verses.row(id)
+  claim succeeds
+    == (access.standing(old db, user) is :writer | :admin
+      and before is some(saved)
+      and saved.writer_id == user.id
+      and saved.journey.turn_at(old tx.now) is not none)
+
+  // The words, the running turn, its terms and the line-up all stay as they are.
+  claim if succeeds and before is some(saved) {
+    db.verses.row(id)
+      == Verse { ..saved, journey: Journey { ..saved.journey.as_of(old tx.now), new_price: price } }
+  }
+
+  claim db.verses.differs_only_at(old db.verses, id)
+
   var journey = access.own_verse(db, user, tx.now, id).journey
   journey.set_price(price, tx.now)
   news.save_journey(edit db, edit tx, id, journey)
