@@ -1,6 +1,6 @@
 # First Look at a Verse
 
-A verse studio's portal. A writer adds a greeting card verse and lines up publishers for it. Each has it alone for a set number of days, and can buy it, pass or extend once. The app works out whose turn it is from those dates and decisions, and mails each publisher when their turn begins. A writer can also save line-ups and send up to 50 verses at once, an editor can pass on up to 50 at once, and verses that move together make one mail. [NOTES.md](NOTES.md) has the rules, and the choices that the brief left open.
+A verse studio's portal. A writer adds a greeting card verse and lines up publishers for it. Each has it alone for a set number of days, and can buy it, pass or extend once. The app works out whose turn it is from those dates and decisions, and mails each publisher when their turn begins. A writer can also save line-ups and send up to 50 verses at once, an editor can pass on up to 50 at once, and verses that move together make one mail. A writer can change the price of a verse that's out. The publisher who has it keeps their price, and the new one starts when their turn ends. [NOTES.md](NOTES.md) has the rules, and the choices that the brief left open.
 
 ## Starting it
     ADMIN_EMAIL=you@example.com ADMIN_PASSWORD=a-long-password stet run --watch
@@ -19,7 +19,9 @@ Anyone can also join by themselves, and then sees nothing until an admin gives t
 - **A pass starts the next full turn at once.** Only its publisher can cut a turn short or extend it, and they can extend it once.
 - **Turns follow from the dates.** However long nobody looks, whole turns are counted from the last deadline, in the line-up's order. If nobody acts, a verse comes back at just the time that was forecast for it. The latest date, with extensions, is only tested.
 - **The record is true.** It gains each turn that runs out or is passed on, with its publisher, its dates, whether it was extended and how it ended. It gains nothing else, and is never rewritten, though it goes with a verse that its writer deletes. No turn starts before the last one ended, even if the clock is set back.
-- **Only its writer changes a verse's words, terms or line-up,** and the words and terms don't change while a publisher has it.
+- **Only its writer changes a verse's words, terms or line-up,** and the words and terms don't change during a publisher's turn.
+- **Only its writer sets a new price,** and that succeeds just while the verse is out. It changes nothing else about the verse, moves no turn and changes no other verse. However a turn ends without a sale, the verse goes on, or comes back, at the last price that was set. The list and the verse's screen are sent that price at once. That nobody is mailed, and the limits on a price that's sent to the server, are only tested.
+- **A buyer pays the price on their screen,** whatever the writer has set since, and that's the price in their purchases. The price in a writer's sales and mail is only tested.
 - **A publisher is in a line-up at most once,** counting the one who has the verse. Adding puts them last, dropping takes out just them, and moving puts them where they were asked for, while the rest keep their order. That the writer's mutations call the right one of those functions is only tested. A verse is sent out to just the line-up that its writer saw.
 - **A writer can't send out a copy** while another verse of theirs with the same words is out or sold. The check for copies objects to nothing else, and never to another writer's verse. Which words count as the same, which title the refusal names, and that a verse which passes the check does go out, are only tested.
 - **A batch is sent as it was confirmed.** If it's accepted, it has 1 to 50 verses, each of which is the writer's own, was with them, and has the words and terms that they confirmed. Each begins a full turn, and goes to just the publishers that they confirmed, in order. Those are their saved line-up's, without any who are paused or have had a turn with it. None is a copy of one that's out, sold or in the batch, and no other verse changes. That a batch with no fault is accepted, and that the page confirms what it showed, are only tested.
@@ -33,7 +35,7 @@ The rules about changes say nothing of what an earlier release saved, such as a 
 ## What's only tested
 `stet test --thorough --scripts` covers the rest:
 - All of the page, including each figure and date that it shows, that an open screen drops a verse which its reader may no longer see and a form which they can no longer save, and that an offline desk hides its verses.
-- That no other route, and no detail of the desk, tells a publisher about a line-up or the rest of a batch, or about a verse after their turn.
+- That no other route, and no detail of the desk, tells a publisher about a line-up, a new price that's waiting or the rest of a batch, or about a verse after their turn.
 - The rules for a saved line-up's name, and a preview's dates and reasons.
 - That verses which move together make one mail, and its count and deadline.
 - Colleagues who decide at once, lost replies, crashes, and that a turn whose end has been saved stays over if the clock is set back.
