@@ -148,6 +148,7 @@ export mutation buy(user: User, edit db: State, edit tx: Tx, seen: Seen<Offer>) 
   }
 
   HeldVerse { verse, turn } = as_seen(db, user, tx.now, seen)
+  prove offered == turn and verse.journey.turn_at(tx.now) == turn
   var journey = copy verse.journey
   journey.buy(turn.publisher_id, user.id, tx.now)
   news.save_journey(edit db, edit tx, verse.id, journey)
