@@ -10,27 +10,28 @@ That needs Node 22.15 or later. Open http://127.0.0.1:8081, and sign in as that 
 Anyone can also join by themselves, and then sees nothing until an admin gives them a role. Any admin can demote or disable another.
 
 ## What's proved
-`stet prove` shows these for every input. They take the server's clock and Stet's store on trust, and say nothing of a call that panics.
+`stet prove` shows these for every input. The proofs take the server's clock, Stet's store, and who is signed in with which role on trust, and say nothing of a call that panics. They're all about the server, and the page is only tested. So below, what someone "saw" or "confirmed" is what their page sent back.
 
 - **One publisher at a time.** One function gives out a saved verse's words. It gives them to the verse's writer, to admins, and to the editors of the one publisher whose turn it is or who bought it. That no other route hands a publisher a copy of them is only tested.
 - **An editor is sent just their own verses.** The desk has each verse whose turn is their publisher's, once, with its words, price and deadline, and no other. The purchases have each that it bought, once, with its words, price and date, and no other. The names on them and their order are only tested.
 - **No early or late purchase.** No mutation or job can sell a verse except to the publisher whose turn it is, by one of its editors, before its deadline. No sale or pass is dated before its turn began, even if the clock is set back. A sold verse is never changed or deleted.
-- **A decision that's made in turn is taken.** Buying, passing and extending succeed just when the editor's screen has the offer as it stands, apart from a second extension, and they change no other verse. An editor who may not read the verse gets one refusal from all three, whatever has become of it. An offer from one of a publisher's turns is refused in a later one.
+- **A decision that's made in turn is taken.** Buying, passing and a first extension succeed just when the editor saw the offer as it stands. They change no other verse. An editor who may not read the verse gets one refusal from all three, whatever has become of it. An offer from one of a publisher's turns is refused in a later one.
 - **A pass starts the next full turn at once.** Only its publisher can cut a turn short or extend it, and they can extend it once.
 - **Turns follow from the dates.** However long nobody looks, whole turns are counted from the last deadline, in the line-up's order. If nobody acts, a verse comes back at just the time that was forecast for it. The latest date, with extensions, is only tested.
 - **The record is true.** It gains each turn that runs out or is passed on, with its publisher, its dates, whether it was extended and how it ended. It gains nothing else, and is never rewritten, though it goes with a verse that its writer deletes. No turn starts before the last one ended, even if the clock is set back.
 - **Only its writer changes a verse's words, terms or line-up,** and the words and terms don't change during a publisher's turn.
-- **Only its writer sets a new price,** and that succeeds just while the verse is out. It changes nothing else about the verse, moves no turn and changes no other verse. However a turn ends without a sale, the verse goes on, or comes back, at the last price that was set. The list and the verse's screen are sent that price at once. That nobody is mailed, and the limits on a price that's sent to the server, are only tested.
-- **A buyer pays the price on their screen,** whatever the writer has set since, and that's the price in their purchases. The price in a writer's sales and mail is only tested.
-- **A publisher is in a line-up at most once,** counting the one who has the verse. Adding puts them last, dropping takes out just them, and moving puts them where they were asked for, while the rest keep their order. That the writer's mutations call the right one of those functions is only tested. A verse is sent out to just the line-up that its writer saw.
-- **A writer can't send out a copy** while another verse of theirs with the same words is out or sold. The check for copies objects to nothing else, and never to another writer's verse. Which words count as the same, which title the refusal names, and that a verse which passes the check does go out, are only tested.
-- **A batch is sent as it was confirmed.** If it's accepted, it has 1 to 50 verses, each of which is the writer's own, was with them, and has the words and terms that they confirmed. Each begins a full turn, and goes to just the publishers that they confirmed, in order. Those are their saved line-up's, without any who are paused or have had a turn with it. None is a copy of one that's out, sold or in the batch, and no other verse changes. That a batch with no fault is accepted, and that the page confirms what it showed, are only tested.
-- **Passing on several is passing on each.** It succeeds just when there are 1 to 50 different offers, each of which could be passed on by itself. Each turn is then recorded with the note, the next begins at once and in full, and no other verse changes. A batch of either kind keeps every rule about changes that a single verse does, and it's Stet's store that saves nothing of one that's refused.
+- **Only its writer sets a new price,** and that succeeds just while the verse is out. It changes nothing else about the verse, moves no turn and changes no other verse. That nobody is mailed, and that a price out of range is refused, are only tested.
+- **The last price counts.** However a turn ends without a sale, the verse goes on, or comes back, at the last price that was set. The list and the verse's screen are sent that price at once. If the writer changes the line-up meanwhile, rearranging it is proved to keep the new price, but no proof or test checks that the price is then saved with it.
+- **A buyer pays the price that they saw,** whatever the writer has set since, and that's the price in their purchases. The price in a writer's sales and mail is only tested.
+- **A publisher is in a line-up at most once,** counting the one who has the verse. Adding puts them last, dropping takes out just them, and moving puts them where they were asked for, while the rest keep their order. That a writer's request makes the right one of those three changes is only tested. A verse is sent out to just the line-up that its writer saw.
+- **A writer can't send out a copy** while another verse of theirs with the same words is out or sold. That nothing else is refused as a copy, even if another writer has the same words, is proved for a verse that's sent alone, and only tested for a batch. Which words count as the same, which title the refusal names, and that a verse which is no copy does go out, are only tested too.
+- **A batch is sent as it was confirmed.** If it's accepted, it has 1 to 50 verses, each of which is the writer's own, was with them, and has the words and terms that they confirmed. Each begins a full turn, and goes to just the publishers that they confirmed, in order. Those are their saved line-up's, without any who are paused or have had a turn with it. None is a copy of one that's out, sold or in the batch, and no other verse changes. That a batch with no fault is accepted is only tested.
+- **Passing on several is passing on each.** It succeeds just when there are 1 to 50 different offers, each of which could be passed on by itself. Each turn is then recorded with the note, the next begins at once and in full, and no other verse changes. Verses that are sent or passed on together are held to the same rules as one that's alone. That a refusal saves none of them is left to Stet's store.
 - **Only its owner changes a saved line-up,** lists it or sends a batch with it, and saving or deleting one changes no verse. That their list misses none, and that no other route shows one, are only tested.
 - **A writer's list has all their verses and nobody else's,** and an admin's has everyone's. The list and a verse's own screen are sent the forecast of when it runs out of buyers, and no editor can open either. The rest of what they say is only tested.
 - **Only admins change publishers, or say who speaks for one,** and no publisher is removed.
 
-The rules about changes say nothing of what an earlier release saved, such as a sale that it dated before its turn, or a verse whose turns already overlap. But a new release won't start on a line-up that has a publisher twice.
+These proofs say nothing of what an earlier release saved, such as a sale that it dated before its turn, or a verse whose turns already overlap. But a new release won't start on a line-up that has a publisher twice.
 
 ## What's only tested
 `stet test --thorough --scripts` covers the rest:
@@ -41,7 +42,7 @@ The rules about changes say nothing of what an earlier release saved, such as a 
 - Colleagues who decide at once, lost replies, crashes, and that a turn whose end has been saved stays over if the clock is set back.
 - Which publishers have no editor who can sign in.
 - That each mail goes only to someone who may still see its verse. The two functions that say who may are proved, but not that the sender asks them.
-- That case, spacing, invisible characters and punctuation don't count when verses are compared, and that the rest does. The test tries every character in Unicode.
+- That case, spacing, invisible characters and punctuation don't count when verses are compared, and that the rest does. The test tries every character in Unicode, one at a time. It misses Turkish capitals and some flags, which are compared wrongly ([REVIEWS.md](REVIEWS.md)).
 - The rest of mail, accounts and paused publishers.
 - That only an admin sets someone else's name. This is also checked on every change.
 
