@@ -36,3 +36,43 @@ README.md or NOTES.md already accepts these, which work as they say:
 - **The rest of the page:** a half-written note as its verse goes, Back while offline, a double press on Buy, sorting by price, and random steps by a writer and an editor. At phone width, the longest title, price and verse word fit. A publisher's name of 100 letters with no space runs off the verse's screen.
 - **Inviting** an address that already has an account.
 - **Two planted slips,** in a copy, with which all 144 claims were still proved. A test caught the one that refused an admin's batch over another writer's verse. `stet test` missed the one that forgot a new price when a publisher was dropped from the line-up. The committed program keeps that price.
+
+## 2027-01-09, at 3b5605a
+Four more bugs, none of them in who has a verse or what it sells for. The code hasn't changed since the review above, so its three are still open.
+
+### Bugs, worst first
+1. **A batch goes out after its writer has canceled it.**
+   - Input: Ann previews a batch of two drafts. Her connection drops, and she presses "Send out 2 verses". Nothing happens for four seconds, so she presses Cancel. Nine seconds later, the connection is back.
+   - Right answer: nothing is sent, or else Cancel is refused and she's told that it's too late. A verse can't be edited or taken back once it's out.
+   - What it did: Cancel closed the dialog, and the list showed two drafts, under a notice that said "Waiting for the server. Please keep this page open." Then both went to Alder for ten days, and the page said "You've sent out 2 verses." If the outage lasts until the page gives up, nothing is sent.
+2. **A verse's indents are lost, on every card and in the buyer's copy.**
+   - Input: Ann writes a limerick whose third and fourth lines are indented by four spaces. She also writes a tree, `"      *\n     Joy\n    to you\n  and to yours\nthis Christmas time"`, which Alder buys.
+   - Right answer: the spaces are kept. NOTES.md says that a verse's words are "saved and shown as they were entered".
+   - What it did: they were saved, but the desk showed no indents, and three spaces within a line as one. "Copy the words" gave `"*\n     Joy\n    to you\n…"`, with just the first line's indent gone, so the star is off the tree in the text that the buyer would print.
+3. **A Hebrew verse has its punctuation at the wrong end of each line.**
+   - Input: Ann sends out a verse with the title "מזל טוב!" and the first line "יום הולדת שמח!".
+   - Right answer: each "!" follows its last word, on the left. NOTES.md allows for any script.
+   - What it did: Alder's desk drew each closing "!", "." and "?" on the right, ahead of the line's first word.
+4. **Offers are mailed to someone whose invitation has expired.**
+   - Input: an admin invites Cy as Cedar's only editor, and Cy never accepts. Nine days later, Ann sends a verse to Cedar.
+   - Right answer: Cy gets no mail. By NOTES.md, "Mail goes only to someone who may see the verse when it's sent". Cy's link is refused, "Forgot your password?" sends nothing, and Cedar is listed as having no editors.
+   - What it did: it mailed Cy "It's on offer to Cedar alone until Mar 20, 2027, 9:01 AM UTC. You can buy it, pass or extend once." So a stranger whose address was invited by a slip hears of Cedar's offers too, though not their words.
+
+### For the owner to decide
+Each of these was seen, and could hurt someone, but may be wanted.
+- **"Keep it for now" does nothing while a pass is waiting for the network.** The button can be pressed, the dialog stays open, and the verse is passed on when the connection returns.
+- **Mail is dropped while a mail setting is missing.** After a start without MAIL_FROM, Alder wasn't told of a turn, nor Ann of a sale, even once it was set again. The log and README.md warn only about accounts.
+- **Two writers can have one name.** Bob renamed himself "Ann". The admin's Sales then had a single writer, with $190.00 for her $150.00 and his $40.00, and the verse that Birch had bought from him was credited to "Ann". That matters if writers are paid from that screen.
+- **Two publishers can look the same.** "Alder Press" was accepted again with two spaces, and both are shown with one. A writer can't tell which they're lining up.
+- **Search misses some text that's on the screen:** "$150", "Jan 19" under "Where it is", and "Editor at Alder" or "Waiting" under People.
+- **A pass's note loses its line breaks** on the writer's screen.
+- **A new ADMIN_EMAIL always adds an admin,** even while another can sign in. README.md mentions only the case where none can.
+
+### What was tried
+All of this held, apart from what's above. It used the built server, Chromium and an SMTP relay, except for the parts that skip days or lose requests, which were scenes.
+- **An upgrade** from the first release (7f583ee), with verses in each state. The lists, sales, accounts, a half-written verse and a waiting letter all survived, and an old desk was told to reload.
+- **The data folder:** a journal that's cut short or has a flipped bit, a missing folder under DATA_THERE, and a second server. Each was refused at the start.
+- **Mail:** a full mailbox or an unknown address among good ones, addresses with accents, line breaks in a publisher's name, and a SITE_URL with a path.
+- **Accounts:** 150 races of two admins demoting each other, which always left one. The links of disabled and withdrawn invitations, and a restart after the first admin was demoted. On a shared browser, another writer's draft, Back after signing out, and a second tab.
+- **The page:** double clicks in a line-up and on Save, lining up publishers over lost and late requests, a note for one verse when passing on another, and returning to a desk while offline. Editing a price in seven languages and time zones.
+- **Size:** a desk of 3,000 offers opened in 3.5 seconds, and a tick took 0.4. After 25 days down, 1,000 verses in 20 batches made one mail for each batch, to the right publisher alone.
