@@ -1,7 +1,7 @@
 # Notes
 
 ## Open questions
-- Should a lower price also reach the publisher who has the verse when it's set? It's taken that no new price does, higher or lower, since rule 7 promises them their terms. So if Ann sets $120 while Alder has her verse at $150, Alder can still buy it, and pays $150.
+None.
 
 ## Rules that must always hold
 
@@ -71,8 +71,9 @@ The owner has settled these too.
 - "Tick all" adds those that can be ticked on the page that's on the screen to the ticks that there are, from the top, until there are 50. Ticks add up across pages.
 
 ### Changing a price
+The owner has settled these too.
 - A writer can set a new price for one verse that's out, higher or lower, from $0.01 to $100,000. They can do so as often as they like, and the last one counts, even from an old screen. It mails nobody.
-- The publisher who has the verse keeps the price that their turn began with, through an extension too, and isn't told of the new one. The verse goes on at the new price, or comes back at it, however the turn ends without a sale.
+- The publisher who has the verse keeps the price that their turn began with, through an extension too, and isn't told of the new one, even if it's lower. The verse goes on at the new price, or comes back at it, however the turn ends without a sale.
 - The writer and admins see the new price at once, on the verse's screen and in the list and its totals. The verse's screen also gives the price that its publisher keeps, if that differs.
 - A sale is shown everywhere at the price that was paid. A new price that no publisher was offered is forgotten.
 - A new price is refused, with the reason, for a verse that has been sold. It's also refused for a draft or one that has come back, whose price is changed by editing it.
