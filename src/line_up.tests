@@ -3,6 +3,7 @@ import tasks
 import test_tabs { BrowserTab, css }
 import server/scenarios { becomes_true, checkpoint, day, wait }
 import ./account { signed_in }
+import ./batches { Cast, cast, send_batch }
 import ./desk { first_offer }
 import ./main { play }
 import ./people { invited }
@@ -100,6 +101,41 @@ test "a verse that's out or sold isn't sent out again with other punctuation" wi
   })
 }
 
+test "a verse that's out or sold isn't sent out again in capitals, or with another dot on an i"
+    with scenarios {
+  (first, second) = each(
+    ("İyi ki doğdun, canım", "İYİ Kİ DOĞDUN, CANIM"),
+    ("İyi ki doğdun, canım", "iyi ki doğdun, canım"),
+    ("Kır", "Kir"),
+    ("Liebe Grüße", "LIEBE GRÜSSE"),
+  )
+
+  is_sold = each(false, true)
+  play(() => {
+    Cast { ann, alder, birch, usual, .. } = cast()
+    _ = sent_out(ann, worded("First", first), [alder.id])
+    if is_sold {
+      alder.editor.send(Server.desk.buy(first_offer(alder.editor)))
+    }
+
+    twin = drafted(ann, worded("Second", second), [birch.id])
+    expect ann.send(Server.line_up.send_out(Seen.of(twin))) fails e
+      and e.message == "“First” has the same words, and is already out or sold."
+    expect ann.send(Server.batches.preview(usual.id, [twin.id]))[0].fault
+      == "“Second” has the same words as “First”, which is already out or sold."
+  })
+}
+
+test "a batch can't have a Turkish verse and the same in capitals" with scenarios {
+  play(() => {
+    Cast { ann, usual, .. } = cast()
+    first = drafted(ann, worded("First", "İyi ki doğdun, canım"), [])
+    second = drafted(ann, worded("Second", "İYİ Kİ DOĞDUN, CANIM"), [])
+    expect send_batch(ann, usual, [first.id, second.id]) fails e
+      and e.message.starts_with("“Second” has the same words as “First”, which is in this batch")
+  })
+}
+
 test "verses that differ in a letter, an accent, a digit, a symbol or an emoji are out at once"
     with scenarios {
   (first, second) = each(
@@ -107,6 +143,8 @@ test "verses that differ in a letter, an accent, a digit, a symbol or an emoji a
     ("Happy 40th!", "Happy 50th!"),
     ("Love you 🌹", "Love you 🎂"),
     ("Café for two", "Cafe for two"),
+    ("Sí", "Si"),
+    ("İyi ki doğdun, canım", "Iyi ki dogdun, canim"),
     ("You + me", "You = me"),
     // These two emoji are spelled with a # and a *, which are punctuation by themselves.
     ("My #\u{fe0f}\u{20e3}", "My *\u{fe0f}\u{20e3}"),
