@@ -187,6 +187,11 @@ test "of two twins that are sent out at the same time, just one goes" with scena
 table Sign | spellings: List<Text> {
   e        | ["e", "E"]
   accented | ["é", "É", "e\u{301}", "E\u{301}"]
+  dotted_e | ["ė", "Ė", "e\u{307}"]
+  i        | ["i", "I", "ı", "İ", "i\u{307}", "I\u{307}"]
+  acute_i  | ["í", "Í", "ı\u{301}", "İ\u{301}"]
+  low_dot  | ["ị", "Ị", "ı\u{323}", "İ\u{323}"]
+  sharp_s  | ["ß", "ẞ", "ss", "SS"]
   cyrillic | ["ж", "Ж"]
   four     | ["4"]
   plus     | ["+"]
@@ -233,8 +238,26 @@ test "of all Unicode's characters, just the punctuation, spaces and invisible on
   for code in 0..=0x10ffff {
     c = Char.of(u32(code)) else continue
     text = "a{c}b"
-    expect (code, plain(text))
-      == (code, if uncounted.has(code) { "ab" } else { unicode.name_key(text) })
+    counted = if c is 'İ' | 'ı' { "aib" } else { unicode.name_key(text) }
+    expect (code, plain(text)) == (code, if uncounted.has(code) { "ab" } else { counted })
+  }
+}
+
+// Unicode's usual rules pair I with i. Turkish pairs it with ı, and İ with i.
+test "every letter is the same as its capital and its small letter, by the usual rules or Turkish" {
+  ranges = unicode.property_ranges("Cased") else panic("Unicode has that property")
+  for range in ranges.chunks(2) {
+    for code in range[0]..=range[1] {
+      letter = "{Char.of(u32(code)) else panic("a letter is a character")}"
+      for retyped in [
+        unicode.upper(letter),
+        unicode.lower(letter),
+        unicode.upper(letter.replace("i", "İ")),
+        unicode.lower(letter.replace("I", "ı").replace("İ", "i")),
+      ] {
+        expect (letter, plain(retyped)) == (letter, plain(letter))
+      }
+    }
   }
 }
 
