@@ -30,7 +30,7 @@ None.
 12. Only an admin decides who the publishers are, and who speaks for each.
 
 ### Copies
-13. A writer can't send out a verse while another of theirs is out or sold that differs from it only in case, spacing, invisible characters or punctuation.
+13. A writer can't send out a verse while another of theirs is out or sold that differs from it only in case, spacing, invisible characters or punctuation. For this, I, i, İ and ı are all one letter.
 14. A verse with different words is never refused as a copy, and no refusal tells a writer of another writer's verse.
 
 ### Batches

@@ -42,11 +42,11 @@ These proofs say nothing of what an earlier release saved, such as a sale that i
 - Colleagues who decide at once, lost replies, crashes, and that a turn whose end has been saved stays over if the clock is set back.
 - Which publishers have no editor who can sign in.
 - That each mail goes only to someone who may still see its verse. The two functions that say who may are proved, but not that the sender asks them.
-- That case, spacing, invisible characters and punctuation don't count when verses are compared, and that the rest does. The test tries every character in Unicode, one at a time. It misses Turkish capitals and some flags, which are compared wrongly ([REVIEWS.md](REVIEWS.md)).
+- That case, spacing, invisible characters and punctuation don't count when verses are compared, and that the rest does. The tests try every character in Unicode, one at a time, and each letter against its capital and its small letter. They miss some flags, which are compared wrongly ([REVIEWS.md](REVIEWS.md)).
 - The rest of mail, accounts and paused publishers.
 - That only an admin sets someone else's name. This is also checked on every change.
 
-A copy that's reworded, or is another writer's, counts as a different verse. So it can be with a second publisher at once, and be sold too.
+A copy that's reworded, or is another writer's, counts as a different verse. So it can be with a second publisher at once, and be sold too. A verse's words can't settle its language, so I, i, İ and ı are all one letter when verses are compared. Words that differ only in that dot, such as the Turkish "kır" and "kir", count as the same. Other accents still count.
 
 The server can't take back what an editor has already read. An open desk drops a verse at its deadline, even offline, and later only by as long as the server's last answer took to arrive. After a colleague's pass, it drops it within seconds, or two minutes if it's offline.
 

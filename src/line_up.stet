@@ -92,8 +92,23 @@ pub fn plain(text: Str) -> Text {
     if is_emoji or not is_punctuation(c) { kept.push_char(c) }
   }
 
-  unicode.name_key(kept)
+  with_one_i(unicode.name_key(kept))
 }
+
+// Turkish pairs I with ı and İ with i, and a verse's words can't settle its language. So all four
+// are one letter. In a key, I is already i, and İ is an i with a dot among the marks after it.
+fn with_one_i(take key: Text) -> Text {
+  if not key.contains("ı") and not key.contains("{dot_above}") { return key }
+  var kept = "", is_on_i = false
+  for c in unicode.nfd(key.replace("ı", "i")).chars {
+    if unicode.mark_category(c) is none { is_on_i = c == 'i' }
+    if not (is_on_i and c == dot_above) { kept.push_char(c) }
+  }
+
+  unicode.nfc(kept)
+}
+
+const dot_above: Char = '\u{307}'
 
 // This makes an emoji of the # or * before it.
 const keycap = "\u{20e3}"
