@@ -241,3 +241,28 @@ test "mail that was held up counts just the verses that are still on offer to it
     }
   })
 }
+
+test "mail that was held up gives the deadline as it has been extended, and offers no extension"
+    with scenarios {
+  is_batch = each(false, true)
+  play(() => {
+    Cast { ann, alder, usual, .. } = cast()
+    quick = drafted(ann, priced("Quick", 5.00, days: 1), []).id
+    since = checkpoint()
+    set_peer("smtp", :down)
+    send_batch(ann, usual, if is_batch { [quick] + drafts(ann, ["Slow"]) } else { [quick] })
+    alder.editor.send(Server.desk.extend(first_offer(alder.editor)))
+    skip_days(2)
+    set_peer("smtp", :ok)
+    wait(15m)
+
+    expect subjects(since, ["alder"]) == [[if is_batch { waiting(2) } else { one_waiting }]]
+    expect last_mail(since, "alder").lines()[0]
+      == if is_batch {
+        "They're on offer to Alder alone, and the earliest deadline is Mar 5, 2027, 9:00 AM UTC. "
+          + "You can buy each one or pass."
+      } else {
+        "It's on offer to Alder alone until Mar 5, 2027, 9:00 AM UTC. You can buy it or pass."
+      }
+  })
+}
