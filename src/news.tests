@@ -6,10 +6,11 @@ import server/scenarios {
 }
 import ./account { signed_in }
 import ./desk { first_offer }
+import ./journey { Days, Terms }
 import ./line_up
 import ./main { play }
 import ./people { Post, invited }
-import ./state { Words }
+import ./state { Publisher, Words }
 import ./studio { details, house, priced, sent_out, skip_days }
 import ./tracking
 import ./verses
@@ -196,6 +197,41 @@ test "a letter that an earlier release left waiting is still sent" {
   letter = json.decode<Letter>(`{"user_id": "al", "subject": "A verse is waiting", "text": "Hi"}`)
   member = Member { id: "al", name: "al@example.com", role: 2, disabled: each(true, false) }
   expect may_send(State {}, letter, member, Moment.epoch()) == not member.disabled
+}
+
+// ## What a mail says when it's sent
+
+type Meanwhile = nothing | extension | pass
+
+// Each verse reaches Alder on day 0, and its letter then waits while Alder decides, and is renamed.
+test "an editor's mail has the count, deadline and choices that are true when it's sent" (
+  verses: List<(Days, Days, Meanwhile)>,
+  days_held: Days,
+) {
+  var db = State {}, letters = List<Letter>(), on_offer = List<(Int, Meanwhile)>()
+  db.editors.put("al", "alder")
+  db.publishers.put("alder", Publisher { name: "Old Alder", wants: "" })
+  words = Private("ann", Words { title: "Candles", occasion: :birthday, text: "Many returns" })
+  for i, (days, extra_days, meanwhile) in verses {
+    (turn, terms) = (journey.turn("alder", 0, days), Terms { price: 5.00, days, extra_days })
+    letters += to_editors(db, "{i}", turn)
+    var decided = Journey { terms, stage: :offered(turn) }
+    if meanwhile is :extension { decided.extend("alder", journey.day(0)) }
+    if meanwhile is :pass { decided.pass("alder", "", journey.day(0)) }
+    db.verses.put("{i}", Verse { writer_id: "ann", words, journey: decided })
+
+    last_day = if meanwhile is :extension { days + extra_days } else { days }
+    if meanwhile is not :pass and days_held < last_day { on_offer.push((last_day, meanwhile)) }
+  }
+
+  db.publishers.put("alder", Publisher { name: "Alder", wants: "" })
+  al = Member { id: "al", name: "al@example.com", role: 2 }
+  sent = still_to_tell(db, letters, al, journey.day(days_held))
+  expect (sent is none) == on_offer.is_empty()
+  (some(told), some(soonest)) = (sent, on_offer.map(it => it.0).min()) else return
+  expect told.subject.starts_with(if on_offer.size == 1 { "A verse" } else { "{on_offer.size} v" })
+  expect told.text.contains("to Alder alone") and told.text.contains(deadline(journey.day(soonest)))
+  expect told.text.contains("extend") == on_offer.all(it => it.1 is :nothing)
 }
 
 // ## Verses that run out at the same deadline
