@@ -94,6 +94,7 @@ The owner has settled these too.
 - Disabling a writer, or changing their role, doesn't stop the verses that they've sent out.
 - Every editor at a publisher is mailed when its turn begins, and a writer when their verse sells or comes back. No mail has a verse's words or title.
 - Verses that are sent in one batch, are passed on together or run out at the same deadline make one mail to each editor whom they reach, and one to each writer whom they come back to. That holds even if the server was down at the deadline.
-- An editor's mail counts the verses that are still on offer to them when it's sent, and gives the earliest of their deadlines. A writer's counts those that they haven't deleted, and links to their list. If that leaves one, it's the mail for a single verse, and if none, there's no mail.
+- An editor's mail counts the verses that are still on offer to them when it's sent, and gives the earliest of their deadlines as those then stand. It mentions extending only if every one of them can still be extended.
+- A writer's mail counts the verses that they haven't deleted, and links to their list. For a writer or an editor, a count of one makes the mail for a single verse, and none makes no mail.
 - Mail goes only to someone who may see the verse when it's sent. So a writer who has become an editor, or has no role, hears nothing more of their verses. Mail that an outage has held up is dropped if the turn is over, or the editor has moved.
 - Dates are shown in the reader's time zone, and in UTC in mail.

@@ -38,7 +38,7 @@ These proofs say nothing of what an earlier release saved, such as a sale that i
 - All of the page, including each figure and date that it shows, that an open screen drops a verse which its reader may no longer see and a form which they can no longer save, and that an offline desk hides its verses.
 - That no other route, and no detail of the desk, tells a publisher about a line-up, a new price that's waiting or the rest of a batch, or about a verse after their turn.
 - The rules for a saved line-up's name, and a preview's dates and reasons.
-- That verses which move together make one mail, and its count and deadline.
+- That verses which move together make one mail, and that an editor's mail has the count, deadline and choices that are true when it's sent.
 - Colleagues who decide at once, lost replies, crashes, and that a turn whose end has been saved stays over if the clock is set back.
 - Which publishers have no editor who can sign in.
 - That each mail goes only to someone who may still see its verse. The two functions that say who may are proved, but not that the sender asks them.

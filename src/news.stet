@@ -132,15 +132,33 @@ fn letters_about(db: State, id: Str, saved: Verse, journey: Journey) -> List<Let
 }
 
 fn to_editors(db: State, verse_id: Str, turn: Turn) -> List<Letter> {
-  publisher = db.publisher_name(turn.publisher_id)
-  ends = deadline(turn.ends)
+  (subject, text) = on_offer(db, [turn])
   editor_ids = db.editors.all().keys().filter(id => db.editors.get(id) == turn.publisher_id)
   editor_ids.map(user_id => Letter {
     user_id,
-    subject: "A verse is waiting for your first look",
-    text: "It's on offer to {publisher} alone until {ends}. You can buy it, pass or extend once.",
+    subject,
+    text,
     announces: Announced { verse_id, publisher_id: turn.publisher_id, starts: turn.starts },
   })
+}
+
+// The subject and text of a mail about one or more turns of the same publisher's.
+fn on_offer(db: State, turns: [Turn]) -> (Text, Text) {
+  soonest = turns.min_by(turn => turn.ends) else panic("there's at least one turn")
+  (publisher, ends) = (db.publisher_name(soonest.publisher_id), deadline(soonest.ends))
+  choices = if turns.any(turn => turn.is_extended) { " or pass" } else { ", pass or extend once" }
+  if turns.size == 1 {
+    return (
+      "A verse is waiting for your first look",
+      "It's on offer to {publisher} alone until {ends}. You can buy it{choices}.",
+    )
+  }
+
+  (
+    "{turns.size} verses are waiting for your first look",
+    "They're on offer to {publisher} alone, and the earliest deadline is {ends}. "
+      + "You can buy each one{choices}.",
+  )
 }
 
 fn deadline(at: Moment) -> Text {
@@ -191,26 +209,19 @@ fn send(queued: [Letter]) {
   with mail.Transport = mailer.relay { jobs.require_sent(mail.try_send("", message)) }
 }
 
-// One letter that stands for all of these that may still be sent.
+// One letter that stands for all of these that may still be sent. An editor's is written afresh,
+// since a turn may have been extended while it waited.
 fn still_to_tell(db: State, queued: [Letter], member: Member, now: Now) -> Letter? {
   letters = queued.filter(letter => may_send(db, letter, member, now))
-  if letters.size <= 1 { return letters.first() }
-
-  // Only editors are told of turns, and a verse is always sold by itself.
   turns =
     letters.filter_map(it => access.turn_to_mail(db, member, now, (try it.announces).verse_id))
-  soonest = turns.min_by(turn => turn.ends) else return several_came_back(member.id, letters.size)
-  several_on_offer(db, member.id, letters.size, soonest)
-}
-
-fn several_on_offer(db: State, user_id: Str, count: Int, soonest: Turn) -> Letter {
-  (publisher, ends) = (db.publisher_name(soonest.publisher_id), deadline(soonest.ends))
-  Letter {
-    user_id,
-    subject: "{count} verses are waiting for your first look",
-    text: "They're on offer to {publisher} alone, and the earliest deadline is {ends}. "
-      + "You can buy each one, pass or extend once.",
+  if not turns.is_empty() {
+    (subject, text) = on_offer(db, turns)
+    return Letter { ..letters[0], subject, text }
   }
+
+  // A verse is always sold by itself.
+  if letters.size <= 1 { letters.first() } else { several_came_back(member.id, letters.size) }
 }
 
 fn several_came_back(user_id: Str, count: Int) -> Letter {
