@@ -10,7 +10,7 @@ import ./desk { first_offer, offers_titled, passing }
 import ./line_up
 import ./main { play }
 import ./news { last_mail }
-import ./people { Post, invited }
+import ./people { Post, accept_invitation, invitation, invited }
 import ./saved_line_ups { saved }
 import ./studio { details, drafted, house, priced, sent_out, skip_days }
 import ./verses { Plan }
@@ -264,5 +264,33 @@ test "mail that was held up gives the deadline as it has been extended, and offe
       } else {
         "It's on offer to Alder alone until Mar 5, 2027, 9:00 AM UTC. You can buy it or pass."
       }
+  })
+}
+
+test "an editor hears of no verse until they've accepted, and then only of new ones"
+    with scenarios {
+  play(() => {
+    ((ann, _), cedar, names) = (invited("ann"), house("Cedar"), ["cedar", "cy"].map(it => Text(it)))
+    at_cedar = Post { role: :editor, publisher_id: cedar.id }
+    _ = invitation(signed_in("admin"), "cy", at_cedar)
+    var since = checkpoint()
+    skip_days(1)
+    _ = sent_out(ann, details("Candles"), [cedar.id])
+    expect subjects(since, names) == [[one_waiting], []]
+
+    // By now the invitation has expired.
+    since = checkpoint()
+    skip_days(8)
+    send_batch(ann, saved(ann, "Cedar", [cedar.id]), drafts(ann, ["A", "B"]))
+    expect subjects(since, names) == [[waiting(2)], []]
+
+    code = invitation(signed_in("admin"), "cy", at_cedar)
+    since = checkpoint()
+    expect accept_invitation("cy", code).send(Server.desk.offers()).offers.size == 3
+    wait(15m)
+    expect subjects(since, names) == [[], []]
+    skip_days(1)
+    _ = sent_out(ann, details("Cake"), [cedar.id])
+    expect subjects(since, names) == [[one_waiting], [one_waiting]]
   })
 }

@@ -7,16 +7,23 @@ import ./publishers { add_publisher }
 import ./reset
 import ./roles { Role }
 
-// Returns someone whom the admin has invited, and their account's id.
+// Returns someone whom the admin has invited and who has accepted, and their account's id.
 pub fn invited(name: Str, role: Role = :writer, publisher_id: Text? = none) -> (TestClient, Text) {
-  (admin, since) = (signed_in("admin"), checkpoint())
-  admin.send(Server.people.invite(name, "{name.lower_ascii()}@example.com", Post {
-    role,
-    publisher_id,
-  }))
+  admin = signed_in("admin")
+  code = invitation(admin, name, Post { role, publisher_id })
+  (accept_invitation(name, code), id_of(admin, name.lower_ascii()))
+}
 
-  anonymous().send(Server.reset.set_password(mailed_code(name, since), "a-password"))
-  (signed_in(name), id_of(admin, name.lower_ascii()))
+// Returns the code that's mailed to them.
+pub fn invitation(admin: TestClient, name: Str, post: Post) -> Text {
+  since = checkpoint()
+  admin.send(Server.people.invite(name, "{name.lower_ascii()}@example.com", post))
+  mailed_code(name, since)
+}
+
+pub fn accept_invitation(name: Str, code: Str) -> TestClient {
+  anonymous().send(Server.reset.set_password(code, "a-password"))
+  signed_in(name)
 }
 
 pub fn id_of(staff: TestClient, name: Str) -> Text {
