@@ -227,6 +227,7 @@ pub fn bought_verses(db: State, user: User, now: Now) -> List<OpenVerse> {
 pub fn may_mail_writer(db: State, member: Member, id: Str) -> Bool {
   claim result
     == (not member.disabled
+      and not member.invited
       and (member.role == Role.writer.rank() or member.role == Role.admin.rank())
       and db.verses.row(id)?.writer_id == member.id)
 
@@ -240,6 +241,7 @@ pub fn turn_to_mail(db: State, member: Member, now: Now, id: Str) -> Turn? {
   claim every turn: Turn {
     (result == turn)
       == (not member.disabled
+        and not member.invited
         and member.role == Role.editor.rank()
         and db.editors.row(member.id) == turn.publisher_id
         and db.verses.row(id) is some(saved)

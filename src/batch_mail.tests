@@ -294,3 +294,37 @@ test "an editor hears of no verse until they've accepted, and then only of new o
     expect subjects(since, names) == [[one_waiting], [one_waiting]]
   })
 }
+
+type Arrival = alone | in_a_batch | by_a_pass | at_a_deadline
+type Accepts = beforehand | while_mail_is_held | afterward
+
+test "however a verse arrives, an editor is mailed just if they had accepted by then"
+    with scenarios {
+  (arrival, accepts) = (each(Arrival.all), each(Accepts.all))
+  play(() => {
+    ((ann, _), alder, cedar) = (invited("ann"), house("Alder"), house("Cedar"))
+    _ = sent_out(ann, priced("Candles", 5.00, days: 1), [alder.id, cedar.id])
+    code = invitation(signed_in("admin"), "cy", Post { role: :editor, publisher_id: cedar.id })
+    if accepts is :beforehand { _ = accept_invitation("cy", code) }
+
+    // The sale's mail finds that the relay is down, so later letters wait without being tried.
+    since = checkpoint()
+    set_peer("smtp", :down)
+    _ = sent_out(ann, details("Sold"), [alder.id])
+    alder.editor.send(Server.desk.buy(Seen.of(offers_titled(alder.editor, ["Sold"])[0])))
+    wait(1h)
+    match arrival {
+      :alone => _ = sent_out(ann, details("Cake"), [cedar.id])
+      :in_a_batch => send_batch(ann, saved(ann, "Cedar", [cedar.id]), drafts(ann, ["A", "B"]))
+      :by_a_pass => alder.editor.send(Server.desk.pass(first_offer(alder.editor), ""))
+      :at_a_deadline => skip_days(1)
+    }
+
+    if accepts is :while_mail_is_held { _ = accept_invitation("cy", code) }
+    set_peer("smtp", :ok)
+    wait(15m)
+    if accepts is :afterward { _ = accept_invitation("cy", code) }
+    wait(15m)
+    expect subjects(since, ["cedar", "cy"]).map(it => it.size) == [1, Int(accepts is :beforehand)]
+  })
+}

@@ -212,6 +212,9 @@ fn send(queued: [Letter]) {
 // One letter that stands for all of these that may still be sent. An editor's is written afresh,
 // since a turn may have been extended while it waited.
 fn still_to_tell(db: State, queued: [Letter], member: Member, now: Now) -> Letter? {
+  // Whatever the letters are, no news goes to an address whose owner can't sign in.
+  claim if member.disabled or member.invited { result is none }
+
   letters = queued.filter(letter => may_send(db, letter, member, now))
   turns =
     letters.filter_map(it => access.turn_to_mail(db, member, now, (try it.announces).verse_id))
