@@ -42,6 +42,9 @@ None.
 18. Only its writer changes a verse's price, and nobody changes it once the verse is sold.
 19. A change of price moves no deadline, and changes no line-up and no other verse.
 
+### Mail
+20. Mail about an offer goes only to someone who can sign in and see it, and is true when it's sent.
+
 ## Other rules that a user would notice
 
 ### Settled by the owner
@@ -93,6 +96,7 @@ The owner has settled these too.
 - A turn runs even if its publisher has no editors. Writers are shown which have none, in the list of publishers and beside a line-up. An editor who is disabled, or hasn't accepted their invitation, doesn't count.
 - Disabling a writer, or changing their role, doesn't stop the verses that they've sent out.
 - Every editor at a publisher is mailed when its turn begins, and a writer when their verse sells or comes back. No mail has a verse's words or title.
+- Nobody is mailed about verses until they've accepted their invitation, whether or not it has expired. Accepting brings no mail about a turn that has already begun, even if that mail is still held up for their colleagues.
 - Verses that are sent in one batch, are passed on together or run out at the same deadline make one mail to each editor whom they reach, and one to each writer whom they come back to. That holds even if the server was down at the deadline.
 - An editor's mail counts the verses that are still on offer to them when it's sent, and gives the earliest of their deadlines as those then stand. It mentions extending only if every one of them can still be extended.
 - A writer's mail counts the verses that they haven't deleted, and links to their list. For a writer or an editor, a count of one makes the mail for a single verse, and none makes no mail.

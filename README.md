@@ -29,6 +29,7 @@ Anyone can also join by themselves, and then sees nothing until an admin gives t
 - **Passing on several is passing on each.** It succeeds just when there are 1 to 50 different offers, each of which could be passed on by itself. Each turn is then recorded with the note, the next begins at once and in full, and no other verse changes. Verses that are sent or passed on together are held to the same rules as one that's alone. That a refusal saves none of them is left to Stet's store.
 - **Only its owner changes a saved line-up,** lists it or sends a batch with it, and saving or deleting one changes no verse. That their list misses none, and that no other route shows one, are only tested.
 - **A writer's list has all their verses and nobody else's,** and an admin's has everyone's. The list and a verse's own screen are sent the forecast of when it runs out of buyers, and no editor can open either. The rest of what they say is only tested.
+- **No mail about verses is written to someone who can't sign in,** because they're disabled or haven't accepted their invitation. That's proved of the function that writes each such mail as it's sent. That the sender goes by it, and that accepting brings no mail that was missed, are only tested.
 - **Only admins change publishers, or say who speaks for one,** and no publisher is removed.
 
 These proofs say nothing of what an earlier release saved, such as a sale that it dated before its turn, or a verse whose turns already overlap. But a new release won't start on a line-up that has a publisher twice.
@@ -41,7 +42,7 @@ These proofs say nothing of what an earlier release saved, such as a sale that i
 - That verses which move together make one mail, and that an editor's mail has the count, deadline and choices that are true when it's sent.
 - Colleagues who decide at once, lost replies, crashes, and that a turn whose end has been saved stays over if the clock is set back.
 - Which publishers have no editor who can sign in.
-- That each mail goes only to someone who may still see its verse. The two functions that say who may are proved, but not that the sender asks them.
+- That each mail goes only to someone who may still see its verse. The two functions that say who may are proved, but not that the sender asks them. A letter that the first release left waiting doesn't say which turn it's about, so it goes as it was written, if its reader can sign in.
 - That case, spacing, invisible characters and punctuation don't count when verses are compared, and that the rest does. The tests try every character in Unicode, one at a time, and each letter against its capital and its small letter. They miss some flags, which are compared wrongly ([REVIEWS.md](REVIEWS.md)).
 - The rest of mail, accounts and paused publishers.
 - That only an admin sets someone else's name. This is also checked on every change.

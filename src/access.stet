@@ -223,6 +223,11 @@ pub fn bought_verses(db: State, user: User, now: Now) -> List<OpenVerse> {
 // ## Mail
 // A letter can wait for days, so ask these as it's sent.
 
+// Until an invitation is accepted, its address may be a stranger's.
+pub fn has_accepted(member: Member) -> Bool { not member.invited }
+
+pub fn can_sign_in(member: Member) -> Bool { has_accepted(member) and not member.disabled }
+
 // Whether someone may be told what has become of a verse.
 pub fn may_mail_writer(db: State, member: Member, id: Str) -> Bool {
   claim result
@@ -231,7 +236,7 @@ pub fn may_mail_writer(db: State, member: Member, id: Str) -> Bool {
       and (member.role == Role.writer.rank() or member.role == Role.admin.rank())
       and db.verses.row(id)?.writer_id == member.id)
 
-  not member.disabled
+  can_sign_in(member)
     and standing_of(db, member.id, member.role) is :writer | :admin
     and db.verses.get(id)?.writer_id == member.id
 }
@@ -250,5 +255,5 @@ pub fn turn_to_mail(db: State, member: Member, now: Now, id: Str) -> Turn? {
 
   turn = try (try db.verses.get(id)).journey.turn_at(now)
   is_theirs = standing_of(db, member.id, member.role) == :editor(turn.publisher_id)
-  if is_theirs and not member.disabled { turn } else { none }
+  if is_theirs and can_sign_in(member) { turn } else { none }
 }

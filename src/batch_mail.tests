@@ -307,12 +307,13 @@ test "however a verse arrives, an editor is mailed just if they had accepted by 
     code = invitation(signed_in("admin"), "cy", Post { role: :editor, publisher_id: cedar.id })
     if accepts is :beforehand { _ = accept_invitation("cy", code) }
 
-    // The sale's mail finds that the relay is down, so later letters wait without being tried.
+    // The mail to Birch uses up the queue's tries, so a later letter waits without being looked at.
+    birch = house("Birch")
+    for i in 0..16 { _ = invited("bea{i}", :editor, birch.id) }
     since = checkpoint()
-    set_peer("smtp", :down)
-    _ = sent_out(ann, details("Sold"), [alder.id])
-    alder.editor.send(Server.desk.buy(Seen.of(offers_titled(alder.editor, ["Sold"])[0])))
-    wait(1h)
+    set_peer("smtp", :slow(20s))
+    _ = sent_out(ann, details("Soup"), [birch.id])
+    send_batch(ann, saved(ann, "Birch", [birch.id]), drafts(ann, numbered(2)))
     match arrival {
       :alone => _ = sent_out(ann, details("Cake"), [cedar.id])
       :in_a_batch => send_batch(ann, saved(ann, "Cedar", [cedar.id]), drafts(ann, ["A", "B"]))

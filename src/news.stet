@@ -109,9 +109,14 @@ fn post_held(edit db: State, edit tx: Tx) {
   }
 }
 
-// Queues one mail for each person and each kind of news.
+// Queues one mail for each person and each kind of news. Someone who hasn't accepted their
+// invitation misses it for good, even if they accept while it would have been held up.
 fn post(edit tx: Tx, letters: [Letter]) {
   for _, alike in letters.group_by(it => (it.user_id, it.subject)) {
+    if tx.members.get(alike[0].user_id) is some(member) and not access.has_accepted(member) {
+      continue
+    }
+
     if alike is [only] {
       Letters {}.add(edit tx, only.user_id, only)
     } else {
@@ -240,7 +245,8 @@ fn may_send(db: State, letter: Letter, member: Member, now: Now) -> Bool {
   if letter.verse_id is some(id) { return access.may_mail_writer(db, member, id) }
 
   // An earlier release didn't save which turn a letter announces.
-  Announced { verse_id, publisher_id, starts } = letter.announces else return not member.disabled
+  Announced { verse_id, publisher_id, starts } =
+    letter.announces else return access.can_sign_in(member)
   turn = access.turn_to_mail(db, member, now, verse_id) else return false
   (turn.publisher_id, turn.starts) == (publisher_id, starts)
 }

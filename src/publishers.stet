@@ -21,7 +21,7 @@ export query list(user: User) -> List<Listed> {
   var staffed = Set<Text>()
   for editor in db.editors.all() {
     member = accounts.get(editor.key()) else continue
-    if not member.disabled and not member.invited { staffed.add(editor.value()) }
+    if access.can_sign_in(member) { staffed.add(editor.value()) }
   }
 
   listed = db.publishers.all().map(row => Listed {
