@@ -42,8 +42,11 @@ None.
 18. Only its writer changes a verse's price, and nobody changes it once the verse is sold.
 19. A change of price moves no deadline, and changes no line-up and no other verse.
 
+### Spacing
+20. A verse's spacing reaches the publisher as its writer entered it.
+
 ### Mail
-20. Mail about an offer goes only to someone who can sign in and see it, and is true when it's sent.
+21. Mail about an offer goes only to someone who can sign in and see it, and is true when it's sent.
 
 ## Other rules that a user would notice
 
@@ -80,6 +83,11 @@ The owner has settled these too.
 - The writer and admins see the new price at once, on the verse's screen and in the list and its totals. The verse's screen also gives the price that its publisher keeps, if that differs.
 - A sale is shown everywhere at the price that was paid. A new price that no publisher was offered is forgotten.
 - A new price is refused, with the reason, for a verse that has been sold. It's also refused for a draft or one that has come back, whose price is changed by editing it.
+
+### A verse's card
+- Every card, the writer's preview too, keeps indents and runs of spaces. It leaves out blank lines before and after the verse, and spaces at the end of a line. Long lines wrap.
+- If any line is indented, by a tab or any kind of space, the lines share one starting edge, and the verse sits as a block in the middle of the card. Any other verse is centered line by line.
+- "Copy the words" gives exactly what was saved.
 
 ### The rest
 - A form is only shown to someone whose role can save it, and goes within seconds if they lose that role. At /verses/new, an editor or a newcomer sees "That's only for the studio's writers." instead.

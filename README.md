@@ -37,6 +37,7 @@ These proofs say nothing of what an earlier release saved, such as a sale that i
 ## What's only tested
 `stet test --thorough --scripts` covers the rest:
 - All of the page, including each figure and date that it shows, that an open screen drops a verse which its reader may no longer see and a form which they can no longer save, and that an offline desk hides its verses.
+- That every card keeps a verse's indents and runs of spaces, which is measured in Chromium, and that "Copy the words" gives just what was saved.
 - That no other route, and no detail of the desk, tells a publisher about a line-up, a new price that's waiting or the rest of a batch, or about a verse after their turn.
 - The rules for a saved line-up's name, and a preview's dates and reasons.
 - That verses which move together make one mail, and that an editor's mail has the count, deadline and choices that are true when it's sent.

@@ -6,6 +6,7 @@ import ./line_up { worded }
 import ./main { play }
 import ./people { invited }
 import ./studio { house, sent_out }
+import ./verses
 
 const tree = "      *\n     Joy\n    to you\n  and to yours\nthis Christmas time"
 
@@ -18,6 +19,23 @@ test "a buyer copies a verse with all of its indents" with scenarios, test_tabs 
     tab.click("Tree")
     tab.click("Copy the words")
     expect tab.copied() == tree
+  })
+}
+
+test "a verse's indents are saved as they're typed, and outlast an edit" with scenarios, test_tabs {
+  play(() => {
+    (ann, _) = invited("ann")
+    tab = ann.open_tab("/verses/new")
+    tab.type("Title", "Tree")
+    tab.type("Verse", tree)
+    tab.type("Price in dollars", "150")
+    tab.click("Save and line up publishers")
+    id = Text(tab.address().cut_last('/').1 else panic("it's at /verses/ID"))
+    tab.visit("/verses/{id}/edit")
+    tab.type("Title", "Fir")
+    tab.click("Save")
+    saved = ann.send(Server.verses.to_edit(id))
+    expect saved.title == "Fir" and saved.text == tree
   })
 }
 

@@ -84,7 +84,7 @@ view ReceiptDialog(receipt: Receipt, on.close) {
   action copy_words() {
     skip if running
 
-    if await Clipboard.write(receipt.text.trim()) {
+    if await Clipboard.write(receipt.text) {
       toasts.show("The words have been copied.", kind: :success)
     } else {
       toasts.show("This browser wouldn't copy them. Select the words instead.", kind: :error)

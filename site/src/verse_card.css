@@ -50,8 +50,11 @@ blockquote {
   border: 0;
   color: var(--foreground);
   font: 1.15rem / 1.6 var(--font-heading);
-  white-space: pre-line;
+  white-space: pre-wrap;
 }
+
+/* The card centers the block, which is only as wide as its longest line. */
+blockquote.indented { text-align: start }
 figcaption { color: var(--muted-foreground); font: italic 0.95rem var(--font-heading) }
 
 .stamp {

@@ -4,12 +4,12 @@ import unicode
 import ../../share/occasion { Occasion }
 
 pub view VerseCard(title: Str, occasion: Occasion, text: Str, writer: Str = "") {
-  live lines = text.trim().lines().map(line => Line(line))
+  live lines = lines_to_show(text)
 
   <figure class="verse-card for-{occasion.name}">
     <p class="occasion"><Icon name={icon_for(occasion)}/>{occasion.label}</p>
     <h2>{title}</h2>
-    <blockquote>
+    <blockquote class.indented={@lines.any(line => not line.indent.is_empty())}>
       for i, line in @lines key i {
         if i > 0 { "\n" }
         {line.indent}<span>{line.words}</span>
@@ -21,9 +21,20 @@ pub view VerseCard(title: Str, occasion: Occasion, text: Str, writer: Str = "") 
 
 data Line { indent: Text, words: Text }
 
+// Spaces at a line's end can't be seen, and would push it off center. Without them, a blank line
+// has no indent.
 fn Line.new(line: Str) -> Line {
-  (indent, words) = unicode.split_prefix_where(line, c => c.is_space())
+  (shown, _) = unicode.split_suffix_where(line, c => c.is_space())
+  (indent, words) = unicode.split_prefix_where(shown, c => c.is_space())
   Line { indent, words }
+}
+
+// Leaves out the blank lines before and after the verse.
+fn lines_to_show(text: Str) -> List<Line> {
+  lines = text.lines().map(line => Line(line))
+  first = lines.find_where(line => not line.words.is_empty()) else return []
+  last = lines.find_last_where(line => not line.words.is_empty()) else first
+  lines[first..=last]
 }
 
 // Stands for a verse in a table. `children` is its title, as a link or a button.
