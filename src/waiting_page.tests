@@ -1,6 +1,7 @@
 // A dialog whose request hasn't been answered, and so can't be called off.
-import test_tabs { BrowserTab, css }
+import test_tabs { BrowserTab, css, role }
 import server/scenarios { TestClient, becomes_true, checkpoint, wait }
+import ./account { signed_in }
 import ./batches { Cast, cast, drafts, titles_at }
 import ./board
 import ./main { play }
@@ -73,5 +74,115 @@ test "a verse can't be kept while a pass is waiting for the connection" with sce
     expect tab.is_disabled("Keep it for now") and says_too_late(tab)
     tab.set_network(:ok)
     expect becomes_true(10s, () => titles_at(birch) == ["Candles"])
+  })
+}
+
+// ## Every dialog that sends a request
+
+table Asking     | send: Str           | cancel: Str {
+  batch          | "Send out 2 verses" | "Cancel"
+  pass           | "Pass on it"        | "Keep it for now"
+  pass_several   | "Pass on them"      | "Keep them for now"
+  price          | "Save"              | "Cancel"
+  new_line_up    | "Save"              | "Cancel"
+  edit_line_up   | "Save"              | "Cancel"
+  new_publisher  | "Save"              | "Cancel"
+  edit_publisher | "Save"              | "Cancel"
+  invitation     | "Invite"            | "Cancel"
+  role           | "Save"              | "Cancel"
+}
+
+// Opens the dialog and fills it in. The tab has come from another screen, so it can go Back.
+fn filled_in(asking: Asking) -> BrowserTab {
+  (Cast { ann, alder, usual, .. }, admin) = (cast(), signed_in("admin"))
+  _ = (sent_out(ann, details("Candles"), [alder.id]), drafts(ann, ["A", "B"]))
+  (person, steps) = match asking {
+    :batch => (ann, path(["Verses", "Tick all", "Send 2 verses…"]))
+    :pass => (alder.editor, path(["On offer", "Pass"]))
+    :pass_several => (alder.editor, path(["On offer", "Tick all", "Pass on 1 verse…"]))
+    :price => (ann, path(["Verses", "Candles", "Change price"]))
+    :new_line_up => (ann, path(["Line-ups", "New line-up", "Line up Alder"]))
+    :edit_line_up => (ann, path(["Line-ups", "Edit Usual", "Remove Birch"]))
+    :new_publisher => (admin, path(["Publishers", "Add a publisher"]))
+    :edit_publisher => (admin, path(["Publishers", "Edit Alder", "Pause this publisher"]))
+    :invitation => (admin, path(["People", "Invite someone"]))
+    :role => (admin, path(["People", "Change ann@example.com", "Give a role…"]))
+  }
+
+  tab = person.open_tab("/account")
+  for step in steps { tab.click(step) }
+  match asking {
+    :batch => tab.type(css("dialog select"), usual.id)
+    :price => tab.type("Price in dollars", "120")
+    :new_line_up | :new_publisher => tab.type("Name", "Dogwood")
+    :role => tab.type("Their role", "admin")
+    :invitation => {
+      tab.type("Their name", "Cy")
+      tab.type("Their email", "cy@example.com")
+    }
+    else => {}
+  }
+
+  tab
+}
+
+fn path(steps: [Str]) -> List<Text> { steps.map(it => Text(it)) }
+
+// Nothing in the dialog can be used, and no other way of leaving it works.
+fn expect_locked(tab: BrowserTab) {
+  address = tab.address()
+  expect says_too_late(tab)
+  expect tab.count(css("dialog :is(button, input, select, textarea):enabled:not(#notices *)")) == 0
+  tab.press("escape")
+  tab.press("escape")
+  tab.back()
+  expect says_too_late(tab) and tab.address() == address
+}
+
+test "a dialog is locked until its request is answered" with scenarios, test_tabs {
+  asking = each(Asking.all)
+  play(() => {
+    tab = filled_in(asking)
+    expect not says_too_late(tab)
+    tab.set_network(:offline)
+    tab.click(asking.send)
+    expect_locked(tab)
+    wait(13s)
+    expect_locked(tab)
+
+    address = tab.address()
+    tab.set_network(:ok)
+    expect becomes_true(15s, () => tab.count(css("dialog")) == 0)
+    expect tab.address() == address and tab.count(role(:alert)) == 0
+  })
+}
+
+test "a dialog can be closed once the page has given up" with scenarios, test_tabs {
+  (asking, is_by_escape) = (each(Asking.all), each(false, true))
+  play(() => {
+    tab = filled_in(asking)
+    tab.set_network(:offline)
+    tab.click(asking.send)
+    wait(40s)
+    expect tab.has_text(css("body"), given_up) and not says_too_late(tab)
+    if is_by_escape { tab.press("escape") } else { tab.click(asking.cancel) }
+    expect tab.count(css("dialog")) == 0
+  })
+}
+
+// The page can't give up on a request that may have been saved. After two minutes, the desk has to
+// hide its verses too.
+test "a dialog whose reply was lost stays locked through a long outage" with scenarios, test_tabs {
+  asking = each(Asking.all.filter(it => it is not :invitation))
+  play(() => {
+    tab = filled_in(asking)
+    tab.set_network(:lost_reply(1))
+    tab.click(asking.send)
+    tab.set_network(:offline)
+    wait(3m)
+    expect_locked(tab)
+    if asking is :pass | :pass_several { expect not tab.screen().contains("Candles") }
+    tab.set_network(:ok)
+    expect becomes_true(1m, () => tab.count(css("dialog")) == 0)
   })
 }
