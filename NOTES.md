@@ -48,6 +48,9 @@ None.
 ### Mail
 21. Mail about an offer goes only to someone who can sign in and see it, and is true when it's sent.
 
+### Calling something off
+22. No screen lets someone believe that they've called off something which then happens.
+
 ## Other rules that a user would notice
 
 ### Settled by the owner
@@ -83,6 +86,12 @@ The owner has settled these too.
 - The writer and admins see the new price at once, on the verse's screen and in the list and its totals. The verse's screen also gives the price that its publisher keeps, if that differs.
 - A sale is shown everywhere at the price that was paid. A new price that no publisher was offered is forgotten.
 - A new price is refused, with the reason, for a verse that has been sold. It's also refused for a draft or one that has come back, whose price is changed by editing it.
+
+### Waiting for the server
+- While a dialog is waiting for the server's answer, it stays open and says that it's too late to cancel. All of its controls are disabled, and Escape, a click outside and the browser's Back do nothing.
+- It can be closed again once there's an answer, or the page gives up, which takes about 30 seconds. If the request may have been saved, the page usually waits for as long as the outage lasts.
+- A question that closes as soon as it's answered, as "Buy it" does, doesn't wait.
+- If a desk has to hide a verse while a pass on it is waiting, the dialog stays, without the verse's title.
 
 ### A verse's card
 - Every card, the writer's preview too, keeps indents and runs of spaces. It leaves out blank lines before and after the verse, and spaces at the end of a line. Long lines wrap.

@@ -37,6 +37,7 @@ These proofs say nothing of what an earlier release saved, such as a sale that i
 ## What's only tested
 `stet test --thorough --scripts` covers the rest:
 - All of the page, including each figure and date that it shows, that an open screen drops a verse which its reader may no longer see and a form which they can no longer save, and that an offline desk hides its verses.
+- That a dialog can't be closed or changed while it waits for the server. The compiler does check that each of Stet's dialogs, apart from a receipt and the yes-or-no questions, is drawn by the one view that locks it.
 - That every card keeps a verse's indents and runs of spaces, which is measured in Chromium, and that "Copy the words" gives just what was saved.
 - That no other route, and no detail of the desk, tells a publisher about a line-up, a new price that's waiting or the rest of a batch, or about a verse after their turn.
 - The rules for a saved line-up's name, and a preview's dates and reasons.

@@ -1,12 +1,12 @@
 // A dialog whose request hasn't been answered, and so can't be called off.
-import test_tabs { BrowserTab, css, role }
-import server/scenarios { TestClient, becomes_true, checkpoint, wait }
+import test_tabs { BrowserTab, css }
+import server/scenarios { TestClient, becomes_true, checkpoint, day, move_clock, wait }
 import ./account { signed_in }
 import ./batches { Cast, cast, drafts, titles_at }
 import ./board
 import ./main { play }
 import ./saved_line_ups { NamedLineUp }
-import ./studio { details, sent_out }
+import ./studio { details, priced, sent_out }
 
 const given_up = "The server can't be reached. Please try again."
 
@@ -77,6 +77,23 @@ test "a verse can't be kept while a pass is waiting for the connection" with sce
   })
 }
 
+test "a pass on one verse doesn't bring back the dialog of another, whose turn has ended"
+    with scenarios, test_tabs {
+  play(() => {
+    Cast { ann, alder, .. } = cast()
+    _ = sent_out(ann, priced("Cake", 5.00, days: 1), [alder.id])
+    _ = sent_out(ann, details("Candles"), [alder.id])
+    move_clock(day - 20s)
+    tab = alder.editor.open_tab("/")
+    tab.set_network(:offline)
+    tab.click(css(".offer:first-child button", text: "Pass"))
+    wait(25s)
+    tab.click("Pass")
+    tab.click("Pass on it")
+    expect tab.texts(css("dialog h2")) == ["Pass on “Candles”?"]
+  })
+}
+
 // ## Every dialog that sends a request
 
 table Asking     | send: Str           | cancel: Str {
@@ -113,6 +130,7 @@ fn filled_in(asking: Asking) -> BrowserTab {
   for step in steps { tab.click(step) }
   match asking {
     :batch => tab.type(css("dialog select"), usual.id)
+    :pass | :pass_several => tab.type(css("dialog textarea"), "Too sweet")
     :price => tab.type("Price in dollars", "120")
     :new_line_up | :new_publisher => tab.type("Name", "Dogwood")
     :role => tab.type("Their role", "admin")
@@ -140,6 +158,7 @@ fn expect_locked(tab: BrowserTab) {
 }
 
 test "a dialog is locked until its request is answered" with scenarios, test_tabs {
+  set_time_limit(2m)
   asking = each(Asking.all)
   play(() => {
     tab = filled_in(asking)
@@ -153,11 +172,12 @@ test "a dialog is locked until its request is answered" with scenarios, test_tab
     address = tab.address()
     tab.set_network(:ok)
     expect becomes_true(15s, () => tab.count(css("dialog")) == 0)
-    expect tab.address() == address and tab.count(role(:alert)) == 0
+    expect tab.address() == address and tab.count(css("#notices")) == 0
   })
 }
 
 test "a dialog can be closed once the page has given up" with scenarios, test_tabs {
+  set_time_limit(2m)
   (asking, is_by_escape) = (each(Asking.all), each(false, true))
   play(() => {
     tab = filled_in(asking)
@@ -171,8 +191,9 @@ test "a dialog can be closed once the page has given up" with scenarios, test_ta
 }
 
 // The page can't give up on a request that may have been saved. After two minutes, the desk has to
-// hide its verses too.
+// hide its verses too. An invitation isn't a plain transaction, so the page does give up on that.
 test "a dialog whose reply was lost stays locked through a long outage" with scenarios, test_tabs {
+  set_time_limit(2m)
   asking = each(Asking.all.filter(it => it is not :invitation))
   play(() => {
     tab = filled_in(asking)
@@ -184,5 +205,31 @@ test "a dialog whose reply was lost stays locked through a long outage" with sce
     if asking is :pass | :pass_several { expect not tab.screen().contains("Candles") }
     tab.set_network(:ok)
     expect becomes_true(1m, () => tab.count(css("dialog")) == 0)
+  })
+}
+
+fn click_outside(tab: BrowserTab) {
+  tab.point_at(css("dialog"), -40.0, -40.0)
+  tab.pointer_down()
+  tab.pointer_up()
+}
+
+test "neither a drag nor a click outside does anything to a dialog that's waiting"
+    with scenarios, test_tabs {
+  play(() => {
+    tab = filled_in(:edit_line_up)
+    tab.set_network(:offline)
+    tab.click("Save")
+    (dialog, rows) = (tab.bounding_box(css("dialog")), tab.bounding_boxes(css(".chosen")))
+    tab.point_at(css("dialog"), rows[0].x - dialog.x + 5.0, rows[0].y - dialog.y + 5.0)
+    tab.pointer_down()
+    tab.point_at(css("dialog"), rows[1].x - dialog.x + 5.0, rows[1].y - dialog.y + 30.0)
+    tab.pointer_up()
+    click_outside(tab)
+    expect says_too_late(tab) and tab.texts(css(".chosen")) == ["Alder", "Cedar"]
+
+    wait(40s)
+    click_outside(tab)
+    expect tab.count(css("dialog")) == 0
   })
 }

@@ -1,6 +1,7 @@
 // The page. Each screen is a view with an address, in one of the files that's imported here.
 import calls { CallError }
 import site
+import widgets/dialog
 import ./layout { Layout }
 import ./account_screen
 import ./home_screen
@@ -13,7 +14,12 @@ import ./reset_screens
 import ./sales_screens
 import ./sign_in { SignInForm }
 import ./verse_screen
+import ./waiting
 import ./writing_screens
+
+// A dialog that could be closed while its request is on its way would seem to call that off. A
+// receipt sends none.
+claim never uses dialog.Dialog except [waiting.RequestDialog, sales_screens.ReceiptDialog]
 
 // The page's settings, which an ordinary app leaves as they are.
 const config = site.Config {}

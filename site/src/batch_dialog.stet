@@ -1,20 +1,24 @@
 // Where a writer chooses a saved line-up for the verses that they've ticked, and sends them.
 import calls { Seen }
 import locale
-import widgets/dialog
 import widgets/toasts
 import ../../src/batches { Previewed, Reason }
 import ../../src/publishers { Listed }
 import ../../src/saved_line_ups
 import ../../src/verses { Plan }
 import ./line_ups_screen { PublisherName, in_order }
+import ./waiting { RequestDialog }
 import ./wording
 
 pub view BatchDialog(ids: List<Text>, on.untick: Text, on.sent, on.close) {
   live own = Server.saved_line_ups.list()
   var chosen_id = ""
 
-  <dialog.Dialog aria-label="Send a batch" on.close={on.close()}>
+  <RequestDialog
+    label="Send a batch"
+    is_waiting={not Server.batches.send.pending.is_empty()}
+    on.close={on.close()}
+  >
     <div class="stack batch">
       <hgroup>
         <h2>"Send a batch"</h2>
@@ -46,7 +50,7 @@ pub view BatchDialog(ids: List<Text>, on.untick: Text, on.sent, on.close) {
         />
       }
     </div>
-  </dialog.Dialog>
+  </RequestDialog>
 }
 
 fn plans(batch: [Previewed]) -> List<Plan> { batch.map(it => it.plan) }

@@ -9,6 +9,7 @@ import ../../src/journey { Note }
 import ./parts { Empty, TurnMeter }
 import ./ticking { Tick, TickBar }
 import ./verse_card { VerseCard }
+import ./waiting { RequestDialog }
 import ./wording
 
 const tick = 1s
@@ -161,6 +162,18 @@ view OfferCard(item: OnDesk, now: Moment, is_current: Bool, children: view()) {
     await Server.desk.extend(@decision.seen)
   }
 
+  if @is_passing {
+    <PassDialog
+      offer={@offer}
+      is_current={is_current}
+      draft={edit @note}
+      on.pass={
+        await Server.desk.pass(@decision.seen, value)
+        toasts.show("You've passed, and the verse has left your desk.")
+      }
+      on.close={@is_passing = false}
+    />
+  }
   if not is_current { return }
   <article class="offer" aria-label={@offer.title}>
     <VerseCard
@@ -189,27 +202,22 @@ view OfferCard(item: OnDesk, now: Moment, is_current: Bool, children: view()) {
         </button>
       }
     </div>
-    if @is_passing {
-      <PassDialog
-        title={@offer.title}
-        draft={edit @note}
-        on.pass={
-          await Server.desk.pass(@decision.seen, value)
-          toasts.show("You've passed, and the verse has left your desk.")
-        }
-        on.close={@is_passing = false}
-      />
-    }
   </article>
 }
 
-view PassDialog(title: Str, edit draft: Text, on.pass: Note, on.close) {
+// This goes with its card, unless a pass is on its way. Then only the title does.
+view PassDialog(offer: Offer, is_current: Bool, edit draft: Text, on.pass: Note, on.close) {
+  live is_waiting = Server.desk.pass.pending.any(call => call.args.seen.value.id == offer.id)
+
   fn pass(note: Note) { await on.pass(note) }
 
-  <dialog.Dialog aria-label="Pass" on.close={on.close()}>
+  if not is_current and not @is_waiting { return }
+  <RequestDialog label="Pass" is_waiting={@is_waiting} on.close={on.close()}>
     <form on.submit={await pass(form)}>
       <hgroup>
-        <h2>"Pass on “{title}”?"</h2>
+        <h2>
+          if is_current { "Pass on “{offer.title}”?" } else { "Pass on this verse?" }
+        </h2>
         <p>"Your turn ends at once, and you won't be able to see the verse or buy it."</p>
       </hgroup>
       <div>
@@ -222,7 +230,7 @@ view PassDialog(title: Str, edit draft: Text, on.pass: Note, on.close) {
         <button class="primary">"Pass on it"</button>
       </footer>
     </form>
-  </dialog.Dialog>
+  </RequestDialog>
 }
 
 // If a turn ends while this is open, its title goes and the next press is refused. As a card does,
@@ -236,12 +244,13 @@ view PassSeveral(
   // A colleague's extension reorders the desk, and is no reason to refuse.
   live offers = ticked.map(item => item.offer).sorted_by(offer => offer.id[..])
   live decision = calls.deciding_on(@offers)
+  live is_waiting = not Server.desk.pass_several.pending.is_empty()
   var draft = ""
 
   fn pass(note: Note) { await on.pass((@decision.seen, note)) }
 
-  if not ticked.any(item => in_view.has(turn_key(item))) { return }
-  <dialog.Dialog aria-label="Pass on several" on.close={on.close()}>
+  if not ticked.any(item => in_view.has(turn_key(item))) and not @is_waiting { return }
+  <RequestDialog label="Pass on several" is_waiting={@is_waiting} on.close={on.close()}>
     <form on.submit={await pass(form)}>
       <hgroup>
         <h2>"Pass on {wording.verses(ticked.size)}?"</h2>
@@ -269,5 +278,5 @@ view PassSeveral(
         <button class="primary">"Pass on them"</button>
       </footer>
     </form>
-  </dialog.Dialog>
+  </RequestDialog>
 }

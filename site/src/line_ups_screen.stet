@@ -9,6 +9,7 @@ import ../../src/saved_line_ups { LineUp, NamedLineUp }
 import ./layout { Field }
 import ./parts { Empty }
 import ./shell { Shell }
+import ./waiting { RequestDialog }
 
 view LineUpsScreen() at "/line-ups" in Shell {
   live own = await Server.saved_line_ups.list()
@@ -94,7 +95,11 @@ pub view PublisherName(publisher: Listed) {
 view NewLineUp(publishers: [Listed], on.close) {
   var draft = Draft<LineUp>.blank()
 
-  <dialog.Dialog aria-label="New line-up" on.close={on.close()}>
+  <RequestDialog
+    label="New line-up"
+    is_waiting={not Server.saved_line_ups.add.pending.is_empty()}
+    on.close={on.close()}
+  >
     <form
       edits={edit @draft}
       key={1}
@@ -107,13 +112,17 @@ view NewLineUp(publishers: [Listed], on.close) {
       <h2>"New line-up"</h2>
       <LineUpFields line_up={edit @draft} publishers={publishers} on.cancel={on.close()}/>
     </form>
-  </dialog.Dialog>
+  </RequestDialog>
 }
 
 view EditLineUp(named: NamedLineUp, publishers: [Listed], on.close) {
   var draft = Draft.of(named.line_up)
 
-  <dialog.Dialog aria-label="Edit line-up" on.close={on.close()}>
+  <RequestDialog
+    label="Edit line-up"
+    is_waiting={not Server.saved_line_ups.update.pending.is_empty()}
+    on.close={on.close()}
+  >
     <form
       edits={edit @draft}
       key={named.id}
@@ -125,7 +134,7 @@ view EditLineUp(named: NamedLineUp, publishers: [Listed], on.close) {
       <h2>"Edit line-up"</h2>
       <LineUpFields line_up={edit @draft} publishers={publishers} on.cancel={on.close()}/>
     </form>
-  </dialog.Dialog>
+  </RequestDialog>
 }
 
 view LineUpFields(edit line_up: Draft<LineUp>, publishers: [Listed], on.cancel) {

@@ -1,15 +1,19 @@
 // The dialogs in which an admin invites someone, or gives them another role.
 import editing { Draft }
-import widgets/dialog
 import widgets/toasts
 import ../../src/people { Person, Post }
 import ../../src/publishers { Listed }
 import ./layout { Field }
+import ./waiting { RequestDialog }
 
 pub view InviteDialog(publishers: [Listed], on.close) {
   var draft = Draft<Post>.blank()
 
-  <dialog.Dialog aria-label="Invite someone" on.close={on.close()}>
+  <RequestDialog
+    label="Invite someone"
+    is_waiting={not Server.people.invite.pending.is_empty()}
+    on.close={on.close()}
+  >
     <form
       edits={edit @draft}
       key={1}
@@ -29,13 +33,17 @@ pub view InviteDialog(publishers: [Listed], on.close) {
         <button class="primary">"Invite"</button>
       </footer>
     </form>
-  </dialog.Dialog>
+  </RequestDialog>
 }
 
 pub view RoleDialog(person: Person, publishers: [Listed], on.close) {
   var draft = Draft.of(person.post)
 
-  <dialog.Dialog aria-label="Give a role" on.close={on.close()}>
+  <RequestDialog
+    label="Give a role"
+    is_waiting={not Server.people.set_post.pending.is_empty()}
+    on.close={on.close()}
+  >
     <form
       edits={edit @draft}
       key={person.id}
@@ -51,7 +59,7 @@ pub view RoleDialog(person: Person, publishers: [Listed], on.close) {
         <button class="primary">"Save"</button>
       </footer>
     </form>
-  </dialog.Dialog>
+  </RequestDialog>
 }
 
 view PostFields(edit post: Draft<Post>, publishers: [Listed]) {

@@ -1,13 +1,13 @@
 // The studio's publishers. Writers read this list, and admins keep it.
 import editing { Draft }
 import icons { Icon }
-import widgets/dialog
 import ../../src/account
 import ../../src/publishers { Listed, Profile }
 import ../../src/track_record { Record }
 import ./layout { Field }
 import ./parts { Empty }
 import ./shell { Shell }
+import ./waiting { RequestDialog }
 
 view PublishersScreen() at "/publishers" in Shell {
   live listed = await Server.publishers.list()
@@ -86,7 +86,11 @@ view PublisherCard(publisher: Listed, record: Record, may_edit: Bool) {
 view NewPublisher(on.close) {
   var draft = Draft<Profile>.blank()
 
-  <dialog.Dialog aria-label="New publisher" on.close={on.close()}>
+  <RequestDialog
+    label="New publisher"
+    is_waiting={not Server.publishers.add.pending.is_empty()}
+    on.close={on.close()}
+  >
     <form
       edits={edit @draft}
       key={1}
@@ -99,13 +103,17 @@ view NewPublisher(on.close) {
       <h2>"New publisher"</h2>
       <ProfileFields profile={edit @draft} on.cancel={on.close()}/>
     </form>
-  </dialog.Dialog>
+  </RequestDialog>
 }
 
 view PublisherEditor(publisher: Listed, on.close) {
   var draft = Draft.of(publisher.profile)
 
-  <dialog.Dialog aria-label="Edit publisher" on.close={on.close()}>
+  <RequestDialog
+    label="Edit publisher"
+    is_waiting={not Server.publishers.update.pending.is_empty()}
+    on.close={on.close()}
+  >
     <form
       edits={edit @draft}
       key={publisher.id}
@@ -117,7 +125,7 @@ view PublisherEditor(publisher: Listed, on.close) {
       <h2>"Edit publisher"</h2>
       <ProfileFields profile={edit @draft} on.cancel={on.close()}/>
     </form>
-  </dialog.Dialog>
+  </RequestDialog>
 }
 
 view ProfileFields(edit profile: Draft<Profile>, on.cancel) {

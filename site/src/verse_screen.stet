@@ -12,6 +12,7 @@ import ./layout { Field }
 import ./parts { StatusBadge }
 import ./shell { Shell }
 import ./verse_card { VerseCard }
+import ./waiting { RequestDialog }
 import ./wording
 
 view VerseScreen(id: Text) at "/verses/{id}" in Shell {
@@ -77,7 +78,11 @@ view PriceDialog(verse: Tracked, on.close) {
     await on.close()
   }
 
-  <dialog.Dialog aria-label="New price" on.close={on.close()}>
+  <RequestDialog
+    label="New price"
+    is_waiting={not Server.verses.set_price.pending.is_empty()}
+    on.close={on.close()}
+  >
     // allow(unchecked-edit): the last price counts, and the form sends nothing else
     <form on.submit={await save(form)}>
       <h2>"Change the price"</h2>
@@ -95,7 +100,7 @@ view PriceDialog(verse: Tracked, on.close) {
         <button class="primary">"Save"</button>
       </footer>
     </form>
-  </dialog.Dialog>
+  </RequestDialog>
 }
 
 view KeptPrice(verse: Tracked) {
