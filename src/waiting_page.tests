@@ -1,12 +1,13 @@
-// A dialog whose request hasn't been answered, and so can't be called off.
-import test_tabs { BrowserTab, css }
+// A request that hasn't been answered, and so can't be called off.
+import test_tabs { BrowserTab, css, open_tab }
 import server/scenarios { TestClient, becomes_true, checkpoint, day, move_clock, wait }
-import ./account { signed_in }
+import ./account { sign_in_by_form, signed_in }
 import ./batches { Cast, cast, drafts, titles_at }
 import ./board
 import ./main { play }
+import ./people { invited }
 import ./saved_line_ups { NamedLineUp }
-import ./studio { details, priced, sent_out }
+import ./studio { details, priced, sent_out, skip_days }
 
 const given_up = "The server can't be reached. Please try again."
 
@@ -231,5 +232,53 @@ test "neither a drag nor a click outside does anything to a dialog that's waitin
     wait(40s)
     click_outside(tab)
     expect tab.count(css("dialog")) == 0
+  })
+}
+
+// ## Other ways of backing out
+
+test "nobody continues as a visitor while they're being signed in again" with scenarios, test_tabs {
+  play(() => {
+    tab = signed_in("admin").open_tab("/people")
+    skip_days(31)
+    expect becomes_true(1m, () => tab.is_visible("Your session has ended."))
+    expect tab.count(css("dialog a[href]")) == 1
+    tab.set_network(:offline)
+    sign_in_by_form(tab, "admin", "a-password")
+    expect tab.is_disabled("Continue as a visitor") and tab.is_disabled("Create an account")
+    expect says_too_late(tab) and tab.count(css("dialog a[href]")) == 0
+    tab.set_network(:ok)
+    expect becomes_true(20s, () => tab.count(css("dialog")) == 0)
+      and tab.is_enabled("Invite someone")
+  })
+}
+
+test "nobody goes back from joining while that's on its way" with scenarios, test_tabs {
+  play(() => {
+    tab = open_tab("/")
+    tab.click("Create an account")
+    tab.type("Email", "ann@example.com")
+    tab.type("Name", "ann")
+    tab.type("Password", "a-password")
+    tab.set_network(:offline)
+    tab.click("Join")
+    expect tab.is_disabled("Back")
+    tab.set_network(:ok)
+    expect becomes_true(20s, () => tab.is_visible("Code")) and tab.is_enabled("Back")
+  })
+}
+
+test "an edit of a verse can't be canceled while it's on its way" with scenarios, test_tabs {
+  play(() => {
+    (ann, _) = invited("ann")
+    tab = ann.open_tab("/verses/{drafts(ann, ["Candles"])[0]}/edit")
+    tab.type("Title", "Cake")
+    tab.set_network(:lost_reply(1))
+    tab.click("Save")
+    tab.set_network(:offline)
+    wait(1m)
+    expect tab.is_disabled("Cancel")
+    tab.set_network(:ok)
+    expect becomes_true(1m, () => tab.texts(css("h1")) == ["Cake"])
   })
 }
