@@ -90,6 +90,7 @@ The owner has settled these too.
 ### Waiting for the server
 - While a dialog is waiting for the server's answer, it stays open and says that it's too late to cancel. All of its controls are disabled, and Escape, a click outside and the browser's Back do nothing.
 - It can be closed again once there's an answer, or the page gives up, which takes about 30 seconds. If the request may have been saved, the page usually waits for as long as the outage lasts.
+- Cancel on an edit of a verse, and Back on the form for joining, are disabled while they wait too.
 - A question that closes as soon as it's answered, as "Buy it" does, doesn't wait.
 - If a desk has to hide a verse while a pass on it is waiting, the dialog stays, without the verse's title.
 

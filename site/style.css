@@ -29,9 +29,10 @@ form.short { max-width: 26rem }
 .candidates button { max-width: 100%; border-radius: 2rem; white-space: normal }
 
 .sign-in { width: 100%; max-width: 24rem; margin-inline: auto }
+.sign-in a:not([href]) { opacity: 0.5; text-decoration: none }
 .signed-out { visibility: hidden }
 .sign-in-again { width: 26rem; border: 0; background: none; box-shadow: none }
 .sign-in-again[open] { display: grid; gap: 1rem }
-.sign-in-again > .row { order: -1 }
+.sign-in-again > fieldset > .row { order: -1 }
 .sign-in-again::backdrop { background: var(--background) }
 fieldset[name=code] { display: contents }

@@ -62,7 +62,13 @@ view EditVerse(id: Text) at "/verses/{id}/edit" in Shell {
     >
       <VerseFields verse={edit @draft}/>
       <footer>
-        <button type="button" on.click={router.return_to("/verses/{id}")}>"Cancel"</button>
+        <button
+          type="button"
+          disabled={not Server.verses.update.pending.is_empty()}
+          on.click={router.return_to("/verses/{id}")}
+        >
+          "Cancel"
+        </button>
         <button class="primary">"Save"</button>
       </footer>
     </form>
