@@ -138,7 +138,8 @@ test "on every card, a verse with no indents is centered line by line, with its 
       [joined, single, triple] = lines_shown(tab) else panic("three lines have words")
       expect [joined, single, triple].all(it => is_centered(tab, it.x, it.x + it.width))
       expect ((triple.width - joined.width) / (single.width - joined.width)).round() == 3.0
-      expect ((triple.y - joined.y) / (single.y - joined.y)).round() == 3.0
+      (line_height, block) = (single.y - joined.y, tab.bounding_box(css("blockquote")))
+      expect [triple.y - joined.y, block.height].map(it => (it / line_height).round()) == [3.0, 4.0]
     })
   })
 }

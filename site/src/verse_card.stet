@@ -11,8 +11,7 @@ pub view VerseCard(title: Str, occasion: Occasion, text: Str, writer: Str = "") 
     <h2>{title}</h2>
     <blockquote class.indented={@lines.any(line => not line.indent.is_empty())}>
       for i, line in @lines key i {
-        if i > 0 { "\n" }
-        {line.indent}<span>{line.words}</span>
+        {line.indent}<span>{line.words}</span>"\n"
       }
     </blockquote>
     if not writer.is_empty() { <figcaption>"by {writer}"</figcaption> }
