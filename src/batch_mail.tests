@@ -39,12 +39,16 @@ test "verses make one mail for as long as they move together" with scenarios {
     (began, names) = (checkpoint(), ["alder", "al", "birch", "cedar", "ann"].map(it => Text(it)))
     send_batch(ann, usual, ids)
     expect subjects(began, names) == [[waiting(3)], [waiting(3)], [], [], []]
-    expect last_mail(began, "al").contains("Alder alone, and the earliest deadline is Mar 6, 2027")
+    expect last_mail(began, "al").lines()[0]
+      == "They're on offer to Alder alone, and the earliest deadline is Mar 6, 2027, 9:00 AM UTC. "
+        + "You can buy each one, pass or extend once."
 
     var since = checkpoint()
     skip_days(5)
     expect subjects(since, names) == [[], [], [one_waiting], [], []]
-    expect last_mail(since, "birch").contains("Birch alone until Mar 11, 2027")
+    expect last_mail(since, "birch").lines()[0]
+      == "It's on offer to Birch alone until Mar 11, 2027, 9:00 AM UTC. "
+        + "You can buy it, pass or extend once."
 
     since = checkpoint()
     skip_days(5)
