@@ -67,7 +67,10 @@ table Piece  | text: Str {
   windows    | "\r\n"
 }
 
-test "a buyer copies just what was saved" (before: List<Piece>, after: List<Piece>)
+// Two of these and a word fit in a verse's 1,000 characters.
+type Pieces = List<Piece> where it.size <= 166
+
+test "a buyer copies just what was saved" (before: Pieces, after: Pieces)
     with scenarios, test_tabs {
   text = (before + [:word] + after).map(it => it.text).join("")
   play(() => {
