@@ -4,15 +4,17 @@ import server/access_test { Customer }
 import server/scenarios { Reply, TestClient, anonymous, becomes_true, wait }
 import server/two_worlds
 import ./account { joined, signed_in }
-import ./batches { confirming, drafts, send_batch }
-import ./desk { first_offer, offers_titled, passing }
+import ./batches
+import ./desk
 import ./line_up
 import ./main { play }
 import ./people { Post, id_of, invited }
-import ./publishers { add_publisher }
 import ./roles { Role }
-import ./saved_line_ups { LineUp, saved }
-import ./studio { House, details, drafted, house, sent_out, skip_days }
+import ./saved_line_ups { LineUp }
+import ./studio {
+  House, add_publisher, confirming, details, drafted, drafts, first_offer, house, offers_titled,
+  passing, saved, send_batch, sent_out, skip_days,
+}
 import ./verses { Plan }
 
 // This fails if a user can see or change what's another's, or use what's only for admins. It finds

@@ -5,14 +5,15 @@ import server/scenarios {
   Checkpoint, checkpoint, day, kill, last_as_reply, move_clock, set_peer, start, wait,
 }
 import ./account { signed_in }
-import ./batches { Cast, cast, drafts, numbered, send_batch }
-import ./desk { first_offer, offers_titled, passing }
+import ./desk
 import ./line_up
 import ./main { play }
 import ./news { last_mail }
 import ./people { Post, accept_invitation, invitation, invited }
-import ./saved_line_ups { saved }
-import ./studio { details, drafted, house, priced, sent_out, skip_days }
+import ./studio {
+  Cast, cast, details, drafted, drafts, first_offer, house, numbered, offers_titled, passing,
+  priced, saved, send_batch, sent_out, skip_days,
+}
 import ./verses { Plan }
 
 // The subjects of the mails that each of these people has had.

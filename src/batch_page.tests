@@ -3,14 +3,15 @@ import calls { Edit, Seen }
 import test_tabs { BrowserTab, css }
 import server/scenarios { becomes_true, checkpoint, day, wait }
 import ./account { signed_in }
-import ./batches { Cast, cast, drafts, numbered, titles_at }
-import ./desk { first_offer }
-import ./line_up { worded }
+import ./desk
+import ./line_up
 import ./main { play }
 import ./people { invited }
-import ./publishers { pause }
-import ./saved_line_ups { rearrange }
-import ./studio { details, drafted, priced, sent_out, skip_days }
+import ./saved_line_ups
+import ./studio {
+  Cast, cast, details, drafted, drafts, first_offer, numbered, pause, priced, rearrange, sent_out,
+  skip_days, titles_at, worded,
+}
 import ./verses
 
 fn ticked(tab: BrowserTab) -> List<Text> { tab.texts(css("tr:has(.tick :checked) .row-link")) }

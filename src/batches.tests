@@ -2,45 +2,17 @@ import calls { Edit, ExportCall }
 import tasks
 import server/scenarios { TestClient, checkpoint, day, move_clock, wait }
 import ./account { joined, signed_in }
-import ./desk { first_offer, offers_titled, passing }
-import ./line_up { worded }
+import ./desk
+import ./line_up
 import ./main { play }
 import ./people { invited }
-import ./publishers { pause }
-import ./saved_line_ups { LineUp, NamedLineUp, rearrange, saved }
-import ./studio { House, details, drafted, house, priced, sent_out, skip_days }
+import ./saved_line_ups { LineUp, NamedLineUp }
+import ./studio {
+  Cast, cast, confirming, details, drafted, drafts, first_offer, house, numbered, offers_titled,
+  passing, pause, priced, rearrange, saved, send_batch, sent_out, skip_days, titles_at, worded,
+}
 import ./tracking { Status }
 import ./board
-
-// Ann has saved "Usual": Alder, Birch, Cedar.
-pub data Cast { ann: TestClient, alder: House, birch: House, cedar: House, usual: NamedLineUp }
-
-pub fn cast() -> Cast {
-  ((ann, _), alder, birch, cedar) = (invited("ann"), house("Alder"), house("Birch"), house("Cedar"))
-  usual = saved(ann, "Usual", [alder.id, birch.id, cedar.id])
-  Cast { ann, alder, birch, cedar, usual }
-}
-
-// Returns the ids of new drafts with these titles.
-pub fn drafts(writer: TestClient, titles: [Text]) -> List<Text> {
-  titles.map(title => writer.send(Server.verses.add(details(title))))
-}
-
-pub fn numbered(count: Int) -> List<Text> { List.filled_by(count, i => "Verse {i + 1}") }
-
-// Previews a batch, and returns the call that would confirm it.
-pub fn confirming(writer: TestClient, named: NamedLineUp, ids: [Text]) -> ExportCall<()> {
-  shown = writer.send(Server.batches.preview(named.id, ids))
-  Server.batches.send(named.id, Seen.of(shown.map(it => it.plan)))
-}
-
-pub fn send_batch(writer: TestClient, named: NamedLineUp, ids: [Text]) {
-  writer.send(confirming(writer, named, ids))
-}
-
-pub fn titles_at(publisher: House) -> List<Text> {
-  publisher.editor.send(Server.desk.offers()).offers.map(it => Text(it.offer.title)).sorted()
-}
 
 fn statuses(writer: TestClient, ids: [Text]) -> List<Status> {
   ids.map(id => writer.send(Server.tracking.one(id)).status)

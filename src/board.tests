@@ -1,10 +1,10 @@
 import test_tabs { BrowserTab, css }
 import server/scenarios { TestClient }
 import ./account { signed_in }
-import ./desk { first_offer }
+import ./desk
 import ./main { play }
 import ./people { invited }
-import ./studio { drafted, house, priced, sent_out, skip_days }
+import ./studio { drafted, first_offer, house, priced, sent_out, skip_days }
 
 // Ann has a verse of each status, and a second on offer, on March 6. Bo has one draft.
 fn busy_writer() -> TestClient {

@@ -1,11 +1,10 @@
 // How a verse is set on its card, and what a buyer copies.
 import test_tabs { BoundingBox, BrowserTab, css }
 import server/scenarios
-import ./desk { first_offer }
-import ./line_up { worded }
+import ./desk
 import ./main { play }
 import ./people { invited }
-import ./studio { house, sent_out }
+import ./studio { first_offer, house, sent_out, worded }
 import ./verses
 
 const tree = "      *\n     Joy\n    to you\n  and to yours\nthis Christmas time"

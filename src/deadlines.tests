@@ -1,11 +1,11 @@
 import calls { Seen }
 import server/scenarios { day, move_clock }
-import ./desk { first_offer }
+import ./desk
 import ./journey { turn_has_ended }
 import ./line_up
 import ./main { play }
 import ./people { invited }
-import ./studio { details, house, sent_out, skip_days }
+import ./studio { details, first_offer, house, sent_out, skip_days }
 import ./tracking
 
 test "a turn that has run out stays over if the server's clock is set back" with scenarios {

@@ -2,18 +2,15 @@ import calls { Edit, ExportCall }
 import tasks
 import server/scenarios { TestClient, anonymous, checkpoint, day, kill, move_clock, start, wait }
 import ./account { joined, signed_in }
-import ./batches { Cast, cast, drafts, numbered, send_batch, titles_at }
 import ./journey { turn_has_ended }
 import ./line_up
 import ./main { play }
 import ./people { Post, invited }
-import ./studio { House, details, drafted, house, priced, sent_out, skip_days }
-import ./tracking { Outcome }
-
-// The first offer on this editor's desk, as their page would send it back.
-pub fn first_offer(editor: TestClient) -> Seen<Offer> {
-  Seen.of(editor.send(Server.desk.offers()).offers[0].offer)
+import ./studio {
+  Cast, House, cast, details, drafted, drafts, first_offer, house, numbered, offers_titled, passing,
+  priced, send_batch, sent_out, skip_days, titles_at,
 }
+import ./tracking { Outcome }
 
 fn offer_counts(houses: [House]) -> List<Int> {
   houses.map(it => it.editor.send(Server.desk.offers()).offers.size)
@@ -119,16 +116,6 @@ test "an editor who moves to another publisher leaves the old desk behind" with 
 }
 
 // ## Passing on several
-
-// The offers on this editor's desk that have these titles, in this order.
-pub fn offers_titled(editor: TestClient, titles: [Text]) -> List<Offer> {
-  on_desk = editor.send(Server.desk.offers()).offers.map(it => it.offer)
-  titles.map(title => on_desk.first_where(it => it.title == title) else panic("it's on the desk"))
-}
-
-pub fn passing(offers: [Offer], note: Note = "") -> ExportCall<()> {
-  Server.desk.pass_several(Seen.of<List<Offer>>(offers), note)
-}
 
 test "verses that are passed on together each start their next turn at once, and get the note"
     with scenarios {

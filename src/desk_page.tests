@@ -3,13 +3,15 @@ import calls { Seen }
 import test_tabs { BrowserTab, css }
 import server/scenarios { becomes_true, day, move_clock, wait }
 import ../share/batch { some_turn_has_ended }
-import ./batches { Cast, cast, drafts, numbered, send_batch, titles_at }
-import ./desk { first_offer, offers_titled }
+import ./desk
 import ./journey { Terms, turn_has_ended }
-import ./line_up { turns_shown }
+import ./line_up
 import ./main { play }
 import ./people { invited }
-import ./studio { details, drafted, house, priced, sent_out, skip_days }
+import ./studio {
+  Cast, cast, details, drafted, drafts, first_offer, house, numbered, offers_titled, priced,
+  send_batch, sent_out, skip_days, titles_at, turns_shown,
+}
 import ./tracking
 import ./verses { Details }
 

@@ -3,13 +3,16 @@ import tasks
 import test_tabs { BrowserTab, css }
 import server/scenarios { becomes_true, checkpoint, day, wait }
 import ./account { signed_in }
-import ./batches { Cast, cast, send_batch }
-import ./desk { first_offer }
+import ./batches
+import ./desk
 import ./main { play }
 import ./people { invited }
-import ./publishers { Profile, add_publisher }
+import ./publishers { Profile }
 import ./roles { Role }
-import ./studio { details, drafted, house, sent_out, skip_days }
+import ./studio {
+  Cast, add_publisher, cast, details, drafted, first_offer, house, send_batch, sent_out, skip_days,
+  turns_shown, worded,
+}
 import ./verses { Details }
 import ./tracking
 
@@ -56,8 +59,6 @@ test "the same words can't be out under two titles" with scenarios {
     ann.send(Server.line_up.send_out(Seen.of(twin)))
   })
 }
-
-pub fn worded(title: Str, text: Str) -> Details { Details { ..details(title), text } }
 
 test "a verse with a curly apostrophe waits until its twin is back, and keeps its punctuation"
     with scenarios, test_tabs {
@@ -262,12 +263,6 @@ test "every letter is the same as its capital and its small letter, by the usual
 }
 
 // ## Through the page
-
-// Each turn's publisher and dates, without the time of day, which depends on how the scene ran.
-pub fn turns_shown(tab: BrowserTab) -> List<Text> {
-  (names, dates) = (tab.texts(css(".stop strong")), tab.texts(css(".stop small")))
-  List.filled_by(names.size, i => "{names[i]}: {dates[i].cut_text(", 2027").0}")
-}
 
 test "a writer lines up publishers, reorders them and sends the verse out"
     with scenarios, test_tabs {

@@ -5,13 +5,13 @@ import server/scenarios {
   Checkpoint, TestClient, checkpoint, day, last_as_reply, move_clock, set_peer, wait,
 }
 import ./account { signed_in }
-import ./desk { first_offer }
+import ./desk
 import ./journey { Days, Terms }
 import ./line_up
 import ./main { play }
 import ./people { Post, invited }
 import ./state { Publisher, Words }
-import ./studio { details, house, priced, sent_out, skip_days }
+import ./studio { details, first_offer, house, priced, sent_out, skip_days }
 import ./tracking
 import ./verses
 

@@ -3,9 +3,10 @@ import server/scenarios { TestClient, anonymous, becomes_true, checkpoint, wait 
 import ./account { Me, join_by_form, mailed_code, signed_in }
 import ./main { play }
 import ./people
-import ./publishers { add_publisher }
+import ./publishers
 import ./reset
 import ./roles { Role }
+import ./studio { add_publisher }
 
 // Returns someone whom the admin has invited and who has accepted, and their account's id.
 pub fn invited(name: Str, role: Role = :writer, publisher_id: Text? = none) -> (TestClient, Text) {

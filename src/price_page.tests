@@ -2,13 +2,12 @@
 import test_tabs { BrowserTab, css }
 import server/scenarios { becomes_true, wait }
 import ./account { signed_in }
-import ./batches { Cast, cast }
-import ./desk { first_offer }
+import ./desk
 import ./main { play }
 import ./people { invited }
-import ./prices { cake }
-import ./saved_line_ups { saved }
-import ./studio { details, drafted, house, sent_out, skip_days }
+import ./studio {
+  Cast, cake, cast, details, drafted, first_offer, house, saved, sent_out, skip_days,
+}
 import ./verses
 
 fn set_price(tab: BrowserTab, typed: Str) {

@@ -5,23 +5,20 @@ import server/scenarios {
   TestClient, checkpoint, day, kill, last_as_reply, move_clock, start, wait,
 }
 import ./account { joined, signed_in }
-import ./batches { Cast, cast, drafts, send_batch }
+import ./batches
 import ./board
-import ./desk { first_offer, offers_titled, passing }
+import ./desk
 import ./journey { Price, Usd }
 import ./main { play }
 import ./news { last_mail }
 import ./people { invited }
 import ./sales
-import ./saved_line_ups { saved }
-import ./studio { House, details, house, priced, sent_out, skip_days }
+import ./studio {
+  Cast, House, cake, cast, details, drafts, first_offer, house, offers_titled, passing, priced,
+  saved, send_batch, sent_out, skip_days,
+}
 import ./tracking
 import ./verses
-
-// Ann sends out "Cake" at $150, with 10-day turns, to Alder, Birch and Cedar. This gives its id.
-pub fn cake(people: Cast) -> Text {
-  sent_out(people.ann, details("Cake"), people.usual.line_up.publisher_ids)
-}
 
 // The price of each offer on a desk, and the day on which it ends. Day 0 is when the scene began.
 fn offers_at(publisher: House) -> List<(Usd, Int)> {

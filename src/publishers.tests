@@ -3,18 +3,7 @@ import server/scenarios { TestClient, becomes_true }
 import ./account { signed_in }
 import ./main { play }
 import ./people { Post, id_of, invited }
-import ./studio { details, house, sent_out }
-
-// Returns the new publisher's id.
-pub fn add_publisher(name: Str, wants: Str = "") -> Text {
-  signed_in("admin").send(Server.publishers.add(Profile { name, wants }))
-}
-
-pub fn pause(id: Str, name: Str) {
-  open = Profile { name, wants: "" }
-  pausing = Server.publishers.update(id, Edit.of(open, Profile { ..open, is_paused: true }))
-  _ = signed_in("admin").send(pausing)
-}
+import ./studio { add_publisher, details, house, sent_out }
 
 test "an admin adds publishers, which are listed by name, and pauses one"
     with scenarios, test_tabs {

@@ -2,11 +2,11 @@ import calls { Edit }
 import test_tabs { BrowserTab, css }
 import server/scenarios { TestClient, becomes_true }
 import ./account { signed_in }
-import ./desk { first_offer }
+import ./desk
 import ./journey { Price }
 import ./main { play }
 import ./people { Post, invited }
-import ./studio { House, house, priced, sent_out, skip_days }
+import ./studio { House, first_offer, house, priced, sent_out, skip_days }
 
 fn sell(writer: TestClient, title: Str, price: Price, buyer: House) {
   _ = sent_out(writer, priced(title, price), [buyer.id])

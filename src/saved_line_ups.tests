@@ -4,18 +4,7 @@ import server/scenarios { TestClient, kill, start }
 import ./account { joined, signed_in }
 import ./main { play }
 import ./people { invited }
-import ./publishers { add_publisher, pause }
-import ./studio { house }
-
-pub fn saved(writer: TestClient, name: Str, line: [Text]) -> NamedLineUp {
-  line_up = LineUp { name, publisher_ids: line }
-  NamedLineUp { id: writer.send(Server.saved_line_ups.add(line_up)), line_up }
-}
-
-pub fn rearrange(writer: TestClient, named: NamedLineUp, line: [Text]) {
-  change = Edit.of(named.line_up, LineUp { ..named.line_up, publisher_ids: line })
-  _ = writer.send(Server.saved_line_ups.update(named.id, change))
-}
+import ./studio { add_publisher, house, pause, rearrange, saved }
 
 fn listed(writer: TestClient) -> List<NamedLineUp> { writer.send(Server.saved_line_ups.list()) }
 

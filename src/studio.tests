@@ -1,11 +1,30 @@
-// What the scenes share: a small studio, and the steps that its people take.
-import calls { Seen }
+// What the scenes share: a small studio, and the steps that its people take. Their accounts come
+// from account.tests and people.tests.
+import calls { Edit, ExportCall, Seen }
+import test_tabs { BrowserTab, css }
 import server/scenarios { TestClient, day, move_clock, wait }
-import ./journey { Price, Terms }
+import ./account { signed_in }
+import ./batches
+import ./desk { Offer }
+import ./journey { Note, Price, Terms }
 import ./line_up
 import ./people { invited }
-import ./publishers { add_publisher }
+import ./publishers { Profile }
+import ./saved_line_ups { LineUp, NamedLineUp }
 import ./verses { Details, Plan }
+
+// ## Publishers and people
+
+// Returns the new publisher's id.
+pub fn add_publisher(name: Str, wants: Str = "") -> Text {
+  signed_in("admin").send(Server.publishers.add(Profile { name, wants }))
+}
+
+pub fn pause(id: Str, name: Str) {
+  open = Profile { name, wants: "" }
+  pausing = Server.publishers.update(id, Edit.of(open, Profile { ..open, is_paused: true }))
+  _ = signed_in("admin").send(pausing)
+}
 
 pub data House { id: Text, editor: TestClient }
 
@@ -15,6 +34,17 @@ pub fn house(name: Str) -> House {
   House { id, editor: invited(name.lower_ascii(), :editor, id).0 }
 }
 
+// Ann has saved "Usual": Alder, Birch, Cedar.
+pub data Cast { ann: TestClient, alder: House, birch: House, cedar: House, usual: NamedLineUp }
+
+pub fn cast() -> Cast {
+  ((ann, _), alder, birch, cedar) = (invited("ann"), house("Alder"), house("Birch"), house("Cedar"))
+  usual = saved(ann, "Usual", [alder.id, birch.id, cedar.id])
+  Cast { ann, alder, birch, cedar, usual }
+}
+
+// ## Writing and sending
+
 // A turn is 10 days, or 13 if it's extended.
 pub fn details(title: Str) -> Details {
   terms = Terms { price: 150.00, days: 10, extra_days: 3 }
@@ -23,6 +53,15 @@ pub fn details(title: Str) -> Details {
 
 pub fn priced(title: Str, price: Price, days: Int = 10) -> Details {
   Details { ..details(title), terms: Terms { price, days, extra_days: 3 } }
+}
+
+pub fn worded(title: Str, text: Str) -> Details { Details { ..details(title), text } }
+
+pub fn numbered(count: Int) -> List<Text> { List.filled_by(count, i => "Verse {i + 1}") }
+
+// Returns the ids of new drafts with these titles.
+pub fn drafts(writer: TestClient, titles: [Text]) -> List<Text> {
+  titles.map(title => writer.send(Server.verses.add(details(title))))
 }
 
 // Adds a verse and lines up publishers for it, but doesn't send it out.
@@ -38,6 +77,64 @@ pub fn sent_out(writer: TestClient, written: Details, line: [Text]) -> Text {
   writer.send(Server.line_up.send_out(Seen.of(plan)))
   plan.id
 }
+
+// Ann sends out "Cake" at $150, with 10-day turns, to Alder, Birch and Cedar. This gives its id.
+pub fn cake(people: Cast) -> Text {
+  sent_out(people.ann, details("Cake"), people.usual.line_up.publisher_ids)
+}
+
+// ## Saved line-ups and batches
+
+pub fn saved(writer: TestClient, name: Str, line: [Text]) -> NamedLineUp {
+  line_up = LineUp { name, publisher_ids: line }
+  NamedLineUp { id: writer.send(Server.saved_line_ups.add(line_up)), line_up }
+}
+
+pub fn rearrange(writer: TestClient, named: NamedLineUp, line: [Text]) {
+  change = Edit.of(named.line_up, LineUp { ..named.line_up, publisher_ids: line })
+  _ = writer.send(Server.saved_line_ups.update(named.id, change))
+}
+
+// Previews a batch, and returns the call that would confirm it.
+pub fn confirming(writer: TestClient, named: NamedLineUp, ids: [Text]) -> ExportCall<()> {
+  shown = writer.send(Server.batches.preview(named.id, ids))
+  Server.batches.send(named.id, Seen.of(shown.map(it => it.plan)))
+}
+
+pub fn send_batch(writer: TestClient, named: NamedLineUp, ids: [Text]) {
+  writer.send(confirming(writer, named, ids))
+}
+
+// ## A publisher's desk
+
+// The first offer on this editor's desk, as their page would send it back.
+pub fn first_offer(editor: TestClient) -> Seen<Offer> {
+  Seen.of(editor.send(Server.desk.offers()).offers[0].offer)
+}
+
+// The offers on this editor's desk that have these titles, in this order.
+pub fn offers_titled(editor: TestClient, titles: [Text]) -> List<Offer> {
+  on_desk = editor.send(Server.desk.offers()).offers.map(it => it.offer)
+  titles.map(title => on_desk.first_where(it => it.title == title) else panic("it's on the desk"))
+}
+
+pub fn titles_at(publisher: House) -> List<Text> {
+  publisher.editor.send(Server.desk.offers()).offers.map(it => Text(it.offer.title)).sorted()
+}
+
+pub fn passing(offers: [Offer], note: Note = "") -> ExportCall<()> {
+  Server.desk.pass_several(Seen.of<List<Offer>>(offers), note)
+}
+
+// ## Through the page
+
+// Each turn's publisher and dates, without the time of day, which depends on how the scene ran.
+pub fn turns_shown(tab: BrowserTab) -> List<Text> {
+  (names, dates) = (tab.texts(css(".stop strong")), tab.texts(css(".stop small")))
+  List.filled_by(names.size, i => "{names[i]}: {dates[i].cut_text(", 2027").0}")
+}
+
+// ## Time
 
 // Moves the server's date on, and gives open pages a moment to notice. A long `wait` would have
 // each of them ask the server hundreds of times.

@@ -1,11 +1,10 @@
 import test_tabs { css }
 import server/scenarios
 import ./account { signed_in }
-import ./desk { first_offer }
+import ./desk
 import ./main { play }
 import ./people { invited }
-import ./publishers { add_publisher }
-import ./studio { details, house, priced, sent_out, skip_days }
+import ./studio { add_publisher, details, first_offer, house, priced, sent_out, skip_days }
 
 test "a writer sees what each publisher did with their own verses" with scenarios, test_tabs {
   play(() => {

@@ -3,9 +3,8 @@ import server/scenarios { becomes_true, day, wait }
 import ./account { joined, signed_in }
 import ./main { play }
 import ./people { Post, invited }
-import ./publishers { add_publisher }
 import ./roles { Role }
-import ./studio { details, drafted, house, sent_out }
+import ./studio { add_publisher, details, drafted, house, sent_out }
 import ./line_up
 
 test "a verse can't be edited or deleted while it's out, but can once it's back" with scenarios {

@@ -2,12 +2,11 @@
 import test_tabs { BrowserTab, css, open_tab }
 import server/scenarios { TestClient, becomes_true, checkpoint, day, move_clock, wait }
 import ./account { sign_in_by_form, signed_in }
-import ./batches { Cast, cast, drafts, titles_at }
 import ./board
 import ./main { play }
 import ./people { invited }
 import ./saved_line_ups { NamedLineUp }
-import ./studio { details, priced, sent_out, skip_days }
+import ./studio { Cast, cast, details, drafts, priced, sent_out, skip_days, titles_at }
 
 const given_up = "The server can't be reached. Please try again."
 
