@@ -8,28 +8,13 @@ import ./account { signed_in }
 import ./desk
 import ./line_up
 import ./main { play }
-import ./news { last_mail }
 import ./people { Post, accept_invitation, invitation, invited }
 import ./studio {
-  Cast, cast, details, drafted, drafts, first_offer, house, numbered, offers_titled, passing,
-  priced, saved, send_batch, sent_out, skip_days,
+  Cast, after_mail, back, cast, details, drafted, drafts, first_offer, house, last_mail, mail_since,
+  numbered, offers_titled, one_back, one_waiting, passing, priced, saved, send_batch, sent_out,
+  skip_days, subjects, waiting,
 }
 import ./verses { Plan }
-
-// The subjects of the mails that each of these people has had.
-fn subjects(since: Checkpoint, names: [Text]) -> List<List<Text>> {
-  wait(5s)
-  names.map(name => {
-    mails = since.outgoing_calls("MAIL {name}@example.com")
-    mails.map(sent => last_as_reply([sent]).header("subject")).sorted()
-  })
-}
-
-const one_waiting = "A verse is waiting for your first look"
-const one_back = "A verse of yours has run out of buyers"
-
-fn waiting(count: Int) -> Text { "{count} verses are waiting for your first look" }
-fn back(count: Int) -> Text { "{count} verses of yours have run out of buyers" }
 
 test "verses make one mail for as long as they move together" with scenarios {
   play(() => {
@@ -66,8 +51,9 @@ test "verses make one mail for as long as they move together" with scenarios {
     skip_days(10)
     expect subjects(since, names) == [[], [], [], [waiting(2)], [back(2)]]
     expect last_mail(since, "ann").lines().last() == "https://app.example"
+    mails = mail_since(began)
     for word in ["Candles", "Balloons", "Cake", "Usual"] {
-      expect not began.outgoing_calls("MAIL").any(sent => sent.text.contains(word))
+      expect not mails.any(it => it.whole.contains(word))
     }
   })
 }
@@ -97,8 +83,7 @@ test "one pass tells each next publisher and each writer of just their own verse
       _ = sent_out(writers[i], details(title), [copy alder.id] + next[i])
     }
 
-    wait(5s)
-    since = checkpoint()
+    since = after_mail()
     alder.editor.send(passing(offers_titled(alder.editor, titles)))
     expect subjects(since, ["birch", "cedar", "ann", "bob"])
       == [[waiting(2)], [one_waiting], [back(2)], [one_back]]
@@ -119,8 +104,7 @@ test "a shared deadline makes one mail, whichever change is the first to save it
     Cast { ann, alder, birch, usual, .. } = cast()
     ids = drafts(ann, ["A", "B", "C"])
     send_batch(ann, usual, ids)
-    wait(5s)
-    since = checkpoint()
+    since = after_mail()
     move_clock(day * 10)
     match first {
       :job => {}
@@ -143,8 +127,7 @@ test "verses that come back together make one mail, even if their writer gets to
     Cast { ann, alder, usual, .. } = cast()
     plans = ["A", "B", "C"].map(title => drafted(ann, details(title), []))
     send_batch(ann, saved(ann, "Short", [alder.id]), plans.map(it => it.id))
-    wait(5s)
-    since = checkpoint()
+    since = after_mail()
     move_clock(day * 10)
     edited = match step {
       :edit_one => 1
@@ -173,8 +156,7 @@ test "a writer hears of a verse that's back, though they delete the other as it'
     Cast { ann, alder, .. } = cast()
     plans = ["A", "B"].map(title => drafted(ann, details(title), []))
     send_batch(ann, saved(ann, "Short", [alder.id]), plans.map(it => it.id))
-    wait(5s)
-    since = checkpoint()
+    since = after_mail()
     move_clock(day * 10)
     changes = [Server.line_up.add(plans[0].id, alder.id), Server.verses.delete(Seen.of(plans[1]))]
     expect tasks.map_index(2, i => ann.post_call(changes[i]).status()) == [200, 200]
@@ -192,14 +174,13 @@ test "deadlines that pass while the server is down make a mail each" with scenar
     gate.editor.send(passing(offers_titled(gate.editor, ["Quick", "Slow"])))
     wait(1m)
     _ = sent_out(ann, details("Later"), [alder.id, cedar.id])
-    wait(5s)
-    since = checkpoint()
+    since = after_mail()
     kill()
     skip_days(11)
     start([])
     expect subjects(since, ["birch", "cedar"]) == [[], [waiting(2), one_waiting]]
-    expect since.outgoing_calls("MAIL cedar@example.com")
-      .any(sent => sent.body.contains("the earliest deadline is Mar 16, 2027"))
+    expect mail_since(since)
+      .any(it => it.is_to("cedar") and it.body.contains("the earliest deadline is Mar 16, 2027"))
   })
 }
 
@@ -207,8 +188,7 @@ test "a shared deadline is mailed for all its verses, even if the server crashes
   play(() => {
     Cast { ann, usual, .. } = cast()
     send_batch(ann, usual, drafts(ann, ["A", "B", "C"]))
-    wait(5s)
-    since = checkpoint()
+    since = after_mail()
     _ = simulate(() => skip_days(10))
     wait(15m)
 

@@ -10,7 +10,7 @@ import ./people { invited }
 import ./saved_line_ups
 import ./studio {
   Cast, cast, details, drafted, drafts, first_offer, numbered, pause, priced, rearrange, sent_out,
-  skip_days, titles_at, worded,
+  skip_days, subjects, titles_at, waiting, worded,
 }
 import ./verses
 
@@ -199,10 +199,8 @@ test "a batch whose reply is lost is sent and mailed once, and is reported as se
     tab.set_network(each(:ok, :lost_request(1), :lost_reply(1)))
     tab.click("Send out 2 verses")
     expect becomes_true(20s, () => tab.is_visible("You've sent out 2 verses."))
-    wait(5s)
+    expect subjects(since, ["alder", "al"]) == [[waiting(2)], [waiting(2)]]
     on_desk = alder.editor.send(Server.desk.offers())
     expect on_desk.offers.map(it => it.ends - on_desk.now > day * 10 - 2m) == [true, true]
-    expect ["alder", "al"].map(name => since.outgoing_calls("MAIL {name}@example.com").size)
-      == [1, 1]
   })
 }

@@ -8,8 +8,9 @@ import ./main { play }
 import ./people { invited }
 import ./saved_line_ups { LineUp, NamedLineUp }
 import ./studio {
-  Cast, cast, confirming, details, drafted, drafts, first_offer, house, numbered, offers_titled,
-  passing, pause, priced, rearrange, saved, send_batch, sent_out, skip_days, titles_at, worded,
+  Cast, after_mail, cast, confirming, details, drafted, drafts, first_offer, house, mail_since,
+  numbered, offers_titled, passing, pause, priced, rearrange, saved, send_batch, sent_out,
+  skip_days, titles_at, worded,
 }
 import ./tracking { Status }
 import ./board
@@ -20,11 +21,9 @@ fn statuses(writer: TestClient, ids: [Text]) -> List<Status> {
 
 // Checks that the call is refused for this reason, changes no verse and mails nobody.
 fn expect_refusal(writer: TestClient, call: ExportCall<()>, why: Str) {
-  wait(5s)
-  (before, since) = (everything(), checkpoint())
+  (since, before) = (after_mail(), everything())
   expect writer.send(call) fails e and e.message == why
-  wait(5s)
-  expect everything() == before and since.outgoing_calls("MAIL").is_empty()
+  expect mail_since(since).is_empty() and everything() == before
 }
 
 fn everything() -> List<(Plan, Status)> {

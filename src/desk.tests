@@ -7,8 +7,8 @@ import ./line_up
 import ./main { play }
 import ./people { Post, invited }
 import ./studio {
-  Cast, House, cast, details, drafted, drafts, first_offer, house, numbered, offers_titled, passing,
-  priced, send_batch, sent_out, skip_days, titles_at,
+  Cast, House, after_mail, cast, details, drafted, drafts, first_offer, house, mail_since, numbered,
+  offers_titled, passing, priced, send_batch, sent_out, skip_days, titles_at,
 }
 import ./tracking { Outcome }
 
@@ -167,13 +167,11 @@ test "none is passed on if one of the turns has ended, even if that verse is bac
       birch.editor.send(Server.desk.pass(first_offer(birch.editor), ""))
     }
 
-    wait(5s)
-    since = checkpoint()
+    since = after_mail()
     expect alder.editor.send(passing(seen)) fails e and e.message == some_turn_has_ended
-    wait(5s)
+    expect mail_since(since).is_empty()
     expect titles_at(alder) == if ending is :returned { ["A", "B", "C"] } else { ["A", "B"] }
     expect titles_at(birch) == if ending is :passed | :ran_out { ["C"] } else { [] }
-    expect since.outgoing_calls("MAIL").is_empty()
   })
 }
 

@@ -10,8 +10,8 @@ import ./people { invited }
 import ./publishers { Profile }
 import ./roles { Role }
 import ./studio {
-  Cast, add_publisher, cast, details, drafted, first_offer, house, send_batch, sent_out, skip_days,
-  turns_shown, worded,
+  Cast, add_publisher, cast, details, drafted, first_offer, house, one_waiting, send_batch,
+  sent_out, skip_days, subjects, turns_shown, worded,
 }
 import ./verses { Details }
 import ./tracking
@@ -68,16 +68,14 @@ test "a verse with a curly apostrophe waits until its twin is back, and keeps it
     (twin, since) = (drafted(ann, worded("Mom", "You’re the best, Mom."), [birch.id]), checkpoint())
     expect ann.send(Server.line_up.send_out(Seen.of(twin))) fails e
       and e.message == "“Best” has the same words, and is already out or sold."
-    wait(5s)
+    expect subjects(since, ["birch"]) == [[]]
     expect birch.editor.send(Server.desk.offers()).offers.is_empty()
-    expect since.outgoing_calls("MAIL birch@example.com").is_empty()
     expect ann.send(Server.tracking.one(twin.id)).plan == twin
 
     alder.editor.send(Server.desk.pass(first_offer(alder.editor), ""))
     ann.send(Server.line_up.send_out(Seen.of(twin)))
     expect birch.editor.open_tab("/").is_visible("You’re the best, Mom.")
-    wait(5s)
-    expect since.outgoing_calls("MAIL birch@example.com").size == 1
+    expect subjects(since, ["birch"]) == [[one_waiting]]
   })
 }
 

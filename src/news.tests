@@ -11,19 +11,12 @@ import ./line_up
 import ./main { play }
 import ./people { Post, invited }
 import ./state { Publisher, Words }
-import ./studio { details, first_offer, house, priced, sent_out, skip_days }
+import ./studio {
+  details, first_offer, house, last_mail, mail_since, one_back, one_sold, one_waiting, priced,
+  sent_out, skip_days, subjects,
+}
 import ./tracking
 import ./verses
-
-// How many mails each of these people has had.
-fn counts(since: Checkpoint, names: [Text]) -> List<Int> {
-  wait(5s)
-  names.map(name => since.outgoing_calls("MAIL {name}@example.com").size)
-}
-
-pub fn last_mail(since: Checkpoint, name: Str) -> Text {
-  last_as_reply(since.outgoing_calls("MAIL {name}@example.com")).body
-}
 
 test "a publisher hears once when their turn begins, and the writer when it sells" with scenarios {
   play(() => {
@@ -33,19 +26,21 @@ test "a publisher hears once when their turn begins, and the writer when it sell
     id = sent_out(ann, details("Candles"), [alder.id, birch.id])
     ann.send(Server.line_up.add(id, cedar.id))
     alder.editor.send(Server.desk.extend(first_offer(alder.editor)))
-    expect counts(since, names) == [0, 1, 1, 0, 0]
+    expect subjects(since, names) == [[], [one_waiting], [one_waiting], [], []]
 
     skip_days(13)
-    expect counts(since, names) == [0, 1, 1, 1, 0]
+    expect subjects(since, names) == [[], [one_waiting], [one_waiting], [one_waiting], []]
     expect last_mail(since, "birch").contains("Birch alone until Mar 24, 2027, 9:00 AM UTC")
 
     birch.editor.send(Server.desk.pass(first_offer(birch.editor), ""))
-    expect counts(since, names) == [0, 1, 1, 1, 1]
+    expect subjects(since, names)
+      == [[], [one_waiting], [one_waiting], [one_waiting], [one_waiting]]
     cedar.editor.send(Server.desk.buy(first_offer(cedar.editor)))
-    expect counts(since, names) == [1, 1, 1, 1, 1]
+    expect subjects(since, names)
+      == [[one_sold], [one_waiting], [one_waiting], [one_waiting], [one_waiting]]
     expect last_mail(since, "ann").contains("Cedar bought it for $150.00.")
     expect last_mail(since, "ann").contains("https://app.example/verses/{id}")
-    expect not since.outgoing_calls("MAIL").any(sent => sent.text.contains("Candles"))
+    expect not mail_since(since).any(it => it.whole.contains("Candles"))
   })
 }
 
@@ -59,7 +54,7 @@ test "a writer hears when a verse comes back, and an editor who has left hears n
     id = sent_out(ann, details("Candles"), [alder.id])
     skip_days(10)
     ann.send(Server.line_up.add(id, alder.id))
-    expect counts(since, ["ann", "al", "alder"]) == [1, 0, 1]
+    expect subjects(since, ["ann", "al", "alder"]) == [[one_back], [], [one_waiting]]
     expect last_mail(since, "ann").contains("Its last turn has ended with no sale.")
   })
 }
@@ -71,7 +66,7 @@ test "a writer hears that a verse has come back, even if they edit it at once" w
     since = checkpoint()
     move_clock(day * 10)
     _ = ann.send(Server.verses.update(id, Edit.of(details("Candles"), details("Cake"))))
-    expect counts(since, ["ann"]) == [1]
+    expect subjects(since, ["ann"]) == [[one_back]]
   })
 }
 
@@ -101,7 +96,8 @@ test "the end of a turn is mailed once, whichever change is the first to save it
       :extension => birch.editor.send(Server.desk.extend(first_offer(birch.editor)))
     }
 
-    expect counts(since, ["ann", "birch", "cedar"]) == [Int(not goes_on), Int(goes_on), 0]
+    expect subjects(since, ["ann", "birch", "cedar"])
+      == if goes_on { [[], [one_waiting], []] } else { [[one_back], [], []] }
   })
 }
 
@@ -122,7 +118,7 @@ test "a writer who has left for a publisher isn't told who bought the verse that
     ann.send(Server.desk.pass(first_offer(ann), ""))
     since = checkpoint()
     birch.editor.send(Server.desk.buy(first_offer(birch.editor)))
-    expect counts(since, ["ann"]) == [0]
+    expect subjects(since, ["ann"]) == [[]]
   })
 }
 
@@ -136,7 +132,7 @@ test "mail that was held up doesn't tell an editor who has moved about their old
     change_post(al_id, editor_at(alder.id), editor_at(birch.id))
     set_peer("smtp", :ok)
     wait(15m)
-    expect counts(since, ["al", "alder"]) == [0, 1]
+    expect subjects(since, ["al", "alder"]) == [[], [one_waiting]]
   })
 }
 
@@ -178,7 +174,7 @@ test "mail tells each person just what their screens would, when it's sent" with
     set_peer("smtp", :ok)
     wait(15m)
     has_news = event is :sale | :deadline and ann.post_call(Server.tracking.one(id)).status() == 200
-    expect counts(since, ["ann", "al", "alder", "birch"]) == [
+    expect subjects(since, ["ann", "al", "alder", "birch"]).map(it => it.size) == [
       Int(has_news),
       offers_to(al, "Alder"),
       offers_to(alder.editor, "Alder"),

@@ -10,12 +10,11 @@ import ./board
 import ./desk
 import ./journey { Price, Usd }
 import ./main { play }
-import ./news { last_mail }
 import ./people { invited }
 import ./sales
 import ./studio {
-  Cast, House, cake, cast, details, drafts, first_offer, house, offers_titled, passing, priced,
-  saved, send_batch, sent_out, skip_days,
+  Cast, House, cake, cast, details, drafts, first_offer, house, last_mail, mail_since,
+  offers_titled, passing, priced, saved, send_batch, sent_out, skip_days, subjects, waiting,
 }
 import ./tracking
 import ./verses
@@ -53,16 +52,14 @@ test "a new price shows at once, mails nobody, moves nothing and is what the nex
 
     after = ann.send(Server.tracking.one(id))
     expect after.stops == before.stops and after.runs_out.map(day_of) == 30
-    wait(5s)
-    expect since.outgoing_calls("MAIL").is_empty()
+    expect mail_since(since).is_empty()
 
     skip_days(8)
     expect offers_at(birch) == [(120.00, 20)]
     skip_days(1)
     birch.editor.send(Server.desk.buy(first_offer(birch.editor)))
-    wait(5s)
-    expect receipts(ann, birch) == [120.00, 120.00] and shown(ann, id) == 120.00
     expect last_mail(since, "ann").contains("Birch bought it for $120.00.")
+    expect receipts(ann, birch) == [120.00, 120.00] and shown(ann, id) == 120.00
   })
 }
 
@@ -114,11 +111,8 @@ test "verses that are passed on together each keep their own price, and make one
     ann.send(Server.verses.set_price(ids[0], 90.00))
     skip_days(1)
     alder.editor.send(passing(seen))
-    wait(5s)
+    expect mail_since(since).size == 1 and subjects(since, ["birch"]) == [[waiting(2)]]
     expect offers_at(birch) == [(90.00, 13), (150.00, 13)]
-    expect since.outgoing_calls("MAIL").size == 1
-    expect last_as_reply(since.outgoing_calls("MAIL birch@example.com")).header("subject")
-      == "2 verses are waiting for your first look"
   })
 }
 
@@ -135,9 +129,8 @@ test "the publisher who has a verse keeps their price, and the sale is for that"
     expect offers_at(alder) == [(150.00, 13)]
 
     alder.editor.send(Server.desk.buy(old_screen))
-    wait(5s)
-    expect receipts(ann, alder) == [150.00, 150.00] and shown(ann, id) == 150.00
     expect last_mail(since, "ann").contains("Alder bought it for $150.00.")
+    expect receipts(ann, alder) == [150.00, 150.00] and shown(ann, id) == 150.00
   })
 }
 
@@ -153,9 +146,8 @@ test "a turn has its price from the deadline before it, even if that isn't saved
     move_clock(day * 10)
     if is_set_again { ann.send(Server.verses.set_price(id, 90.00)) }
     birch.editor.send(Server.desk.buy(first_offer(birch.editor)))
-    wait(5s)
-    expect receipts(ann, birch) == [120.00, 120.00]
     expect last_mail(since, "ann").contains("Birch bought it for $120.00.")
+    expect receipts(ann, birch) == [120.00, 120.00]
   })
 }
 

@@ -2,7 +2,7 @@
 // from account.tests and people.tests.
 import calls { Edit, ExportCall, Seen }
 import test_tabs { BrowserTab, css }
-import server/scenarios { TestClient, day, move_clock, wait }
+import server/scenarios { Checkpoint, TestClient, checkpoint, day, move_clock, wait }
 import ./account { signed_in }
 import ./batches
 import ./desk { Offer }
@@ -133,6 +133,51 @@ pub fn turns_shown(tab: BrowserTab) -> List<Text> {
   (names, dates) = (tab.texts(css(".stop strong")), tab.texts(css(".stop small")))
   List.filled_by(names.size, i => "{names[i]}: {dates[i].cut_text(", 2027").0}")
 }
+
+// ## Mail
+
+// Mail is sent by a job, after the change that calls for it. This is ample for a relay that's up.
+const time_to_mail = 5s
+
+// `to` is an address, and `whole` has the headers too.
+pub data Mail { to: Text, subject: Text, body: Text, whole: Text }
+
+// Waits for the mail that's on its way, and returns all that has arrived since then, in order.
+pub fn mail_since(since: Checkpoint) -> List<Mail> {
+  wait(time_to_mail)
+  since.outgoing_calls("MAIL").map(sent => Mail {
+    to: sent.text.words().list()[1],
+    subject: sent.header("subject"),
+    body: sent.body,
+    whole: sent.text,
+  })
+}
+
+// A checkpoint that comes after the mail about all that has happened so far.
+pub fn after_mail() -> Checkpoint {
+  wait(time_to_mail)
+  checkpoint()
+}
+
+pub fn Mail.is_to(self, name: Str) -> Bool { @to == "{name}@example.com" }
+
+// The subjects of the mails that each of these people has had, sorted.
+pub fn subjects(since: Checkpoint, names: [Text]) -> List<List<Text>> {
+  mails = mail_since(since)
+  names.map(name => mails.filter(it => it.is_to(name)).map(it => it.subject).sorted())
+}
+
+// The body of the newest mail to them.
+pub fn last_mail(since: Checkpoint, name: Str) -> Text {
+  mail_since(since).last_where(it => it.is_to(name))?.body else panic("they've had no mail")
+}
+
+pub const one_waiting = "A verse is waiting for your first look"
+pub const one_back = "A verse of yours has run out of buyers"
+pub const one_sold = "You've sold a verse"
+
+pub fn waiting(count: Int) -> Text { "{count} verses are waiting for your first look" }
+pub fn back(count: Int) -> Text { "{count} verses of yours have run out of buyers" }
 
 // ## Time
 

@@ -6,7 +6,9 @@ import ./board
 import ./main { play }
 import ./people { invited }
 import ./saved_line_ups { NamedLineUp }
-import ./studio { Cast, cast, details, drafts, priced, sent_out, skip_days, titles_at }
+import ./studio {
+  Cast, cast, details, drafts, priced, sent_out, skip_days, subjects, titles_at, waiting,
+}
 
 const given_up = "The server can't be reached. Please try again."
 
@@ -36,9 +38,8 @@ test "a batch that's waiting for the connection can't be canceled, and goes when
     wait(9s)
     tab.set_network(:ok)
     expect becomes_true(10s, () => tab.is_visible("You've sent out 2 verses."))
-    wait(5s)
+    expect subjects(since, ["alder"]) == [[waiting(2)]]
     expect titles_at(alder) == ["A", "B"] and tab.count(css("dialog")) == 0
-    expect since.outgoing_calls("MAIL alder@example.com").size == 1
   })
 }
 
