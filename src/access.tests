@@ -12,8 +12,8 @@ import ./people { Post, id_of, invited }
 import ./roles { Role }
 import ./saved_line_ups { LineUp }
 import ./studio {
-  House, add_publisher, confirming, details, drafted, drafts, first_offer, house, offers_titled,
-  passing, saved, send_batch, sent_out, skip_days,
+  Cake, House, add_publisher, change_post, confirming, details, drafted, drafts, editor_at,
+  first_offer, house, offers_titled, passing, saved, send_batch, sent_out, skip_days,
 }
 import ./verses { Plan }
 
@@ -53,8 +53,7 @@ fn set_up_users(name: Str) -> Customer {
     drafts(writer, ["{name} first of three", "{name} second of three", "{name} third of three"])
   send_batch(writer, saved(writer, "{name} usual", [buyer.id]), batch[..2])
   buyer.editor.send(passing(offers_titled(buyer.editor, ["{name} first of three"])))
-  at_buyer = Post { role: :editor, publisher_id: buyer.id }
-  _ = admin.send(Server.people.set_post(spare_id, Edit.of(Post {}, at_buyer)))
+  change_post(spare_id, Post {}, editor_at(buyer.id))
   admin.send(Server.people.withdraw(unwanted_id))
   Customer {
     people: [writer, copy buyer.editor],
@@ -98,8 +97,7 @@ test "a screen that's open drops a verse once its reader may not see it" with sc
   (screen, role) = (each(Screen.all), each(Role.newcomer, Role.writer, Role.editor))
   play(() => {
     (alder, birch) = (house("Alder"), house("Birch"))
-    at_alder = Post { role: :editor, publisher_id: alder.id }
-    post = if screen.is_admins { Post { role: :admin } } else { at_alder }
+    post = if screen.is_admins { Post { role: :admin } } else { editor_at(alder.id) }
     (reader, reader_id) = invited("al", post.role, post.publisher_id)
     trade("Candles", invited("ann").0, alder)
 
@@ -109,8 +107,7 @@ test "a screen that's open drops a verse once its reader may not see it" with sc
     for button in screen.buttons { tab.click(button) }
     expect tab.has_text(css("body"), "The words of Candles")
 
-    moving = Edit.of(post, Post { role, publisher_id: birch.id })
-    _ = signed_in("admin").send(Server.people.set_post(reader_id, moving))
+    change_post(reader_id, post, Post { role, publisher_id: birch.id })
     expect becomes_true(5s, () => not tab.screen().contains("Candles"))
   })
 }
@@ -150,8 +147,7 @@ test "a form stays open just while its reader has a role that can save it"
     for button in form.buttons { tab.click(button) }
     expect tab.count(css("form")) == 1
 
-    moving = Edit.of(post, Post { role, publisher_id: alder })
-    _ = signed_in("admin").send(Server.people.set_post(reader_id, moving))
+    change_post(reader_id, post, Post { role, publisher_id: alder })
     wait(5s)
     expect (tab.count(css("form")) == 1) == form.savers.has(role)
   })

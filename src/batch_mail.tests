@@ -10,9 +10,9 @@ import ./line_up
 import ./main { play }
 import ./people { Post, accept_invitation, invitation, invited }
 import ./studio {
-  Cast, after_mail, back, cast, details, drafted, drafts, first_offer, house, last_mail, mail_since,
-  numbered, offers_titled, one_back, one_waiting, passing, priced, saved, send_batch, sent_out,
-  skip_days, subjects, waiting,
+  Cake, Cast, after_mail, back, cast, change_post, details, drafted, drafts, editor_at, first_offer,
+  house, last_mail, mail_since, numbered, offers_titled, one_back, one_waiting, passing, priced,
+  saved, send_batch, sent_out, skip_days, subjects, waiting,
 }
 import ./verses { Plan }
 
@@ -211,11 +211,7 @@ test "mail that was held up counts just the verses that are still on offer to it
       alder.editor.send(Server.desk.buy(first_offer(alder.editor)))
     }
 
-    moving = Edit.of(
-      Post { role: :editor, publisher_id: alder.id },
-      Post { role: :editor, publisher_id: birch.id },
-    )
-    _ = signed_in("admin").send(Server.people.set_post(al_id, moving))
+    change_post(al_id, editor_at(alder.id), editor_at(birch.id))
     set_peer("smtp", :ok)
     wait(15m)
 
@@ -256,8 +252,7 @@ test "an editor hears of no verse until they've accepted, and then only of new o
     with scenarios {
   play(() => {
     ((ann, _), cedar, names) = (invited("ann"), house("Cedar"), ["cedar", "cy"].map(it => Text(it)))
-    at_cedar = Post { role: :editor, publisher_id: cedar.id }
-    _ = invitation(signed_in("admin"), "cy", at_cedar)
+    _ = invitation(signed_in("admin"), "cy", editor_at(cedar.id))
     var since = checkpoint()
     skip_days(1)
     _ = sent_out(ann, details("Candles"), [cedar.id])
@@ -269,7 +264,7 @@ test "an editor hears of no verse until they've accepted, and then only of new o
     send_batch(ann, saved(ann, "Cedar", [cedar.id]), drafts(ann, ["A", "B"]))
     expect subjects(since, names) == [[waiting(2)], []]
 
-    code = invitation(signed_in("admin"), "cy", at_cedar)
+    code = invitation(signed_in("admin"), "cy", editor_at(cedar.id))
     since = checkpoint()
     expect accept_invitation("cy", code).send(Server.desk.offers()).offers.size == 3
     wait(15m)
@@ -289,7 +284,7 @@ test "however a verse arrives, an editor is mailed just if they had accepted by 
   play(() => {
     ((ann, _), alder, cedar) = (invited("ann"), house("Alder"), house("Cedar"))
     _ = sent_out(ann, priced("Candles", 5.00, days: 1), [alder.id, cedar.id])
-    code = invitation(signed_in("admin"), "cy", Post { role: :editor, publisher_id: cedar.id })
+    code = invitation(signed_in("admin"), "cy", editor_at(cedar.id))
     if accepts is :beforehand { _ = accept_invitation("cy", code) }
 
     // The mail to Birch uses up the queue's tries, so a later letter waits without being looked at.

@@ -9,18 +9,12 @@ import ./main { play }
 import ./people { invited }
 import ./saved_line_ups
 import ./studio {
-  Cast, cast, details, drafted, drafts, first_offer, numbered, pause, priced, rearrange, sent_out,
-  skip_days, subjects, titles_at, waiting, worded,
+  Cake, Cast, cast, details, drafted, drafts, first_offer, numbered, pause, preview_all, priced,
+  rearrange, sent_out, skip_days, subjects, titles_at, waiting, worded,
 }
 import ./verses
 
 fn ticked(tab: BrowserTab) -> List<Text> { tab.texts(css("tr:has(.tick :checked) .row-link")) }
-
-fn preview_all(tab: BrowserTab, count: Int, line_up_id: Str) {
-  tab.click("Tick all")
-  tab.click("Send {count} verses…")
-  tab.type(css("dialog select"), line_up_id)
-}
 
 test "a writer ticks verses, reads what each will do, and sends them" with scenarios, test_tabs {
   play(() => {

@@ -7,8 +7,9 @@ import ./line_up
 import ./main { play }
 import ./people { Post, invited }
 import ./studio {
-  Cast, House, after_mail, cast, details, drafted, drafts, first_offer, house, mail_since, numbered,
-  offers_titled, passing, priced, send_batch, sent_out, skip_days, titles_at,
+  Cast, House, after_mail, cast, change_post, details, drafted, drafts, editor_at, first_offer,
+  house, mail_since, numbered, offers_titled, passing, priced, send_batch, sent_out, skip_days,
+  titles_at,
 }
 import ./tracking { Outcome }
 
@@ -105,11 +106,7 @@ test "an editor who moves to another publisher leaves the old desk behind" with 
     (al, al_id) = invited("al", :editor, alder.id)
     _ = sent_out(ann, details("Candles"), [alder.id, birch.id])
     seen = first_offer(al)
-    (at_alder, at_birch) = (
-      Post { role: :editor, publisher_id: alder.id },
-      Post { role: :editor, publisher_id: birch.id },
-    )
-    _ = signed_in("admin").send(Server.people.set_post(al_id, Edit.of(at_alder, at_birch)))
+    change_post(al_id, editor_at(alder.id), editor_at(birch.id))
     expect al.send(Server.desk.offers()).offers.is_empty()
     expect al.send(Server.desk.buy(seen)) fails e and e.kind is :not_found
   })

@@ -9,7 +9,7 @@ import ./line_up
 import ./main { play }
 import ./people { invited }
 import ./studio {
-  Cast, cast, details, drafted, drafts, first_offer, house, numbered, offers_titled, priced,
+  Cake, Cast, cast, details, drafted, drafts, first_offer, house, numbered, offers_titled, priced,
   send_batch, sent_out, skip_days, titles_at, turns_shown,
 }
 import ./tracking

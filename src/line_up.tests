@@ -7,11 +7,10 @@ import ./batches
 import ./desk
 import ./main { play }
 import ./people { invited }
-import ./publishers { Profile }
 import ./roles { Role }
 import ./studio {
-  Cast, add_publisher, cast, details, drafted, first_offer, house, one_waiting, send_batch,
-  sent_out, skip_days, subjects, turns_shown, worded,
+  Cake, Cast, add_publisher, cast, details, drafted, first_offer, house, one_waiting, pause,
+  send_batch, sent_out, skip_days, subjects, turns_shown, worded,
 }
 import ./verses { Details }
 import ./tracking
@@ -36,9 +35,7 @@ test "a verse isn't sent out to nobody, twice, or from a screen that's behind" w
 test "a publisher that's paused or made up can't be lined up" with scenarios, test_tabs {
   play(() => {
     ((ann, _), alder) = (invited("ann"), add_publisher("Alder"))
-    open = Profile { name: "Alder", wants: "" }
-    pausing = Server.publishers.update(alder, Edit.of(open, Profile { ..open, is_paused: true }))
-    _ = signed_in("admin").send(pausing)
+    pause(alder, "Alder")
     expect drafted(ann, details("Candles"), [alder]) fails e
       and e.message == "Alder isn't taking new verses for now."
     expect drafted(ann, details("Candles"), ["nobody"]) fails e and e.kind is :invalid

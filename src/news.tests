@@ -12,8 +12,8 @@ import ./main { play }
 import ./people { Post, invited }
 import ./state { Publisher, Words }
 import ./studio {
-  details, first_offer, house, last_mail, mail_since, one_back, one_sold, one_waiting, priced,
-  sent_out, skip_days, subjects,
+  Cake, change_post, details, editor_at, first_offer, house, last_mail, mail_since, one_back,
+  one_sold, one_waiting, priced, sent_out, skip_days, subjects,
 }
 import ./tracking
 import ./verses
@@ -102,12 +102,6 @@ test "the end of a turn is mailed once, whichever change is the first to save it
 }
 
 // ## Mail to someone whose post has changed
-
-fn editor_at(publisher_id: Str) -> Post { Post { role: :editor, publisher_id } }
-
-fn change_post(user_id: Str, from: Post, to: Post) {
-  _ = signed_in("admin").send(Server.people.set_post(user_id, Edit.of(from, to)))
-}
 
 test "a writer who has left for a publisher isn't told who bought the verse that it passed on"
     with scenarios {

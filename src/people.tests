@@ -6,7 +6,7 @@ import ./people
 import ./publishers
 import ./reset
 import ./roles { Role }
-import ./studio { add_publisher }
+import ./studio { add_publisher, change_post }
 
 // Returns someone whom the admin has invited and who has accepted, and their account's id.
 pub fn invited(name: Str, role: Role = :writer, publisher_id: Text? = none) -> (TestClient, Text) {
@@ -68,9 +68,7 @@ test "a newcomer waits until an admin gives them a role" with scenarios, test_ta
     join_by_form(tab, "ann")
     expect tab.is_visible("Welcome, ann") and not tab.is_visible("Publishers")
     expect signed_in("ann").send(Server.publishers.list()) fails e and e.kind is :forbidden
-    _ = admin.send(
-      Server.people.set_post(id_of(admin, "ann"), Edit.of(Post { role: :newcomer }, Post {}))
-    )
+    change_post(id_of(admin, "ann"), Post { role: :newcomer }, Post {})
     expect becomes_true(5s, () => tab.is_visible("Publishers"))
   })
 }

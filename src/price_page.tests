@@ -6,7 +6,7 @@ import ./desk
 import ./main { play }
 import ./people { invited }
 import ./studio {
-  Cast, cake, cast, details, drafted, first_offer, house, saved, sent_out, skip_days,
+  Cake, cake, details, drafted, first_offer, house, preview_all, saved, sent_out, skip_days,
 }
 import ./verses
 
@@ -24,8 +24,7 @@ const alder_keeps = "Alder can still buy it for $150.00. The new price starts wh
 
 test "a writer changes a price, and follows it to the sale" with scenarios, test_tabs {
   play(() => {
-    people = cast()
-    (Cast { ann, alder, birch, .. }, id, admin) = (copy people, cake(people), signed_in("admin"))
+    (Cake { id, ann, alder, birch, .. }, admin) = (cake(), signed_in("admin"))
     skip_days(2)
     (tab, list) = (ann.open_tab("/verses/{id}"), ann.open_tab("/"))
     expect tab.count(css(".kept-price")) == 0
@@ -63,8 +62,7 @@ test "a writer changes a price, and follows it to the sale" with scenarios, test
 test "a sale to the publisher who kept the old price is shown at that price"
     with scenarios, test_tabs {
   play(() => {
-    people = cast()
-    (Cast { ann, alder, .. }, id) = (copy people, cake(people))
+    Cake { id, ann, alder, .. } = cake()
     (tab, buyer) = (ann.open_tab("/verses/{id}"), alder.editor.open_tab("/"))
     buyer.click("Buy for $150.00")
     set_price(tab, "900")
@@ -79,8 +77,7 @@ test "a sale to the publisher who kept the old price is shown at that price"
 test "the form starts from the latest price, and the last one that's saved counts"
     with scenarios, test_tabs {
   play(() => {
-    people = cast()
-    (ann, id) = (copy people.ann, cake(people))
+    Cake { id, ann, .. } = cake()
     tab = ann.open_tab("/verses/{id}")
     set_price(tab, "120")
     tab.click("Change price")
@@ -103,8 +100,8 @@ test "the form starts from the latest price, and the last one that's saved count
 test "the form takes $0.01 and $100,000, and says why it refuses a price"
     with scenarios, test_tabs {
   play(() => {
-    people = cast()
-    tab = people.ann.open_tab("/verses/{cake(people)}")
+    Cake { id, ann, .. } = cake()
+    tab = ann.open_tab("/verses/{id}")
     set_price(tab, "0.01")
     expect price_on(tab) == "$0.01"
     set_price(tab, "100000")
@@ -120,8 +117,7 @@ test "the form takes $0.01 and $100,000, and says why it refuses a price"
 
 test "only its writer has the button, and only while the verse is out" with scenarios, test_tabs {
   play(() => {
-    people = cast()
-    (Cast { ann, alder, .. }, id) = (copy people, cake(people))
+    Cake { id, ann, alder, .. } = cake()
     for other in [invited("bob").0, signed_in("admin"), copy alder.editor] {
       for address in [Text("/"), "/verses/{id}"] {
         expect not other.open_tab(address).is_visible("Change price")
@@ -146,9 +142,7 @@ test "a verse that has come back is edited and previewed at its new price"
     expect tab.value("Price in dollars") == "120.00"
 
     tab.visit("/")
-    tab.click("Tick all")
-    tab.click("Send 1 verse…")
-    tab.type(css("dialog select"), just_dogwood.id)
+    preview_all(tab, 1, just_dogwood.id)
     expect tab.texts(css(".previews .heading > *")) == ["Cake", "$120.00"]
     tab.click("Send out 1 verse")
     expect dogwood.editor.open_tab("/").is_visible("Buy for $120.00")
@@ -158,8 +152,7 @@ test "a verse that has come back is edited and previewed at its new price"
 test "a writer whose form is open is told that the verse has been sold" with scenarios, test_tabs {
   has_heard = each(false, true)
   play(() => {
-    people = cast()
-    (Cast { ann, alder, birch, .. }, id) = (copy people, cake(people))
+    Cake { id, ann, alder, birch, .. } = cake()
     alder.editor.send(Server.desk.pass(first_offer(alder.editor), ""))
     tab = ann.open_tab("/verses/{id}")
     tab.click("Change price")

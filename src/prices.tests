@@ -13,7 +13,7 @@ import ./main { play }
 import ./people { invited }
 import ./sales
 import ./studio {
-  Cast, House, cake, cast, details, drafts, first_offer, house, last_mail, mail_since,
+  Cake, Cast, House, cake, cast, details, drafts, first_offer, house, last_mail, mail_since,
   offers_titled, passing, priced, saved, send_batch, sent_out, skip_days, subjects, waiting,
 }
 import ./tracking
@@ -43,8 +43,7 @@ fn receipts(writer: TestClient, buyer: House) -> List<Usd> {
 test "a new price shows at once, mails nobody, moves nothing and is what the next publisher pays"
     with scenarios {
   play(() => {
-    people = cast()
-    (Cast { ann, birch, .. }, id) = (copy people, cake(people))
+    Cake { id, ann, birch, .. } = cake()
     skip_days(2)
     (before, since) = (ann.send(Server.tracking.one(id)), checkpoint())
     ann.send(Server.verses.set_price(id, 120.00))
@@ -65,8 +64,7 @@ test "a new price shows at once, mails nobody, moves nothing and is what the nex
 
 test "the last price counts, and goes on with a pass" with scenarios {
   play(() => {
-    people = cast()
-    (Cast { ann, alder, birch, .. }, id) = (copy people, cake(people))
+    Cake { id, ann, alder, birch, .. } = cake()
     skip_days(2)
     ann.send(Server.verses.set_price(id, 120.00))
     skip_days(1)
@@ -79,15 +77,14 @@ test "the last price counts, and goes on with a pass" with scenarios {
 
 test "a new price goes on while the server is down, and comes back with the verse" with scenarios {
   play(() => {
-    (people, dogwood) = (cast(), house("Dogwood"))
-    id = cake(people)
+    (dogwood, Cake { id, cedar, .. }) = (house("Dogwood"), cake())
     skip_days(2)
-    people.ann.send(Server.verses.set_price(id, 120.00))
+    signed_in("ann").send(Server.verses.set_price(id, 120.00))
     skip_days(1)
     kill()
     skip_days(22)
     start([])
-    expect offers_at(people.cedar) == [(120.00, 30)]
+    expect offers_at(cedar) == [(120.00, 30)]
 
     skip_days(5)
     ann = signed_in("ann")  // A session lasts 30 days.
@@ -119,8 +116,7 @@ test "verses that are passed on together each keep their own price, and make one
 test "the publisher who has a verse keeps their price, and the sale is for that" with scenarios {
   price = each<Price>(120.00, 175.50)
   play(() => {
-    people = cast()
-    (Cast { ann, alder, .. }, id) = (copy people, cake(people))
+    Cake { id, ann, alder, .. } = cake()
     (old_screen, since) = (first_offer(alder.editor), checkpoint())
     ann.send(Server.verses.set_price(id, price))
     expect offers_at(alder) == [(150.00, 10)]
@@ -139,8 +135,7 @@ test "a turn has its price from the deadline before it, even if that isn't saved
     with scenarios {
   is_set_again = each(false, true)
   play(() => {
-    people = cast()
-    (Cast { ann, birch, .. }, id) = (copy people, cake(people))
+    Cake { id, ann, birch, .. } = cake()
     ann.send(Server.verses.set_price(id, 120.00))
     since = checkpoint()
     move_clock(day * 10)
@@ -170,8 +165,7 @@ test "a price that's edited after a verse comes back isn't replaced by an earlie
 
 test "a price is from $0.01 to $100,000" with scenarios {
   play(() => {
-    people = cast()
-    (ann, id) = (copy people.ann, cake(people))
+    Cake { id, ann, .. } = cake()
     limits: List<Price> = [0.01, 100_000.00]
     for price in limits {
       ann.send(Server.verses.set_price(id, price))
@@ -191,8 +185,7 @@ test "a price is from $0.01 to $100,000" with scenarios {
 
 test "nobody but its writer changes a price" with scenarios {
   play(() => {
-    people = cast()
-    (Cast { ann, alder, birch, .. }, id) = (copy people, cake(people))
+    Cake { id, ann, alder, birch, .. } = cake()
     call = Server.verses.set_price(id, 120.00)
     expect invited("bob").0.send(call) fails e and e.kind is :not_found
     expect signed_in("admin").send(call) fails e
@@ -207,8 +200,7 @@ test "nobody but its writer changes a price" with scenarios {
 
 test "a sold verse's price can't be changed" with scenarios {
   play(() => {
-    people = cast()
-    (Cast { ann, alder, birch, .. }, id) = (copy people, cake(people))
+    Cake { id, ann, alder, birch, .. } = cake()
     skip_days(1)
     alder.editor.send(Server.desk.pass(first_offer(alder.editor), ""))
     skip_days(1)
@@ -237,8 +229,7 @@ test "the price of a draft, or of a verse that has come back, is only changed by
 
 test "a purchase is at the price that was shown, even as the writer changes it" with scenarios {
   play(() => {
-    people = cast()
-    (Cast { ann, alder, .. }, id) = (copy people, cake(people))
+    Cake { id, ann, alder, .. } = cake()
     callers = [copy ann, copy alder.editor]
     steps = [Server.verses.set_price(id, 900.00), Server.desk.buy(first_offer(alder.editor))]
     simulate(only: [], () => {
@@ -251,8 +242,7 @@ test "a purchase is at the price that was shown, even as the writer changes it" 
 
 test "neither a pass nor a new price is lost when they're made at once" with scenarios {
   play(() => {
-    people = cast()
-    (Cast { ann, alder, birch, cedar, .. }, id) = (copy people, cake(people))
+    Cake { id, ann, alder, birch, cedar } = cake()
     callers = [copy ann, copy alder.editor]
     steps = [Server.verses.set_price(id, 120.00), Server.desk.pass(first_offer(alder.editor), "")]
     simulate(only: [], () => {

@@ -3,7 +3,7 @@ import server/scenarios { TestClient, becomes_true }
 import ./account { signed_in }
 import ./main { play }
 import ./people { Post, id_of, invited }
-import ./studio { add_publisher, details, house, sent_out }
+import ./studio { add_publisher, change_post, details, editor_at, house, sent_out }
 
 test "an admin adds publishers, which are listed by name, and pauses one"
     with scenarios, test_tabs {
@@ -49,8 +49,7 @@ test "only an admin adds a publisher" with scenarios, test_tabs {
 test "a publisher has editors only while one of them can sign in" with scenarios {
   play(() => {
     ((ann, _), admin, alder) = (invited("ann"), signed_in("admin"), add_publisher("Alder"))
-    at_alder = Post { role: :editor, publisher_id: alder }
-    admin.send(Server.people.invite("Amy", "amy@example.com", at_alder))
+    admin.send(Server.people.invite("Amy", "amy@example.com", editor_at(alder)))
     expect not has_editors(ann)
 
     ((_, al_id), (_, abe_id)) = (invited("al", :editor, alder), invited("abe", :editor, alder))
@@ -60,7 +59,7 @@ test "a publisher has editors only while one of them can sign in" with scenarios
     expect not has_editors(ann)
     admin.send(Server.people.set_disabled(al_id, false))
     expect has_editors(ann)
-    _ = admin.send(Server.people.set_post(al_id, Edit.of(at_alder, Post { role: :writer })))
+    change_post(al_id, editor_at(alder), Post { role: :writer })
     expect not has_editors(ann)
   })
 }

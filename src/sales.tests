@@ -6,7 +6,9 @@ import ./desk
 import ./journey { Price }
 import ./main { play }
 import ./people { Post, invited }
-import ./studio { House, first_offer, house, priced, sent_out, skip_days }
+import ./studio {
+  Cake, House, change_post, editor_at, first_offer, house, priced, sent_out, skip_days,
+}
 
 fn sell(writer: TestClient, title: Str, price: Price, buyer: House) {
   _ = sent_out(writer, priced(title, price), [buyer.id])
@@ -70,9 +72,7 @@ test "an open receipt goes when its reader moves to another publisher" with scen
     tab = al.open_tab("/purchases")
     tab.click("Candles")
 
-    at_alder = Post { role: :editor, publisher_id: alder.id }
-    moving = Edit.of(at_alder, Post { ..at_alder, publisher_id: birch.id })
-    _ = signed_in("admin").send(Server.people.set_post(al_id, moving))
+    change_post(al_id, editor_at(alder.id), editor_at(birch.id))
     expect becomes_true(5s, () => tab.texts(css(".row-link")) == ["Cake"])
     expect tab.count(css("dialog")) == 0
   })

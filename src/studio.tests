@@ -8,7 +8,7 @@ import ./batches
 import ./desk { Offer }
 import ./journey { Note, Price, Terms }
 import ./line_up
-import ./people { invited }
+import ./people { Post, invited }
 import ./publishers { Profile }
 import ./saved_line_ups { LineUp, NamedLineUp }
 import ./verses { Details, Plan }
@@ -32,6 +32,12 @@ pub data House { id: Text, editor: TestClient }
 pub fn house(name: Str) -> House {
   id = add_publisher(name)
   House { id, editor: invited(name.lower_ascii(), :editor, id).0 }
+}
+
+pub fn editor_at(publisher_id: Str) -> Post { Post { role: :editor, publisher_id } }
+
+pub fn change_post(user_id: Str, from: Post, to: Post) {
+  _ = signed_in("admin").send(Server.people.set_post(user_id, Edit.of(from, to)))
 }
 
 // Ann has saved "Usual": Alder, Birch, Cedar.
@@ -78,9 +84,12 @@ pub fn sent_out(writer: TestClient, written: Details, line: [Text]) -> Text {
   plan.id
 }
 
-// Ann sends out "Cake" at $150, with 10-day turns, to Alder, Birch and Cedar. This gives its id.
-pub fn cake(people: Cast) -> Text {
-  sent_out(people.ann, details("Cake"), people.usual.line_up.publisher_ids)
+// Ann has sent out "Cake" at $150, with 10-day turns, to Alder, Birch and Cedar. `id` is its id.
+pub data Cake { id: Text, ann: TestClient, alder: House, birch: House, cedar: House }
+
+pub fn cake() -> Cake {
+  Cast { ann, alder, birch, cedar, usual } = cast()
+  Cake { id: sent_out(ann, details("Cake"), usual.line_up.publisher_ids), ann, alder, birch, cedar }
 }
 
 // ## Saved line-ups and batches
@@ -127,6 +136,13 @@ pub fn passing(offers: [Offer], note: Note = "") -> ExportCall<()> {
 }
 
 // ## Through the page
+
+// Ticks all that the writer's list offers, which makes `count`, and previews them as a batch.
+pub fn preview_all(tab: BrowserTab, count: Int, line_up_id: Str) {
+  tab.click("Tick all")
+  tab.click("Send {count.with_noun("verse", "verses")}…")
+  tab.type(css("dialog select"), line_up_id)
+}
 
 // Each turn's publisher and dates, without the time of day, which depends on how the scene ran.
 pub fn turns_shown(tab: BrowserTab) -> List<Text> {

@@ -4,7 +4,7 @@ import ./account { joined, signed_in }
 import ./main { play }
 import ./people { Post, invited }
 import ./roles { Role }
-import ./studio { add_publisher, details, drafted, house, sent_out }
+import ./studio { Cake, add_publisher, change_post, details, drafted, house, sent_out }
 import ./line_up
 
 test "a verse can't be edited or deleted while it's out, but can once it's back" with scenarios {
@@ -124,13 +124,13 @@ test "a writer or an admin gets the form for a new verse, and can save it"
 test "the form for a new verse goes with its writer's role, and their draft comes back with it"
     with scenarios, test_tabs {
   play(() => {
-    ((ann, ann_id), admin) = (invited("ann"), signed_in("admin"))
+    (ann, ann_id) = invited("ann")
     (tab, newcomer) = (ann.open_tab("/verses/new"), Post { role: :newcomer })
     tab.type("Verse", "Roses are")
-    _ = admin.send(Server.people.set_post(ann_id, Edit.of(Post {}, newcomer)))
+    change_post(ann_id, Post {}, newcomer)
     expect becomes_true(5s, () => tab.count(css("form")) == 0) and tab.is_visible(only_for_writers)
 
-    _ = admin.send(Server.people.set_post(ann_id, Edit.of(newcomer, Post {})))
+    change_post(ann_id, newcomer, Post {})
     expect becomes_true(5s, () => tab.count(css("form")) == 1) and tab.value("Verse") == "Roses are"
   })
 }
@@ -149,8 +149,7 @@ test "a verse that's half written outlasts a promotion and an outage" with scena
     (ann, ann_id) = invited("ann")
     tab = ann.open_tab("/verses/new")
     tab.type("Verse", "Roses are")
-    _ = signed_in("admin")
-      .send(Server.people.set_post(ann_id, Edit.of(Post {}, Post { role: :admin })))
+    change_post(ann_id, Post {}, Post { role: :admin })
     expect becomes_true(5s, () => tab.is_visible("People"))
     tab.set_network(:offline)
     wait(2m)

@@ -5,29 +5,22 @@ import ./account { sign_in_by_form, signed_in }
 import ./board
 import ./main { play }
 import ./people { invited }
-import ./saved_line_ups { NamedLineUp }
 import ./studio {
-  Cast, cast, details, drafts, priced, sent_out, skip_days, subjects, titles_at, waiting,
+  Cake, Cast, cast, details, drafts, preview_all, priced, sent_out, skip_days, subjects, titles_at,
+  waiting,
 }
 
 const given_up = "The server can't be reached. Please try again."
 
 fn says_too_late(tab: BrowserTab) -> Bool { tab.has_text(css("dialog"), "too late to cancel") }
 
-fn previewing_two(ann: TestClient, usual: NamedLineUp) -> BrowserTab {
-  _ = drafts(ann, ["A", "B"])
-  tab = ann.open_tab("/")
-  tab.click("Tick all")
-  tab.click("Send 2 verses…")
-  tab.type(css("dialog select"), usual.id)
-  tab
-}
-
 test "a batch that's waiting for the connection can't be canceled, and goes when it returns"
     with scenarios, test_tabs {
   play(() => {
     Cast { ann, alder, usual, .. } = cast()
-    (tab, since) = (previewing_two(ann, usual), checkpoint())
+    _ = drafts(ann, ["A", "B"])
+    (tab, since) = (ann.open_tab("/"), checkpoint())
+    preview_all(tab, 2, usual.id)
     tab.set_network(:offline)
     tab.click("Send out 2 verses")
     wait(4s)
@@ -48,7 +41,9 @@ test "a batch that's canceled before Send, or once the page has given up, is nev
   is_pressed = each(false, true)
   play(() => {
     Cast { ann, usual, .. } = cast()
-    tab = previewing_two(ann, usual)
+    _ = drafts(ann, ["A", "B"])
+    tab = ann.open_tab("/")
+    preview_all(tab, 2, usual.id)
     tab.set_network(:offline)
     if is_pressed {
       tab.click("Send out 2 verses")
