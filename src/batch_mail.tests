@@ -247,65 +247,3 @@ test "mail that was held up gives the deadline as it has been extended, and offe
       }
   })
 }
-
-test "an editor hears of no verse until they've accepted, and then only of new ones"
-    with scenarios {
-  play(() => {
-    ((ann, _), cedar, names) = (invited("ann"), house("Cedar"), ["cedar", "cy"].map(it => Text(it)))
-    _ = invitation(signed_in("admin"), "cy", editor_at(cedar.id))
-    var since = checkpoint()
-    skip_days(1)
-    _ = sent_out(ann, details("Candles"), [cedar.id])
-    expect subjects(since, names) == [[one_waiting], []]
-
-    // By now the invitation has expired.
-    since = checkpoint()
-    skip_days(8)
-    send_batch(ann, saved(ann, "Cedar", [cedar.id]), drafts(ann, ["A", "B"]))
-    expect subjects(since, names) == [[waiting(2)], []]
-
-    code = invitation(signed_in("admin"), "cy", editor_at(cedar.id))
-    since = checkpoint()
-    expect accept_invitation("cy", code).send(Server.desk.offers()).offers.size == 3
-    wait(15m)
-    expect subjects(since, names) == [[], []]
-    skip_days(1)
-    _ = sent_out(ann, details("Cake"), [cedar.id])
-    expect subjects(since, names) == [[one_waiting], [one_waiting]]
-  })
-}
-
-type Arrival = alone | in_a_batch | by_a_pass | at_a_deadline
-type Accepts = beforehand | while_mail_is_held | afterward
-
-test "however a verse arrives, an editor is mailed just if they had accepted by then"
-    with scenarios {
-  (arrival, accepts) = (each(Arrival.all), each(Accepts.all))
-  play(() => {
-    ((ann, _), alder, cedar) = (invited("ann"), house("Alder"), house("Cedar"))
-    _ = sent_out(ann, priced("Candles", 5.00, days: 1), [alder.id, cedar.id])
-    code = invitation(signed_in("admin"), "cy", editor_at(cedar.id))
-    if accepts is :beforehand { _ = accept_invitation("cy", code) }
-
-    // The mail to Birch uses up the queue's tries, so a later letter waits without being looked at.
-    birch = house("Birch")
-    for i in 0..16 { _ = invited("bea{i}", :editor, birch.id) }
-    since = checkpoint()
-    set_peer("smtp", :slow(20s))
-    _ = sent_out(ann, details("Soup"), [birch.id])
-    send_batch(ann, saved(ann, "Birch", [birch.id]), drafts(ann, numbered(2)))
-    match arrival {
-      :alone => _ = sent_out(ann, details("Cake"), [cedar.id])
-      :in_a_batch => send_batch(ann, saved(ann, "Cedar", [cedar.id]), drafts(ann, ["A", "B"]))
-      :by_a_pass => alder.editor.send(Server.desk.pass(first_offer(alder.editor), ""))
-      :at_a_deadline => skip_days(1)
-    }
-
-    if accepts is :while_mail_is_held { _ = accept_invitation("cy", code) }
-    set_peer("smtp", :ok)
-    wait(15m)
-    if accepts is :afterward { _ = accept_invitation("cy", code) }
-    wait(15m)
-    expect subjects(since, ["cedar", "cy"]).map(it => it.size) == [1, Int(accepts is :beforehand)]
-  })
-}

@@ -8,10 +8,7 @@ import ./desk
 import ./main { play }
 import ./people { invited }
 import ./roles { Role }
-import ./studio {
-  Cake, Cast, add_publisher, cast, details, drafted, first_offer, house, one_waiting, pause,
-  send_batch, sent_out, skip_days, subjects, turns_shown, worded,
-}
+import ./studio { Cake, Cast, add_publisher, cast, details, drafted, first_offer, house, one_waiting, pause, send_batch, sent_out, skip_days, subjects, turns_shown, worded }
 import ./verses { Details }
 import ./tracking
 
