@@ -4,15 +4,14 @@ import tasks
 import server/scenarios {
   Checkpoint, checkpoint, day, kill, last_as_reply, move_clock, set_peer, start, wait,
 }
-import ./account { signed_in }
 import ./desk
 import ./line_up
 import ./main { play }
 import ./people { Post, accept_invitation, invitation, invited }
 import ./studio {
   Cake, Cast, after_mail, back, cast, change_post, details, drafted, drafts, editor_at, first_offer,
-  house, last_mail, mail_since, numbered, offers_titled, one_back, one_waiting, passing, priced,
-  saved, send_batch, sent_out, skip_days, subjects, waiting,
+  house, last_mail, mail_since, numbered, offers_titled, one_back, one_sold, one_waiting, passing,
+  priced, saved, send_batch, sent_out, skip_days, subjects, waiting,
 }
 import ./verses { Plan }
 
@@ -245,5 +244,25 @@ test "mail that was held up gives the deadline as it has been extended, and offe
       } else {
         "It's on offer to Alder alone until Mar 5, 2027, 9:00 AM UTC. You can buy it or pass."
       }
+  })
+}
+
+test "mail that was held up outlasts a restart" with scenarios {
+  play(() => {
+    Cast { ann, alder, usual, .. } = cast()
+    since = checkpoint()
+    set_peer("smtp", :down)
+    send_batch(ann, usual, drafts(ann, ["A", "B", "C"]))
+    alder.editor.send(Server.desk.buy(first_offer(alder.editor)))
+    kill()
+    start([])
+    set_peer("smtp", :ok)
+    wait(15m)
+
+    expect subjects(since, ["alder", "ann"]) == [[waiting(2)], [one_sold]]
+    expect last_mail(since, "alder").lines()[0]
+      == "They're on offer to Alder alone, and the earliest deadline is Mar 11, 2027, 9:00 AM UTC. "
+        + "You can buy each one, pass or extend once."
+    expect last_mail(since, "ann").lines()[0] == "Alder bought it for $150.00."
   })
 }

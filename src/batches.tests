@@ -7,7 +7,11 @@ import ./line_up
 import ./main { play }
 import ./people { invited }
 import ./saved_line_ups { LineUp, NamedLineUp }
-import ./studio { Cake, Cast, after_mail, cast, confirming, details, drafted, drafts, first_offer, house, mail_since, numbered, offers_titled, passing, pause, priced, rearrange, saved, send_batch, sent_out, skip_days, titles_at, worded }
+import ./studio {
+  Cake, Cast, after_mail, cast, confirming, details, drafted, drafts, first_offer, house,
+  mail_since, numbered, offers_titled, passing, pause, priced, rearrange, saved, send_batch,
+  sent_out, skip_days, titles_at, worded,
+}
 import ./tracking { Status }
 import ./board
 

@@ -8,7 +8,10 @@ import ./journey { Terms, turn_has_ended }
 import ./line_up
 import ./main { play }
 import ./people { invited }
-import ./studio { Cake, Cast, cast, details, drafted, drafts, first_offer, house, numbered, offers_titled, priced, send_batch, sent_out, skip_days, titles_at, turns_shown }
+import ./studio {
+  Cake, Cast, cake, cast, details, drafted, drafts, first_offer, house, numbered, offers_titled,
+  priced, send_batch, sent_out, skip_days, titles_at, turns_shown,
+}
 import ./tracking
 import ./verses { Details }
 
@@ -74,6 +77,22 @@ test "an editor extends and then passes, and the next one buys" with scenarios, 
     expect writer.count(css("main button, main a")) == 0
     expect ann.send(Server.line_up.add(id, alder.id)) fails e and e.message.contains("been sold")
     expect ann.send(Server.verses.to_edit(id)) fails e and e.message.contains("been sold")
+  })
+}
+
+test "a pass takes a note of 500 characters, and no more" with scenarios, test_tabs {
+  play(() => {
+    Cake { id, ann, alder, .. } = cake()
+    tab = alder.editor.open_tab("/")
+    tab.click("Pass")
+    tab.type("A note for the writer, if you like", "é".repeat(501))
+    tab.click("Pass on it")
+    expect tab.is_visible("Keep the note to 500 characters.")
+    expect tab.texts(css(".offer figure h2")) == ["Cake"] and titles_at(alder) == ["Cake"]
+
+    tab.type("A note for the writer, if you like", "é".repeat(500))
+    tab.click("Pass on it")
+    expect ann.send(Server.tracking.one(id)).stops[0].note == "é".repeat(500)
   })
 }
 

@@ -1,12 +1,36 @@
 // Someone who has been invited, and hasn't accepted yet.
+import test_tabs { open_tab }
 import server/scenarios { checkpoint, set_peer, wait }
-import ./account { signed_in }
+import ./account { Me, signed_in }
 import ./desk
 import ./main { play }
-import ./people { accept_invitation, invitation, invited }
+import ./people { Post, accept_invitation, invitation, invited }
 import ./studio {
   Cake, details, drafts, editor_at, first_offer, house, numbered, one_waiting, priced, saved,
   send_batch, sent_out, skip_days, subjects, waiting,
+}
+
+test "an invitation that's withdrawn leaves nothing behind, and its address can be invited again"
+    with scenarios, test_tabs {
+  play(() => {
+    (cedar, admin) = (house("Cedar"), signed_in("admin"))
+    code = invitation(admin, "Cy", editor_at(cedar.id))
+    office = admin.open_tab("/people")
+    expect office.is_visible("cy@example.com")
+    office.click("Change cy@example.com")
+    office.click("Withdraw the invitation")
+    expect not office.is_visible("cy@example.com") and not office.is_visible("Cy")
+
+    tab = open_tab("/reset#{code}")
+    tab.type("Password", "a-password")
+    tab.click("Set password")
+    expect tab.is_visible("This link has been used or has expired.")
+
+    (cy, _) = invited("Cy")
+    expect cy.send(Server.account.me()) == Me { name: "Cy", role: :writer, publisher_name: "" }
+    expect admin.send(Server.people.list()).filter(it => it.name == "Cy").map(it => it.post)
+      == [Post { role: :writer, publisher_id: none }]
+  })
 }
 
 test "an editor hears of no verse until they've accepted, and then only of new ones"

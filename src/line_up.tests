@@ -1,14 +1,17 @@
 import calls { Edit }
 import tasks
 import test_tabs { BrowserTab, css }
-import server/scenarios { becomes_true, checkpoint, day, wait }
+import server/scenarios { becomes_true, checkpoint, day, move_clock, wait }
 import ./account { signed_in }
 import ./batches
 import ./desk
 import ./main { play }
 import ./people { invited }
 import ./roles { Role }
-import ./studio { Cake, Cast, add_publisher, cast, details, drafted, first_offer, house, one_waiting, pause, send_batch, sent_out, skip_days, subjects, turns_shown, worded }
+import ./studio {
+  Cake, Cast, add_publisher, after_mail, cake, cast, details, drafted, first_offer, house, one_back,
+  one_waiting, pause, send_batch, sent_out, skip_days, subjects, titles_at, turns_shown, worded,
+}
 import ./verses { Details }
 import ./tracking
 
@@ -305,6 +308,27 @@ test "an open screen follows the verse until it's back, and it can then go out a
     tab.click("Send to Alder")
     tab.click("Send it out")
     expect turns_shown(tab)[2] == "Alder: Has it until Apr 2"
+  })
+}
+
+test "a verse whose line-up is emptied stays with its publisher, and then comes back"
+    with scenarios, test_tabs {
+  play(() => {
+    Cake { id, ann, alder, .. } = cake()
+    (since, tab) = (after_mail(), ann.open_tab("/verses/{id}"))
+    tab.click("Remove Cedar")
+    tab.click("Remove Birch")
+    expect tab.has_text(css(".summary"), "it runs out of buyers on Mar 11, 2027")
+    expect tab.has_text(css(".summary"), "could put it off until Mar 14, 2027")
+    expect tab.is_visible(
+      "Nobody is waiting, so the verse comes back to you if this turn ends with no sale."
+    )
+
+    move_clock(day * 10 - 1m)
+    expect titles_at(alder) == ["Cake"]
+    wait(1m)
+    expect titles_at(alder).is_empty() and tab.texts(css(".summary h2")) == ["Out of buyers"]
+    expect subjects(since, ["ann", "birch", "cedar"]) == [[one_back], [], []]
   })
 }
 

@@ -11,7 +11,10 @@ import ./line_up
 import ./main { play }
 import ./people { Post, invited }
 import ./state { Publisher, Words }
-import ./studio { Cake, change_post, details, editor_at, first_offer, house, last_mail, mail_since, one_back, one_sold, one_waiting, priced, sent_out, skip_days, subjects }
+import ./studio {
+  Cake, change_post, details, editor_at, first_offer, house, last_mail, mail_since, one_back,
+  one_sold, one_waiting, priced, sent_out, skip_days, subjects,
+}
 import ./tracking
 import ./verses
 

@@ -1,12 +1,15 @@
 import test_tabs { css, open_tab }
 import server/scenarios { TestClient, anonymous, becomes_true, checkpoint, wait }
 import ./account { Me, join_by_form, mailed_code, signed_in }
+import ./desk
 import ./main { play }
 import ./people
 import ./publishers
 import ./reset
 import ./roles { Role }
-import ./studio { add_publisher, change_post }
+import ./studio {
+  Cake, add_publisher, after_mail, cake, change_post, first_offer, one_waiting, skip_days, subjects,
+}
 
 // Returns someone whom the admin has invited and who has accepted, and their account's id.
 pub fn invited(name: Str, role: Role = :writer, publisher_id: Text? = none) -> (TestClient, Text) {
@@ -92,6 +95,26 @@ test "an admin can disable another, even the first, but not themselves" with sce
     ann.send(Server.people.set_disabled(id_of(ann, "admin"), true))
     expect first.send(Server.people.list()) fails e and e.kind is :signed_out
     expect ann.send(Server.people.set_disabled(ann_id, true)) fails e and e.kind is :forbidden
+  })
+}
+
+test "a disabled writer's verse goes on and sells, and they get no mail about it afterward"
+    with scenarios, test_tabs {
+  play(() => {
+    (Cake { birch, .. }, admin) = (cake(), signed_in("admin"))
+    (ann_id, since) = (id_of(admin, "ann"), after_mail())
+    admin.send(Server.people.set_disabled(ann_id, true))
+    skip_days(10)
+    birch.editor.send(Server.desk.buy(first_offer(birch.editor)))
+    wait(1m)
+    admin.send(Server.people.set_disabled(ann_id, false))
+    wait(15m)
+    expect subjects(since, ["ann", "birch"]) == [[], [one_waiting]]
+
+    sales = signed_in("ann").open_tab("/sales")
+    expect sales.texts(css(".row-link")) == ["Cake"]
+    expect sales.texts(css("tbody td:not(:has(.verse-label))"))
+      == ["ann", "Birch", "Mar 11, 2027", "$150.00"]
   })
 }
 

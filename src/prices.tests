@@ -9,10 +9,14 @@ import ./batches
 import ./board
 import ./desk
 import ./journey { Price, Usd }
+import ./line_up
 import ./main { play }
 import ./people { invited }
 import ./sales
-import ./studio { Cake, Cast, House, cake, cast, details, drafts, first_offer, house, last_mail, mail_since, offers_titled, passing, priced, saved, send_batch, sent_out, skip_days, subjects, waiting }
+import ./studio {
+  Cake, Cast, House, cake, cast, details, drafts, first_offer, house, last_mail, mail_since,
+  offers_titled, passing, priced, saved, send_batch, sent_out, skip_days, subjects, waiting,
+}
 import ./tracking
 import ./verses
 
@@ -91,6 +95,27 @@ test "a new price goes on while the server is down, and comes back with the vers
     expect plans[0].details.terms.price == 120.00
     ann.send(Server.batches.send(just_dogwood.id, Seen.of(plans)))
     expect offers_at(House { ..dogwood, editor: signed_in("dogwood") }) == [(120.00, 40)]
+  })
+}
+
+type LineChange = drop_birch | cedar_first | add_dogwood
+
+test "a new price outlasts a change to the line-up, and a restart" with scenarios {
+  change = each(LineChange.all)
+  play(() => {
+    (dogwood, Cake { id, ann, alder, birch, cedar }) = (house("Dogwood"), cake())
+    ann.send(Server.verses.set_price(id, 120.00))
+    ann.send(match change {
+      :drop_birch => Server.line_up.remove(id, birch.id)
+      :cedar_first => Server.line_up.move(id, cedar.id, birch.id)
+      :add_dogwood => Server.line_up.add(id, dogwood.id)
+    })
+
+    kill()
+    start([])
+    expect offers_at(alder) == [(150.00, 10)]
+    skip_days(10)
+    expect offers_at(if change is :add_dogwood { birch } else { cedar }) == [(120.00, 20)]
   })
 }
 

@@ -1,9 +1,14 @@
 import test_tabs { css }
 import server/scenarios { TestClient, becomes_true }
 import ./account { signed_in }
+import ./desk
 import ./main { play }
 import ./people { Post, id_of, invited }
-import ./studio { add_publisher, change_post, details, editor_at, house, sent_out }
+import ./tracking
+import ./studio {
+  Cake, add_publisher, after_mail, cake, change_post, details, editor_at, first_offer, house,
+  one_waiting, pause, sent_out, skip_days, subjects,
+}
 
 test "an admin adds publishers, which are listed by name, and pauses one"
     with scenarios, test_tabs {
@@ -26,6 +31,19 @@ test "an admin adds publishers, which are listed by name, and pauses one"
   })
 }
 
+test "a publisher that's paused keeps its place in line, is mailed and can buy" with scenarios {
+  play(() => {
+    Cake { id, ann, birch, .. } = cake()
+    since = after_mail()
+    pause(birch.id, "Birch")
+    skip_days(10)
+    expect "{birch.editor.send(Server.desk.offers()).offers[0].ends}".starts_with("2027-03-21")
+    expect subjects(since, ["birch"]) == [[one_waiting]]
+    birch.editor.send(Server.desk.buy(first_offer(birch.editor)))
+    expect ann.send(Server.tracking.one(id)).stops.map(it => it.outcome) == [:ran_out, :bought]
+  })
+}
+
 test "no two publishers share a name" with scenarios, test_tabs {
   play(() => {
     _ = add_publisher("Alder")
@@ -34,6 +52,26 @@ test "no two publishers share a name" with scenarios, test_tabs {
     tab.type("Name", " ALDER")
     tab.click("Save")
     expect tab.is_visible("There's already a publisher with that name.")
+  })
+}
+
+test "a publisher can't be given another's name, and a new one shows in what it has bought"
+    with scenarios, test_tabs {
+  play(() => {
+    Cake { id, ann, alder, .. } = cake()
+    alder.editor.send(Server.desk.buy(first_offer(alder.editor)))
+    office = signed_in("admin").open_tab("/publishers")
+    office.click("Edit Alder")
+    office.type("Name", "BIRCH")
+    office.click("Save")
+    expect office.is_visible("There's already a publisher with that name.")
+    expect office.is_focused("Name")
+
+    office.type("Name", "Alder Press")
+    office.click("Save")
+    expect office.texts(css(".publisher h2")) == ["Alder Press", "Birch", "Cedar"]
+    expect ann.open_tab("/sales").texts(css("tbody td:nth-child(3)")) == ["Alder Press"]
+    expect ann.open_tab("/verses/{id}").is_visible("Sold to Alder Press")
   })
 }
 

@@ -6,7 +6,9 @@ import ./desk
 import ./journey { Price }
 import ./main { play }
 import ./people { Post, invited }
-import ./studio { Cake, House, change_post, editor_at, first_offer, house, priced, sent_out, skip_days }
+import ./studio {
+  Cake, House, change_post, editor_at, first_offer, house, priced, sent_out, skip_days,
+}
 
 fn sell(writer: TestClient, title: Str, price: Price, buyer: House) {
   _ = sent_out(writer, priced(title, price), [buyer.id])

@@ -1,6 +1,7 @@
 import test_tabs { css }
 import server/scenarios { becomes_true, day, wait }
 import ./account { joined, signed_in }
+import ./board
 import ./main { play }
 import ./people { Post, invited }
 import ./roles { Role }
@@ -84,6 +85,36 @@ test "a writer adds a verse, mends a mistake, edits it and deletes it" with scen
     expect tab.address() == "/"
     tab.visit(address)
     expect tab.is_visible("That verse isn't here. It may have been deleted.")
+  })
+}
+
+table Limit  | label: Str             | most: Text        | too_much: Text    | why: Str {
+  title      | "Title"                | "é".repeat(80)    | "é".repeat(81)    | "Enter a title of up to 80 characters."
+  text       | "Verse"                | "é".repeat(1_000) | "é".repeat(1_001) | "Enter a verse of up to 1,000 characters."
+  days       | "Days in a turn"       | "90"              | "91"              | "Enter a number of days from 1 to 90."
+  extra_days | "Days in an extension" | "90"              | "91"              | "Enter a number of days from 1 to 90."
+}
+
+test "the form saves a verse that's at every limit, and nothing that's over one"
+    with scenarios, test_tabs {
+  over = each(Limit.all)
+  play(() => {
+    (ann, _) = invited("ann")
+    tab = ann.open_tab("/verses/new")
+    tab.type("Price in dollars", "150")
+    for limit in Limit.all { tab.type(limit.label, limit.most) }
+    tab.type(over.label, over.too_much)
+    tab.click("Save and line up publishers")
+    expect tab.is_visible(over.why) and ann.send(Server.board.rows()).is_empty()
+
+    tab.type(over.label, over.most)
+    tab.click("Save and line up publishers")
+    [row] = ann.send(Server.board.rows()) else panic("one verse is saved")
+    expect ann.send(Server.verses.to_edit(row.id)) == Details {
+      title: Limit.title.most,
+      text: Limit.text.most,
+      terms: Terms { price: 150.00, days: 90, extra_days: 90 },
+    }
   })
 }
 
