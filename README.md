@@ -56,7 +56,7 @@ The server can't take back what an editor has already read. An open desk drops a
 ## Finding your way
 - src/journey.stet and src/decisions.stet work out the turns. Start there.
 - src/state.stet has the saved data, src/verse_rules.stet what every change to a verse must keep to, and src/access.stet who may see what. The other files in src/ are mostly the queries and mutations that the screens call.
-- src/batches.stet previews and sends a batch, and src/news.stet decides which letters go as one mail.
+- src/batches.stet previews and sends a batch, and src/outbox.stet decides which letters go as one mail.
 - site/src/ is the page, which starts in app.stet.
 - After changing a saved type, run `stet accept` and commit saved/.
 

@@ -6,7 +6,7 @@ import ../share/batch { largest_batch }
 import ./access { OpenVerse }
 import ./journey { Journey, Turn }
 import ./line_up { is_twin_out, plain }
-import ./news
+import ./saving
 import ./state { State }
 import ./verses { Plan }
 
@@ -197,7 +197,7 @@ export mutation send(
     journeys.push((plan.id, journey))
   }
 
-  news.save_journeys(edit db, edit tx, journeys)
+  saving.save_journeys(edit db, edit tx, journeys)
 }
 
 // Whether the plan's first publisher has begun a full turn, with the rest waiting in order.

@@ -4,7 +4,7 @@
 import server/backend
 import server/jobs
 import server/saved_state { Tx }
-import ./news
+import ./saving
 import ./state { State, database }
 
 pub fn add_job(edit router: backend.Router) {
@@ -15,5 +15,5 @@ pub fn add_job(edit router: backend.Router) {
 
 fn hand_on(edit db: State, edit tx: Tx, id: Str) {
   verse = db.verses.get(id) else panic("a row that's due is there")
-  news.save_journey(edit db, edit tx, id, verse.journey.as_of(tx.now))
+  saving.save_journey(edit db, edit tx, id, verse.journey.as_of(tx.now))
 }

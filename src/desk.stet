@@ -8,7 +8,7 @@ import ../share/occasion { Occasion }
 import ./access { HeldVerse }
 import ./account
 import ./journey { Journey, Note, PastTurn, Price, Sale, Terms, Turn, turn_has_ended }
-import ./news
+import ./saving
 import ./state { State, Words }
 import ./tracking
 
@@ -151,7 +151,7 @@ export mutation buy(user: User, edit db: State, edit tx: Tx, seen: Seen<Offer>) 
   prove offered == turn and verse.journey.turn_at(tx.now) == turn
   var journey = copy verse.journey
   journey.buy(turn.publisher_id, user.id, tx.now)
-  news.save_journey(edit db, edit tx, verse.id, journey)
+  saving.save_journey(edit db, edit tx, verse.id, journey)
 }
 
 export mutation pass(user: User, edit db: State, edit tx: Tx, seen: Seen<Offer>, note: Note) {
@@ -171,7 +171,7 @@ export mutation pass(user: User, edit db: State, edit tx: Tx, seen: Seen<Offer>,
   HeldVerse { verse, turn } = as_seen(db, user, tx.now, seen)
   var journey = copy verse.journey
   journey.pass(turn.publisher_id, note, tx.now)
-  news.save_journey(edit db, edit tx, verse.id, journey)
+  saving.save_journey(edit db, edit tx, verse.id, journey)
 }
 
 // A mutation that fails saves nothing, so these are passed on all together or not at all.
@@ -218,7 +218,7 @@ export mutation pass_several(
     journeys.push((offer.id, passed(offer, note, db, user, tx.now)))
   }
 
-  news.save_journeys(edit db, edit tx, journeys)
+  saving.save_journeys(edit db, edit tx, journeys)
 }
 
 fn passed(offer: Offer, note: Note, db: State, user: User, now: Now) -> Journey {
@@ -276,7 +276,7 @@ export mutation extend(user: User, edit db: State, edit tx: Tx, seen: Seen<Offer
   HeldVerse { verse, turn } = as_seen(db, user, tx.now, seen)
   var journey = copy verse.journey
   journey.extend(turn.publisher_id, tx.now)
-  news.save_journey(edit db, edit tx, verse.id, journey)
+  saving.save_journey(edit db, edit tx, verse.id, journey)
 }
 
 // An editor who may not read a verse gets one refusal, whatever has become of it.

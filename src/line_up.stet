@@ -4,7 +4,7 @@ import calls { Seen }
 import unicode
 import server/backend { Now, Tx, User }
 import ./access { OpenVerse }
-import ./news
+import ./saving
 import ./state { State }
 import ./verses { Plan }
 
@@ -16,13 +16,13 @@ export mutation add(user: User, edit db: State, edit tx: Tx, id: Text, publisher
   }
 
   journey.line_up(publisher_id, tx.now)
-  news.save_journey(edit db, edit tx, id, journey)
+  saving.save_journey(edit db, edit tx, id, journey)
 }
 
 export mutation remove(user: User, edit db: State, edit tx: Tx, id: Text, publisher_id: Text) {
   var journey = access.own_verse(db, user, tx.now, id).journey
   journey.drop_from_line(publisher_id, tx.now)
-  news.save_journey(edit db, edit tx, id, journey)
+  saving.save_journey(edit db, edit tx, id, journey)
 }
 
 export mutation move(
@@ -35,7 +35,7 @@ export mutation move(
 ) {
   var journey = access.own_verse(db, user, tx.now, id).journey
   journey.move_in_line(publisher_id, next_id, tx.now)
-  news.save_journey(edit db, edit tx, id, journey)
+  saving.save_journey(edit db, edit tx, id, journey)
 }
 
 export mutation send_out(user: User, edit db: State, edit tx: Tx, seen: Seen<Plan>) {
@@ -57,7 +57,7 @@ export mutation send_out(user: User, edit db: State, edit tx: Tx, seen: Seen<Pla
   journey.send_out(tx.now)
   seen.check_unchanged(Plan(verse))
   check_no_twin_is_out(db, user, tx.now, verse)
-  news.save_journey(edit db, edit tx, verse.id, journey)
+  saving.save_journey(edit db, edit tx, verse.id, journey)
 }
 
 // A verse that was entered twice by mistake would otherwise reach two publishers at once.

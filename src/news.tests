@@ -1,19 +1,20 @@
 import calls { Edit }
+import server/jobs { Queue }
 import server/private_rows { Private }
 import server/saved_state
-import server/scenarios {
-  Checkpoint, TestClient, checkpoint, day, last_as_reply, move_clock, set_peer, wait,
-}
+import server/scenarios { TestClient, checkpoint, day, move_clock, set_peer, wait }
 import ./account { signed_in }
 import ./desk
 import ./journey { Days, Terms }
 import ./line_up
 import ./main { play }
+import ./outbox { Bundles, Letters }
 import ./people { Post, invited }
+import ./saving { save_journey }
 import ./state { Publisher, Words }
 import ./studio {
-  Cake, change_post, details, editor_at, first_offer, house, last_mail, mail_since, one_back,
-  one_sold, one_waiting, priced, sent_out, skip_days, subjects,
+  change_post, details, editor_at, first_offer, house, last_mail, mail_since, one_back, one_sold,
+  one_waiting, priced, sent_out, skip_days, subjects,
 }
 import ./tracking
 import ./verses

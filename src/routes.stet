@@ -8,9 +8,9 @@ import ./board
 import ./deadlines
 import ./desk
 import ./line_up
-import ./news
 import ./people
 import ./publishers
+import ./relay
 import ./reset
 import ./sales
 import ./saved_line_ups
@@ -42,7 +42,7 @@ pub fn add(edit router: backend.Router) {
   verses.add_routes(edit router)
   backend.add_sign_out(edit router, database)
   deadlines.add_job(edit router)
-  news.add_job(edit router)
+  relay.add_job(edit router)
   router.background(() => account_mail.send_codes(database))
   router.background(() => account_mail.send_links(database))
 }

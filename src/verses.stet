@@ -5,7 +5,7 @@ import server/private_rows { Private }
 import ../share/occasion { Occasion }
 import ./access { OpenVerse }
 import ./journey { Journey, Price, Terms }
-import ./news
+import ./saving
 import ./state { Lines, State, Title, Verse, Words }
 
 pub data Details { title: Title, occasion: Occasion = :birthday, text: Lines, terms: Terms }
@@ -45,7 +45,7 @@ export mutation update(
   verse = editable(db, user, tx.now, id)
   details = change.over(Plan(verse).details)
   _ = db.verses.update(id, saved => { saved.words = details.words(user.id) })
-  news.save_journey(edit db, edit tx, id, Journey { ..verse.journey, terms: details.terms })
+  saving.save_journey(edit db, edit tx, id, Journey { ..verse.journey, terms: details.terms })
   details
 }
 
@@ -68,7 +68,7 @@ export mutation set_price(user: User, edit db: State, edit tx: Tx, id: Text, pri
 
   var journey = access.own_verse(db, user, tx.now, id).journey
   journey.set_price(price, tx.now)
-  news.save_journey(edit db, edit tx, id, journey)
+  saving.save_journey(edit db, edit tx, id, journey)
 }
 
 export mutation delete(user: User, edit db: State, edit tx: Tx, seen: Seen<Plan>) {
@@ -76,7 +76,7 @@ export mutation delete(user: User, edit db: State, edit tx: Tx, seen: Seen<Plan>
   seen.check_unchanged(Plan(verse))
 
   // Its last turn may have only just run out, and the mail about others may be waiting for that.
-  news.save_journey(edit db, edit tx, verse.id, verse.journey)
+  saving.save_journey(edit db, edit tx, verse.id, verse.journey)
   db.verses.remove(verse.id)
 }
 
