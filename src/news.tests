@@ -8,13 +8,14 @@ import ./desk
 import ./journey { Days, Terms }
 import ./line_up
 import ./main { play }
-import ./outbox { Bundles, Letters }
+import ./outbox { Bundle, Bundles, Letters }
 import ./people { Post, invited }
+import ./publishers { Profile }
 import ./saving { save_journey }
 import ./state { Publisher, Words }
 import ./studio {
-  change_post, details, editor_at, first_offer, house, last_mail, mail_since, one_back, one_sold,
-  one_waiting, priced, sent_out, skip_days, subjects,
+  Cake, after_mail, cake, change_post, details, editor_at, first_offer, house, last_mail,
+  mail_since, one_back, one_sold, one_waiting, priced, sent_out, skip_days, subjects,
 }
 import ./tracking
 import ./verses
@@ -184,13 +185,21 @@ fn offers_to(person: TestClient, publisher: Str) -> Int {
   if person.send(Server.account.me()).publisher_name == publisher { shown.offers.size } else { 0 }
 }
 
-test "a letter that an earlier release left waiting is still sent" {
-  letter = json.decode<Letter>(`{"user_id": "al", "subject": "A verse is waiting", "text": "Hi"}`)
-  member = Member { id: "al", name: "al@example.com", role: 2, disabled: each(true, false) }
-  expect may_send(State {}, letter, member, Moment.epoch()) == not member.disabled
-}
-
 // ## What a mail says when it's sent
+
+test "mail about a sale names the buyer as they were called then" with scenarios {
+  play(() => {
+    Cake { alder, .. } = cake()
+    since = after_mail()
+    set_peer("smtp", :down)
+    alder.editor.send(Server.desk.buy(first_offer(alder.editor)))
+    renaming = Edit.of(Profile { name: "Alder", wants: "" }, Profile { name: "Elm", wants: "" })
+    _ = signed_in("admin").send(Server.publishers.update(alder.id, renaming))
+    set_peer("smtp", :ok)
+    wait(15m)
+    expect last_mail(since, "ann").lines()[0] == "Alder bought it for $150.00."
+  })
+}
 
 type Meanwhile = nothing | extension | pass
 
@@ -237,6 +246,7 @@ fn two_with_alder() -> State {
   }
 
   db.editors.put("bea", "birch")
+  db.publishers.put("birch", Publisher { name: "Birch", wants: "" })
   db
 }
 
@@ -259,5 +269,45 @@ test "a mail counts the verses that are on offer when it's sent" {
   expect still_to_tell(db, letters, bea, journey.day(20)) is none
 
   db.verses.remove("1")
-  expect still_to_tell(db, letters, bea, journey.day(10)) == letters[1]
+  expect still_to_tell(db, letters, bea, journey.day(10)) == Message {
+    subject: one_waiting,
+    text: "It's on offer to Birch alone until Feb 4, 2027, 8:00 AM UTC. "
+      + "You can buy it, pass or extend once.",
+  }
+}
+
+// ## Letters that an earlier release left waiting
+
+test "a letter that an earlier release left waiting is still sent" {
+  saved = `{"user_id": "al", "subject": "A verse is waiting", "text": "Hi"}`
+  member = Member { id: "al", name: "al@example.com", role: 2, disabled: each(true, false) }
+  expect still_to_tell(State {}, [json.decode_saved<Letter>(saved)], member, Moment.epoch())
+    == if member.disabled { none } else { Message { subject: "A verse is waiting", text: "Hi" } }
+}
+
+test "a writer's letter from an earlier release says just what it did" {
+  (subject, text) = each<(Text, Text)>(
+    (one_sold, "Old Alder bought it for $120.00."),
+    (
+      one_back,
+      "Its last turn has ended with no sale. You can revise it, or line up more publishers.",
+    ),
+  )
+
+  saved = json.fill(`{"user_id": "ann", "subject": ?, "text": ?, "verse_id": "1"}`, subject, text)
+  ann = Member { id: "ann", name: "ann@example.com", role: 1 }
+  expect still_to_tell(two_with_alder(), [json.decode_saved<Letter>(saved)], ann, journey.day(0))
+    == Message { subject, text, link: :verse("1") }
+}
+
+test "an editor's letter from an earlier release announces the same turn, alone or in a bundle" {
+  saved = """
+    \{"user_id": "bea", "subject": "A verse is waiting for your first look", "text": "Hi",
+    "announces": \{"verse_id": "1", "publisher_id": "birch", "starts": "2027-01-25T08:00:00.000Z"}}
+    """
+
+  [letter] = to_editors(two_with_alder(), "1", journey.turn("birch", 10, 20)) else panic("to Bea")
+  expect json.decode_saved<Letter>(saved) == letter
+  expect json.decode_saved<Bundle>(`{"letters": [` + "{saved}, {saved}]}").letters
+    == [letter, letter]
 }

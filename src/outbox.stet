@@ -29,7 +29,7 @@ pub Bundles is jobs.Queue {
 // Queues one mail for each person and each kind of news. Someone who hasn't accepted their
 // invitation misses it for good, even if they accept while it would have been held up.
 pub fn post(edit tx: Tx, letters: [Letter]) {
-  for _, alike in letters.group_by(it => (it.user_id, it.subject)) {
+  for _, alike in letters.group_by(it => (it.user_id, it.news.kind())) {
     if tx.members.get(alike[0].user_id) is some(member) and not access.has_accepted(member) {
       continue
     }

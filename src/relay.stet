@@ -21,14 +21,14 @@ pub fn add_job(edit router: backend.Router) {
 fn send(queued: [Letter]) {
   (mailer, site_url) = (mail_settings.mailer(), mail_settings.site_url()) catch _ { return }
   member = database.members().get(queued[0].user_id) else return
-  letter = news.still_to_tell(database.state(), queued, member, Clock.now()) else return
+  told = news.still_to_tell(database.state(), queued, member, Clock.now()) else return
   address = smtp.Address.parse_international(member.name) else return
-  link: Href = if letter.verse_id is some(id) { "{site_url}/verses/{id}" } else { site_url }
+  link: Href = if told.link is :verse(id) { "{site_url}/verses/{id}" } else { site_url }
   message = smtp.Mail {
     sender: smtp.Mailbox { name: "First Look", address: mailer.sender },
     to: [smtp.Mailbox { name: "", address }],
-    subject: letter.subject,
-    text: "{letter.text}\n\n{link}\n",
+    subject: told.subject,
+    text: "{told.text}\n\n{link}\n",
   }
 
   with mail.Transport = mailer.relay { jobs.require_sent(mail.try_send("", message)) }
