@@ -8,11 +8,7 @@ import ./desk
 import ./line_up
 import ./main { play }
 import ./people { Post, accept_invitation, invitation, invited }
-import ./studio {
-  Cake, Cast, after_mail, back, cast, change_post, details, drafted, drafts, editor_at, first_offer,
-  house, last_mail, mail_since, numbered, offers_titled, one_back, one_sold, one_waiting, passing,
-  priced, saved, send_batch, sent_out, skip_days, subjects, waiting,
-}
+import ./studio { Cake, Cast, after_mail, back, cast, change_post, details, drafted, drafts, editor_at, first_offer, house, last_mail, mail_since, numbered, offers_titled, one_back, one_sold, one_waiting, passing, priced, saved, send_batch, sent_out, skip_days, subjects, waiting }
 import ./verses { Plan }
 
 test "verses make one mail for as long as they move together" with scenarios {

@@ -4,8 +4,8 @@ import calls { Seen }
 import server/backend { Now, Tx, User }
 import ../share/batch { largest_batch }
 import ./access { OpenVerse }
+import ./copies { is_copy_out, plain }
 import ./journey { Journey, Turn }
-import ./line_up { is_twin_out, plain }
 import ./saving
 import ./state { State }
 import ./verses { Plan }
@@ -42,7 +42,7 @@ export query preview(
   }
 
   // Making a text plain is slow, so it's done once for each verse and not for each pair.
-  out = titles_out(db, user, now)
+  out = copies.titles_out(db, user, now)
   var batch = List<Previewed>(), texts = List<Text>()
   for done, id in ids {
     invariant batch.size == texts.size == done and has_no_copies(batch)
@@ -80,7 +80,7 @@ spec fn may_send(plan: Plan, line_up_id: Str, db: State, user: User, now: Now) -
     and plan.waiting == chosen.publisher_ids.filter(id => may_have(db, verse.journey, id))
     and not plan.waiting.is_empty()
     and plan.waiting.all_distinct(id => id)
-    and every id: Text { not is_twin_out(db, user, now, verse, id) }
+    and every id: Text { not is_copy_out(db, user, now, verse, id) }
 }
 
 spec fn may_have(db: State, journey: Journey, publisher_id: Str) -> Bool {
@@ -95,29 +95,6 @@ spec fn has_no_copies(batch: [Previewed]) -> Bool {
       plain(batch[j].plan.details.text) != plain(it.plan.details.text)
     }
   }
-}
-
-// The titles of the user's verses that are out or sold, by their plain words.
-fn titles_out(db: State, user: User, now: Now) -> Map<Text, Text> {
-  claim if succeeds {
-    every verse: OpenVerse, id: Text {
-      if is_twin_out(db, user, now, verse, id) { result.has(plain(verse.words.text)) }
-    }
-  }
-
-  own = access.own_verses(db, user, now)
-  var titles = Map<Text, Text>()
-  for done, verse in own {
-    invariant every it in own[..done] {
-      it.journey.stage is :with_writer or titles.has(plain(it.words.text))
-    }
-
-    if verse.journey.stage is not :with_writer {
-      titles[plain(verse.words.text)] = verse.words.title
-    }
-  }
-
-  titles
 }
 
 fn at_rest(db: State, user: User, now: Now, id: Str) -> OpenVerse {

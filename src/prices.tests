@@ -13,10 +13,7 @@ import ./line_up
 import ./main { play }
 import ./people { invited }
 import ./sales
-import ./studio {
-  Cake, Cast, House, cake, cast, details, drafts, first_offer, house, last_mail, mail_since,
-  offers_titled, passing, priced, saved, send_batch, sent_out, skip_days, subjects, waiting,
-}
+import ./studio { Cake, Cast, House, cake, cast, details, drafts, first_offer, house, last_mail, mail_since, offers_titled, passing, priced, saved, send_batch, sent_out, skip_days, subjects, waiting }
 import ./tracking
 import ./verses
 

@@ -6,9 +6,7 @@ import ./desk
 import ./journey { Price }
 import ./main { play }
 import ./people { Post, invited }
-import ./studio {
-  Cake, House, change_post, editor_at, first_offer, house, priced, sent_out, skip_days,
-}
+import ./studio { Cake, House, change_post, editor_at, first_offer, house, priced, sent_out, skip_days }
 
 fn sell(writer: TestClient, title: Str, price: Price, buyer: House) {
   _ = sent_out(writer, priced(title, price), [buyer.id])

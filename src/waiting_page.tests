@@ -5,10 +5,7 @@ import ./account { sign_in_by_form, signed_in }
 import ./board
 import ./main { play }
 import ./people { invited }
-import ./studio {
-  Cake, Cast, cast, details, drafts, preview_all, priced, sent_out, skip_days, subjects, titles_at,
-  waiting,
-}
+import ./studio { Cake, Cast, cast, details, drafts, preview_all, priced, sent_out, skip_days, subjects, titles_at, waiting }
 
 const given_up = "The server can't be reached. Please try again."
 
