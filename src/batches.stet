@@ -42,27 +42,28 @@ export query preview(
   }
 
   // Making a text plain is slow, so it's done once for each verse and not for each pair.
-  out = copies.titles_out(db, user, now)
-  var batch = List<Previewed>(), texts = List<Text>()
-  for done, id in ids {
-    invariant batch.size == texts.size == done and has_no_copies(batch)
+  chosen = ids.map(id => at_rest(db, user, now, id))
+  texts = chosen.map(verse => plain(verse.words.text))
+  out = copies.titles_out(db, user, now, texts, :newest)
+  var batch = List<Previewed>()
+  for done, verse in chosen {
+    invariant batch.size == done and has_no_copies(batch)
     invariant every i, it in batch { texts[i] == plain(it.plan.details.text) }
     invariant every it in batch {
       if it.fault is none { may_send(it.plan, line_up_id, db, user, now) }
     }
 
-    verse = at_rest(db, user, now, id)
-    (title, text) = (verse.words.title, plain(verse.words.text))
+    (title, text) = (verse.words.title, texts[done])
+    prove text == plain(verse.words.text) and texts.has(text)
     var next = previewed(db, verse, line, now)
     if out.get(text) is some(other) {
       next.fault = "“{title}” has the same words as “{other}”, which is already out or sold."
-    } else if texts.find(text) is some(place) {
+    } else if texts[..done].find(text) is some(place) {
       other = batch[place].plan.details.title
       next.fault = "“{title}” has the same words as “{other}”, which is in this batch too."
     }
 
     batch.push(next)
-    texts.push(text)
   }
 
   batch
@@ -98,6 +99,12 @@ spec fn has_no_copies(batch: [Previewed]) -> Bool {
 }
 
 fn at_rest(db: State, user: User, now: Now, id: Str) -> OpenVerse {
+  claim if succeeds {
+    access.open(db, user, now, id) == result
+      and (result.id, result.writer_id) == (id, user.id)
+      and result.journey.stage is :with_writer
+  }
+
   verse = access.verse_to_batch(db, user, now, id)
   match verse.journey.stage {
     :with_writer => verse

@@ -23,33 +23,60 @@ pub fn check_none_is_out(db: State, user: User, now: Now, verse: OpenVerse) {
   }
 
   text = plain(verse.words.text)
-  for other in access.own_verses(db, user, now) {
-    if other.journey.stage is :with_writer or plain(other.words.text) != text { continue }
-    fail calls.invalid("“{other.words.title}” has the same words, and is already out or sold.")
-  }
+  title = titles_out(db, user, now, [text], :oldest).get(text) else return
+  fail calls.invalid("“{title}” has the same words, and is already out or sold.")
 }
 
-// The titles of the user's verses that are out or sold, by their plain words.
-pub fn titles_out(db: State, user: User, now: Now) -> Map<Text, Text> {
+// Which to name, if an earlier release has let out several verses with the same words.
+pub type Naming = oldest | newest
+
+// For each of these plain texts that the user has out or sold, the title that it has there.
+pub fn titles_out(
+  db: State,
+  user: User,
+  now: Now,
+  texts: [Text],
+  naming: Naming,
+) -> Map<Text, Text> {
+  claim succeeds == (access.standing(db, user) is :writer | :admin)
   claim if succeeds {
-    every verse: OpenVerse, id: Text {
-      if is_copy_out(db, user, now, verse, id) { result.has(plain(verse.words.text)) }
+    every verse: OpenVerse {
+      if texts.has(plain(verse.words.text)) {
+        result.has(plain(verse.words.text))
+          == any id: Text { is_copy_out(db, user, now, verse, id) }
+      }
     }
   }
 
-  own = access.own_verses(db, user, now)
+  titles_among(access.own_verses(db, user, now), texts, naming)
+}
+
+// `verses` has the oldest first. Making a text plain is slow, so this does it at most once for each
+// verse, and stops when it has found all that it's looking for.
+fn titles_among(take verses: List<OpenVerse>, texts: [Text], naming: Naming) -> Map<Text, Text> {
+  claim every text: Text {
+    result.has(text) == (texts.has(text) and verses.any(it => is_out_with(it, text)))
+  }
+
+  if naming is :newest { verses.reverse() }
   var titles = Map<Text, Text>()
-  for done, verse in own {
-    invariant every it in own[..done] {
-      it.journey.stage is :with_writer or titles.has(plain(it.words.text))
+  for done, verse in verses {
+    invariant every text: Text {
+      titles.has(text) == (texts.has(text) and verses[..done].any(it => is_out_with(it, text)))
     }
 
-    if verse.journey.stage is not :with_writer {
-      titles[plain(verse.words.text)] = verse.words.title
-    }
+    if verse.journey.stage is :with_writer { continue }
+    text = plain(verse.words.text)
+    if not texts.has(text) or titles.has(text) { continue }
+    titles[text] = verse.words.title
+    if texts.all(it => titles.has(it)) { break }
   }
 
   titles
+}
+
+spec fn is_out_with(verse: OpenVerse, text: Str) -> Bool {
+  verse.journey.stage is :offered(_) | :sold(_) and plain(verse.words.text) == text
 }
 
 // ## Which words are the same

@@ -4,10 +4,12 @@ import test_tabs
 import server/scenarios { checkpoint, day, wait }
 import ./batches
 import ./desk
+import ./journey { Journey }
 import ./line_up
 import ./main { play }
 import ./people { invited }
 import ./roles { Role }
+import ./state { Words }
 import ./studio {
   Cast, add_publisher, cast, details, drafted, first_offer, house, one_waiting, send_batch,
   sent_out, subjects, worded,
@@ -149,6 +151,21 @@ test "of two copies that are sent out at the same time, just one goes" with scen
       expect alder.editor.send(Server.desk.offers()).offers.size == 1
     })
   })
+}
+
+// Only an earlier release could have let out all three.
+test "of several copies that are out, a search names the oldest or the newest" {
+  out = journey.with_alder()
+  own = ["Draft", "Oldest", "Middle", "Newest", "Back"].map(title => OpenVerse {
+    id: title,
+    writer_id: "ann",
+    words: Words { title, occasion: :birthday, text: "Joy!" },
+    journey: if title is "Draft" | "Back" { Journey { terms: out.terms } } else { out },
+  })
+
+  texts = each<List<Text>>(["joy"], ["cake", "joy", "joy"])
+  expect titles_among(own, texts, :oldest).values() == ["Oldest"]
+  expect titles_among(own, texts, :newest).values() == ["Newest"]
 }
 
 // ## Which words are the same
