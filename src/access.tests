@@ -11,7 +11,10 @@ import ./main { play }
 import ./people { Post, id_of, invited }
 import ./roles { Role }
 import ./saved_line_ups { LineUp }
-import ./studio { Cake, House, add_publisher, change_post, confirming, details, drafted, drafts, editor_at, first_offer, house, offers_titled, passing, saved, send_batch, sent_out, skip_days }
+import ./studio {
+  House, add_publisher, change_post, confirming, details, drafted, drafts, editor_at, first_offer,
+  house, offers_titled, passing, saved, send_batch, sent_out, skip_days,
+}
 import ./verses { Plan }
 
 // This fails if a user can see or change what's another's, or use what's only for admins. It finds

@@ -1,15 +1,17 @@
 // The mail about verses that move together.
 import calls { Edit, Seen }
 import tasks
-import server/scenarios {
-  Checkpoint, checkpoint, day, kill, last_as_reply, move_clock, set_peer, start, wait,
-}
+import server/scenarios { checkpoint, day, kill, move_clock, set_peer, start, wait }
 import ./desk
 import ./line_up
 import ./main { play }
-import ./people { Post, accept_invitation, invitation, invited }
-import ./studio { Cake, Cast, after_mail, back, cast, change_post, details, drafted, drafts, editor_at, first_offer, house, last_mail, mail_since, numbered, offers_titled, one_back, one_sold, one_waiting, passing, priced, saved, send_batch, sent_out, skip_days, subjects, waiting }
-import ./verses { Plan }
+import ./people { invited }
+import ./studio {
+  Cast, after_mail, back, cast, change_post, details, drafted, drafts, editor_at, first_offer,
+  house, last_mail, mail_since, numbered, offers_titled, one_back, one_sold, one_waiting, passing,
+  priced, saved, send_batch, sent_out, skip_days, subjects, waiting,
+}
+import ./verses
 
 test "verses make one mail for as long as they move together" with scenarios {
   play(() => {

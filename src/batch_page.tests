@@ -8,7 +8,10 @@ import ./line_up
 import ./main { play }
 import ./people { invited }
 import ./saved_line_ups
-import ./studio { Cake, Cast, cast, details, drafted, drafts, first_offer, numbered, pause, preview_all, priced, rearrange, sent_out, skip_days, subjects, titles_at, waiting, worded }
+import ./studio {
+  Cast, cast, details, drafted, drafts, first_offer, numbered, pause, preview_all, priced,
+  rearrange, sent_out, skip_days, subjects, titles_at, waiting, worded,
+}
 import ./verses
 
 fn ticked(tab: BrowserTab) -> List<Text> { tab.texts(css("tr:has(.tick :checked) .row-link")) }

@@ -1,6 +1,6 @@
 import calls { Edit, ExportCall }
 import tasks
-import server/scenarios { TestClient, checkpoint, day, move_clock, wait }
+import server/scenarios { TestClient, day, wait }
 import ./account { joined, signed_in }
 import ./desk
 import ./line_up
@@ -8,9 +8,9 @@ import ./main { play }
 import ./people { invited }
 import ./saved_line_ups { LineUp, NamedLineUp }
 import ./studio {
-  Cake, Cast, after_mail, cast, confirming, details, drafted, drafts, first_offer, house,
-  mail_since, numbered, offers_titled, passing, pause, priced, rearrange, saved, send_batch,
-  sent_out, skip_days, titles_at, worded,
+  Cast, after_mail, cast, confirming, details, drafted, drafts, first_offer, house, mail_since,
+  numbered, offers_titled, passing, pause, priced, rearrange, saved, send_batch, sent_out,
+  skip_days, titles_at, worded,
 }
 import ./tracking { Status }
 import ./board

@@ -1,12 +1,16 @@
-import calls { Edit, ExportCall }
+import calls
 import tasks
-import server/scenarios { TestClient, anonymous, checkpoint, day, kill, move_clock, start, wait }
+import server/scenarios { TestClient, anonymous, day, kill, move_clock, start, wait }
 import ./account { joined, signed_in }
 import ./journey { turn_has_ended }
 import ./line_up
 import ./main { play }
-import ./people { Post, invited }
-import ./studio { Cast, House, after_mail, cast, change_post, details, drafted, drafts, editor_at, first_offer, house, mail_since, numbered, offers_titled, passing, priced, send_batch, sent_out, skip_days, titles_at }
+import ./people { invited }
+import ./studio {
+  Cast, House, after_mail, cast, change_post, details, drafted, drafts, editor_at, first_offer,
+  house, mail_since, numbered, offers_titled, passing, priced, send_batch, sent_out, skip_days,
+  titles_at,
+}
 import ./tracking { Outcome }
 
 fn offer_counts(houses: [House]) -> List<Int> {

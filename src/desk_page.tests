@@ -8,7 +8,10 @@ import ./journey { Terms, turn_has_ended }
 import ./line_up
 import ./main { play }
 import ./people { invited }
-import ./studio { Cake, Cast, cake, cast, details, drafted, drafts, first_offer, house, numbered, offers_titled, priced, send_batch, sent_out, skip_days, titles_at, turns_shown }
+import ./studio {
+  Cake, Cast, cake, cast, details, drafted, drafts, first_offer, house, numbered, offers_titled,
+  priced, send_batch, sent_out, skip_days, titles_at, turns_shown,
+}
 import ./tracking
 import ./verses { Details }
 

@@ -5,7 +5,10 @@ import ./account { Me, signed_in }
 import ./desk
 import ./main { play }
 import ./people { Post, accept_invitation, invitation, invited }
-import ./studio { Cake, details, drafts, editor_at, first_offer, house, numbered, one_waiting, priced, saved, send_batch, sent_out, skip_days, subjects, waiting }
+import ./studio {
+  details, drafts, editor_at, first_offer, house, numbered, one_waiting, priced, saved, send_batch,
+  sent_out, skip_days, subjects, waiting,
+}
 
 test "an invitation that's withdrawn leaves nothing behind, and its address can be invited again"
     with scenarios, test_tabs {

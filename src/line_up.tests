@@ -1,11 +1,9 @@
 import test_tabs { css }
 import server/scenarios { becomes_true, day, move_clock, wait }
 import ./account { signed_in }
-import ./batches
 import ./desk
 import ./main { play }
 import ./people { invited }
-import ./roles
 import ./studio {
   Cake, add_publisher, after_mail, cake, details, drafted, first_offer, house, one_back, pause,
   sent_out, skip_days, subjects, titles_at, turns_shown,

@@ -13,7 +13,10 @@ import ./people { Post, invited }
 import ./publishers { Profile }
 import ./saving { save_journey }
 import ./state { Publisher, Words }
-import ./studio { Cake, after_mail, cake, change_post, details, editor_at, first_offer, house, last_mail, mail_since, one_back, one_sold, one_waiting, priced, sent_out, skip_days, subjects }
+import ./studio {
+  Cake, after_mail, cake, change_post, details, editor_at, first_offer, house, last_mail,
+  mail_since, one_back, one_sold, one_waiting, priced, sent_out, skip_days, subjects,
+}
 import ./tracking
 import ./verses
 

@@ -7,7 +7,9 @@ import ./people
 import ./publishers
 import ./reset
 import ./roles { Role }
-import ./studio { Cake, add_publisher, after_mail, cake, change_post, first_offer, one_waiting, skip_days, subjects }
+import ./studio {
+  Cake, add_publisher, after_mail, cake, change_post, first_offer, one_waiting, skip_days, subjects,
+}
 
 // Returns someone whom the admin has invited and who has accepted, and their account's id.
 pub fn invited(name: Str, role: Role = :writer, publisher_id: Text? = none) -> (TestClient, Text) {

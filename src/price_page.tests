@@ -5,7 +5,9 @@ import ./account { signed_in }
 import ./desk
 import ./main { play }
 import ./people { invited }
-import ./studio { Cake, cake, details, drafted, first_offer, house, preview_all, saved, sent_out, skip_days }
+import ./studio {
+  Cake, cake, details, drafted, first_offer, house, preview_all, saved, sent_out, skip_days,
+}
 import ./verses
 
 fn set_price(tab: BrowserTab, typed: Str) {

@@ -1,9 +1,7 @@
 // Changing the price of a verse that's out.
 import calls { Edit, Seen }
 import tasks
-import server/scenarios {
-  TestClient, checkpoint, day, kill, last_as_reply, move_clock, start, wait,
-}
+import server/scenarios { TestClient, checkpoint, day, kill, move_clock, start }
 import ./account { joined, signed_in }
 import ./batches
 import ./board
@@ -13,7 +11,10 @@ import ./line_up
 import ./main { play }
 import ./people { invited }
 import ./sales
-import ./studio { Cake, Cast, House, cake, cast, details, drafts, first_offer, house, last_mail, mail_since, offers_titled, passing, priced, saved, send_batch, sent_out, skip_days, subjects, waiting }
+import ./studio {
+  Cake, Cast, House, cake, cast, details, drafts, first_offer, house, last_mail, mail_since,
+  offers_titled, passing, priced, saved, send_batch, sent_out, skip_days, subjects, waiting,
+}
 import ./tracking
 import ./verses
 

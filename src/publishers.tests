@@ -5,7 +5,10 @@ import ./desk
 import ./main { play }
 import ./people { Post, id_of, invited }
 import ./tracking
-import ./studio { Cake, add_publisher, after_mail, cake, change_post, details, editor_at, first_offer, house, one_waiting, pause, sent_out, skip_days, subjects }
+import ./studio {
+  Cake, add_publisher, after_mail, cake, change_post, details, editor_at, first_offer, house,
+  one_waiting, pause, sent_out, skip_days, subjects,
+}
 
 test "an admin adds publishers, which are listed by name, and pauses one"
     with scenarios, test_tabs {

@@ -1,12 +1,12 @@
-import calls { Edit }
+import calls
 import test_tabs { BrowserTab, css }
 import server/scenarios { TestClient, becomes_true }
 import ./account { signed_in }
 import ./desk
 import ./journey { Price }
 import ./main { play }
-import ./people { Post, invited }
-import ./studio { Cake, House, change_post, editor_at, first_offer, house, priced, sent_out, skip_days }
+import ./people { invited }
+import ./studio { House, change_post, editor_at, first_offer, house, priced, sent_out, skip_days }
 
 fn sell(writer: TestClient, title: Str, price: Price, buyer: House) {
   _ = sent_out(writer, priced(title, price), [buyer.id])

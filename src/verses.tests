@@ -5,7 +5,7 @@ import ./board
 import ./main { play }
 import ./people { Post, invited }
 import ./roles { Role }
-import ./studio { Cake, add_publisher, change_post, details, drafted, house, sent_out }
+import ./studio { add_publisher, change_post, details, drafted, house, sent_out }
 import ./line_up
 
 test "a verse can't be edited or deleted while it's out, but can once it's back" with scenarios {

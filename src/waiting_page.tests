@@ -1,11 +1,14 @@
 // A request that hasn't been answered, and so can't be called off.
 import test_tabs { BrowserTab, css, open_tab }
-import server/scenarios { TestClient, becomes_true, checkpoint, day, move_clock, wait }
+import server/scenarios { becomes_true, checkpoint, day, move_clock, wait }
 import ./account { sign_in_by_form, signed_in }
 import ./board
 import ./main { play }
 import ./people { invited }
-import ./studio { Cake, Cast, cast, details, drafts, preview_all, priced, sent_out, skip_days, subjects, titles_at, waiting }
+import ./studio {
+  Cast, cast, details, drafts, preview_all, priced, sent_out, skip_days, subjects, titles_at,
+  waiting,
+}
 
 const given_up = "The server can't be reached. Please try again."
 
