@@ -93,6 +93,8 @@ pub type State {
 
 pub State is store.Tables
 
+pub fn State.publisher_name(self, id: Str) -> Text { @publishers.get(id)?.name else "" }
+
 pub const database = saved_state.Database<State>.new()
 
 // Users sign in with an email address that they've shown is theirs. Their session is in a cookie.
@@ -114,7 +116,7 @@ pub State is saved_state.Stored {
   // This runs after every change, whichever mutation, job or sign-up made it. If a rule is broken,
   // nothing is saved. Each `keeps_rule` is also proved. The tests break each one on purpose.
   fn rules(before: State, after: State, edit tx: saved_state.Tx) {
-    State { names, publishers, editors, verses, line_ups, held_letters: _ } = after
+    State { names, publishers, editors, verses: _, line_ups, held_letters: _ } = after
 
     only_own_name = names.all_changes(before.names, (member_id, _, _) => member_id == tx.user_id)
     tx.guard_rule(
@@ -140,85 +142,10 @@ pub State is saved_state.Stored {
 
     publisher_id = if tx.role == Role.editor.rank() { before.editors.get(tx.user_id) } else { none }
     actor = Actor { user_id: tx.user_id, publisher_id, now: tx.now }
-    kept_ownership = tx.keeps_rule(
-      "only its writer adds or deletes a verse, and not while it's out",
-      verses.all_changes(
-        before.verses,
-        (_, was, verse) => verse_rules.only_writer_adds_or_deletes(was, verse, actor),
-      ),
-    )
-    proved require kept_ownership
-
-    kept_offer = tx.keeps_rule(
-      "only its writer edits a verse, and not while it's out",
-      all_edits(before, after, (was, verse) => verse_rules.offer_stays_the_same(was, verse, actor)),
-    )
-    proved require kept_offer
-
-    kept_sale = tx.keeps_rule(
-      "a verse is sold once, to the publisher whose turn it is",
-      all_edits(
-        before,
-        after,
-        (was, verse) => verse_rules.is_sold_once_and_in_turn(was, verse, actor),
-      ),
-    )
-    proved require kept_sale
-
-    kept_holder = tx.keeps_rule(
-      "only whoever has a verse can move it on",
-      all_edits(before, after, (was, verse) => verse_rules.only_holder_moves_it(was, verse, actor)),
-    )
-    proved require kept_holder
-
-    kept_turns = tx.keeps_rule(
-      "the next publisher gets a full turn at once, and can extend it once",
-      all_edits(before, after, (was, verse) => verse_rules.turns_are_full(was, verse, actor)),
-    )
-    proved require kept_turns
-
-    kept_line = tx.keeps_rule(
-      "only its writer arranges a line-up",
-      all_edits(
-        before,
-        after,
-        (was, verse) => verse_rules.only_writer_arranges_line(was, verse, actor),
-      ),
-    )
-    proved require kept_line
-
-    kept_past = tx.keeps_rule(
-      "past turns are never rewritten",
-      all_edits(before, after, (was, verse) => verse_rules.keeps_past_turns(was, verse, actor)),
-    )
-    proved require kept_past
-
-    kept_price = tx.keeps_rule(
-      "only its writer sets a new price",
-      all_edits(
-        before,
-        after,
-        (was, verse) => verse_rules.only_writer_sets_price(was, verse, actor),
-      ),
-    )
-    proved require kept_price
-
-    kept_record = tx.keeps_rule(
-      "a turn is recorded when it ends, just as it was",
-      all_edits(
-        before,
-        after,
-        (was, verse) => verse_rules.records_just_what_happened(was, verse, actor),
-      ),
-    )
-    proved require kept_record
-
-    // This isn't among the invariants, since an earlier release may have saved turns that overlap.
-    kept_apart = tx.keeps_rule(
-      "no two turns with a verse overlap",
-      stays_true(before, after, journey => journey.is_in_order()),
-    )
-    proved require kept_apart
+    change = Change { before, after, actor }
+    keep_rules_on_offers(change, edit tx)
+    keep_rules_on_turns(change, edit tx)
+    keep_rules_on_past_turns(change, edit tx)
   }
 
   // These run after every change too, and a new release first tries them on all the saved rows.
@@ -243,6 +170,87 @@ pub State is saved_state.Stored {
   }
 }
 
+// ## The rules about verses
+// Each has its own `proved require`, so that a proof that fails says which rule is broken.
+
+fn keep_rules_on_offers(change: Change, edit tx: saved_state.Tx) {
+  kept_ownership = tx.keeps_rule(
+    "only its writer adds or deletes a verse, and not while it's out",
+    change.after.verses.all_changes(
+      change.before.verses,
+      (_, was, verse) => verse_rules.only_writer_adds_or_deletes(was, verse, change.actor),
+    ),
+  )
+  proved require kept_ownership
+
+  kept_offer = tx.keeps_rule(
+    "words and terms only change in their writer's hands, or by a new price as a turn ends",
+    change.all_edits(verse_rules.offer_changes_only_between_turns),
+  )
+  proved require kept_offer
+
+  kept_price = tx.keeps_rule(
+    "only its writer sets a new price",
+    change.all_edits(verse_rules.only_writer_sets_price),
+  )
+  proved require kept_price
+
+  kept_sale = tx.keeps_rule(
+    "a verse is sold once, to the publisher whose turn it is",
+    change.all_edits(verse_rules.is_sold_once_and_in_turn),
+  )
+  proved require kept_sale
+}
+
+fn keep_rules_on_turns(change: Change, edit tx: saved_state.Tx) {
+  kept_holder = tx.keeps_rule(
+    "only whoever has a verse can move it on",
+    change.all_edits(verse_rules.only_holder_moves_it),
+  )
+  proved require kept_holder
+
+  kept_turns = tx.keeps_rule(
+    "the next publisher gets a full turn at once, and can extend it once",
+    change.all_edits(verse_rules.turns_are_full),
+  )
+  proved require kept_turns
+
+  kept_line = tx.keeps_rule(
+    "only its writer arranges a line-up",
+    change.all_edits(verse_rules.only_writer_arranges_line),
+  )
+  proved require kept_line
+}
+
+fn keep_rules_on_past_turns(change: Change, edit tx: saved_state.Tx) {
+  kept_past =
+    tx.keeps_rule("past turns are never rewritten", change.all_edits(verse_rules.keeps_past_turns))
+  proved require kept_past
+
+  kept_record = tx.keeps_rule(
+    "a turn is recorded when it ends, just as it was",
+    change.all_edits(verse_rules.records_just_what_happened),
+  )
+  proved require kept_record
+
+  // This isn't among the invariants, since an earlier release may have saved turns that overlap.
+  kept_apart = tx.keeps_rule(
+    "no two turns with a verse overlap",
+    stays_true(change.before, change.after, journey => journey.is_in_order()),
+  )
+  proved require kept_apart
+}
+
+type Change { before: read State, after: read State, actor: Actor }
+
+// Whether `holds` is true of each verse that has been edited, as it was and as it is.
+fn Change.all_edits(self, holds: pure fn(Verse, Verse, Actor) -> Bool) -> Bool {
+  @after.verses.all_changes(@before.verses, (_, old_verse, new_verse) => {
+    (some(was), some(verse)) = (old_verse, new_verse) else return true
+    holds(was, verse, @actor)
+  })
+}
+
 // Whether `holds` is true of each new journey, and of each edited one that it was true of before.
 fn stays_true(before: State, after: State, holds: pure fn(Journey) -> Bool) -> Bool {
   after.verses.all_changes(before.verses, (_, old_verse, new_verse) => {
@@ -250,13 +258,3 @@ fn stays_true(before: State, after: State, holds: pure fn(Journey) -> Bool) -> B
     holds(verse.journey) or (old_verse is some(was) and not holds(was.journey))
   })
 }
-
-// Whether `holds` is true of each verse that a change has edited, as it was and as it is.
-fn all_edits(before: State, after: State, holds: pure fn(Verse, Verse) -> Bool) -> Bool {
-  after.verses.all_changes(before.verses, (_, old_verse, new_verse) => {
-    (some(was), some(verse)) = (old_verse, new_verse) else return true
-    holds(was, verse)
-  })
-}
-
-pub fn State.publisher_name(self, id: Str) -> Text { @publishers.get(id)?.name else "" }

@@ -19,8 +19,8 @@ pub fn only_writer_adds_or_deletes(before: Verse?, after: Verse?, actor: Actor) 
   }
 }
 
-// The terms stay as they are for the whole of a turn, and any new price comes in as it ends.
-pub fn offer_stays_the_same(before: Verse, after: Verse, actor: Actor) -> Bool {
+// The words and terms stay as they are for a whole turn, and any new price comes in as it ends.
+pub fn offer_changes_only_between_turns(before: Verse, after: Verse, actor: Actor) -> Bool {
   if is_in_writers_hands(before, actor) { return true }
   was = before.journey.as_of(actor.now)
   has_turn_ended = after.journey.past.size > was.past.size

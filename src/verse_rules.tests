@@ -46,7 +46,7 @@ test "only its writer adds or deletes a verse, and not while it's out" {
 }
 
 test "words and terms stay as they are while a verse is out" {
-  rule = "only its writer edits a verse, and not while it's out"
+  rule = "words and terms only change in their writer's hands, or by a new price as a turn ends"
   expect broken_by_edit("ann", 30, journey => { journey.terms.price = 1.00 }) == ""
   expect broken_by_edit(each("ann", "al"), 1, journey => { journey.terms.price = 1.00 }) == rule
   expect broken_by_edit("bo", 30, journey => { journey.terms.days = 1 }) == rule
@@ -62,7 +62,7 @@ fn broken_after_new_price(user_id: Str, on_day: Int, make_edit: fn(edit Journey)
 }
 
 test "a new price comes in just as the turn ends" {
-  rule = "only its writer edits a verse, and not while it's out"
+  rule = "words and terms only change in their writer's hands, or by a new price as a turn ends"
   expect broken_after_new_price("", each(10, 25, 30), _ => {}) == ""
   expect broken_after_new_price("al", 2, journey => journey.pass("alder", "", day(2))) == ""
   expect broken_after_new_price("ann", 2, journey => { journey.terms.price = 120.00 }) == rule
