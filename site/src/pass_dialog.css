@@ -1,0 +1,1 @@
+.titles { margin: 0; overflow-wrap: anywhere }
