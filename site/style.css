@@ -24,10 +24,6 @@ form.short { max-width: 26rem }
 .two-lines > * { overflow: hidden; text-overflow: ellipsis; white-space: nowrap }
 .two-lines small { color: var(--muted-foreground) }
 
-/* The publishers who can be added to a line-up. */
-.candidates { --gap: 0.5rem }
-.candidates button { max-width: 100%; border-radius: 2rem; white-space: normal }
-
 .sign-in { width: 100%; max-width: 24rem; margin-inline: auto }
 .sign-in a:not([href]) { opacity: 0.5; text-decoration: none }
 .signed-out { visibility: hidden }

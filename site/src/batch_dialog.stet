@@ -6,7 +6,7 @@ import ../../src/batches { Previewed, Reason }
 import ../../src/publishers { Listed }
 import ../../src/saved_line_ups
 import ../../src/verses { Plan }
-import ./line_ups_screen { PublisherName, in_order }
+import ./line_up_parts { PublisherName, in_order }
 import ./waiting { RequestDialog }
 import ./wording
 

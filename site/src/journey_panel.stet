@@ -1,9 +1,8 @@
 // Where a verse is: a sentence, and then each turn that it has had or will have.
-import icons { Icon }
 import locale
-import ../../src/tracking { Outcome, Stop, Tracked }
+import ../../src/tracking { Stop, Tracked }
 import ./line_up_editor { LineUpEditor }
-import ./parts { TurnMeter }
+import ./stop_row { StopRow }
 import ./wording
 
 pub view JourneyPanel(verse: Tracked) {
@@ -65,40 +64,4 @@ view RunsOut(at: Moment, at_latest: Moment) {
     }
     "."
   </p>
-}
-
-pub view StopRow(stop: Stop, now: Moment) {
-  <div class="stop {stop.outcome.name}">
-    <span class="mark"><Icon name={icon_for(stop.outcome)}/></span>
-    <div>
-      <strong>{stop.publisher}</strong>
-      <small>
-        {describe(stop)}
-        if stop.is_extended { " · Extended" }
-      </small>
-      if stop.outcome is :reading {
-        <TurnMeter starts={stop.starts} ends={stop.ends} now={now}/>
-      }
-      if not stop.note.is_blank() { <q>{stop.note}</q> }
-    </div>
-  </div>
-}
-
-fn describe(stop: Stop) -> Text {
-  match stop.outcome {
-    :passed => "Passed on {wording.deadline(stop.ends)}"
-    :ran_out => "Ran out of time on {wording.deadline(stop.ends)}"
-    :bought => "Bought it on {wording.deadline(stop.ends)}"
-    :reading => "Has it until {wording.deadline(stop.ends)}"
-    :waiting =>
-      "{locale.moment_date(stop.starts, :month_and_day)} to {locale.moment_date(stop.ends)}"
-  }
-}
-
-table icon_for(outcome: Outcome) -> icons.Drawing {
-  :passed  => icons.x
-  :ran_out => icons.timer_off
-  :bought  => icons.check
-  :reading => icons.eye
-  :waiting => icons.hourglass
 }

@@ -8,7 +8,8 @@ import ../../src/line_up
 import ../../src/publishers { Listed }
 import ../../src/tracking { Stop, Tracked }
 import ../../src/verses { Plan }
-import ./journey_panel { StopRow }
+import ./line_up_parts { AddButton, Candidates, PublisherName, RemoveButton }
+import ./stop_row { StopRow }
 import ./wording
 
 pub view LineUpEditor(verse: Tracked, waiting: List<Stop>) {
@@ -41,18 +42,15 @@ pub view LineUpEditor(verse: Tracked, waiting: List<Stop>) {
     >
       view row(stop) {
         <StopRow stop={stop} now={verse.now}/>
-        <button
-          class="ghost icon small"
-          aria-label="Remove {stop.publisher}"
+        <RemoveButton
+          publisher={stop.publisher}
           on.click={await Server.line_up.remove(@id, stop.publisher_id)}
-        >
-          <Icon name={icons.x}/>
-        </button>
+        />
       }
     </Sortable>
     if @publishers is some(all) {
       <Unread verse={verse} publishers={all}/>
-      <Candidates verse={verse} publishers={all}/>
+      <FreePublishers verse={verse} publishers={all}/>
     }
     if verse.status is not :on_offer and waiting.first() is some(first) {
       <SendButton plan={verse.plan} first={first.publisher}/>
@@ -85,34 +83,26 @@ view Unread(verse: Tracked, publishers: [Listed]) {
   }
 }
 
-view Candidates(verse: Tracked, publishers: [Listed]) {
+view FreePublishers(verse: Tracked, publishers: [Listed]) {
   live in_line = verse.stops.filter(stop => stop.outcome is :reading | :waiting)
   live free = publishers.filter(publisher => {
     not publisher.profile.is_paused and not @in_line.any(stop => stop.publisher_id == publisher.id)
   })
 
-  if publishers.is_empty() {
-    <p class="alert">"Ask an admin to add the studio's publishers."</p>
-  }
-  <div class="row candidates">
+  <Candidates publishers={publishers}>
     for publisher in @free {
-      <button
-        class="small"
-        aria-label="Line up {publisher.profile.name}"
+      <AddButton
+        publisher={publisher.profile.name}
         data-tip={if not publisher.profile.wants.is_blank() { publisher.profile.wants }}
         on.click={await Server.line_up.add(verse.plan.id, publisher.id)}
       >
-        <Icon name={icons.plus}/>
-        {publisher.profile.name}
-        if verse.stops.any(stop => stop.publisher_id == publisher.id) {
-          <span class="muted">"(has seen it)"</span>
-        }
-        if not publisher.has_editors {
-          <span class="muted">"(no editors yet)"</span>
-        }
-      </button>
+        <PublisherName
+          publisher={publisher}
+          has_seen_it={verse.stops.any(stop => stop.publisher_id == publisher.id)}
+        />
+      </AddButton>
     }
-  </div>
+  </Candidates>
 }
 
 view SendButton(plan: Plan, first: Str) {

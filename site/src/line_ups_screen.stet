@@ -7,6 +7,7 @@ import widgets/dialog
 import ../../src/publishers { Listed }
 import ../../src/saved_line_ups { LineUp, NamedLineUp }
 import ./layout { Field }
+import ./line_up_parts { AddButton, Candidates, PublisherName, RemoveButton, in_order }
 import ./parts { Empty }
 import ./shell { Shell }
 import ./waiting { RequestDialog }
@@ -82,16 +83,6 @@ view LineUpCard(named: NamedLineUp, publishers: [Listed]) {
   </article>
 }
 
-pub fn in_order(publishers: [Listed], ids: [Text]) -> List<Listed> {
-  ids.filter_map(id => publishers.first_where(it => it.id == id))
-}
-
-pub view PublisherName(publisher: Listed) {
-  {publisher.profile.name}
-  if publisher.profile.is_paused { " " <span class="muted">"(paused)"</span> }
-  if not publisher.has_editors { " " <span class="muted">"(no editors yet)"</span> }
-}
-
 view NewLineUp(publishers: [Listed], on.close) {
   var draft = Draft<LineUp>.blank()
 
@@ -157,32 +148,22 @@ view LineUpFields(edit line_up: Draft<LineUp>, publishers: [Listed], on.cancel) 
   >
     view row(publisher) {
       <span class="chosen"><PublisherName publisher={publisher}/></span>
-      <button
-        type="button"
-        class="ghost icon small"
-        aria-label="Remove {publisher.profile.name}"
+      <RemoveButton
+        publisher={publisher.profile.name}
         on.click={@line_up.publisher_ids.set(@ids.filter(id => id != publisher.id))}
-      >
-        <Icon name={icons.x}/>
-      </button>
+      />
     }
   </Sortable>
-  if publishers.is_empty() {
-    <p class="alert">"Ask an admin to add the studio's publishers."</p>
-  }
-  <div class="row candidates">
+  <Candidates publishers={publishers}>
     for publisher in publishers if not @ids.has(publisher.id) {
-      <button
-        type="button"
-        class="small"
-        aria-label="Line up {publisher.profile.name}"
+      <AddButton
+        publisher={publisher.profile.name}
         on.click={@line_up.publisher_ids.set(@ids + [publisher.id])}
       >
-        <Icon name={icons.plus}/>
         <span><PublisherName publisher={publisher}/></span>
-      </button>
+      </AddButton>
     }
-  </div>
+  </Candidates>
   <footer>
     <button type="button" on.click={on.cancel()}>"Cancel"</button>
     <button class="primary">"Save"</button>
