@@ -33,7 +33,7 @@ pub view DeskView(publisher: Str) {
     }
     <div class="offers">
       for item in answer.offers key TurnId(item) {
-        <OfferCard desk={@desk} item={item} now={answer.now}>
+        <OfferCard item={item} now={answer.now} is_current={@desk.is_current(item)}>
           <Tick
             ticks={@ticks.shown}
             item={TurnId(item)}

@@ -6,21 +6,19 @@ import widgets/toasts
 import ../../src/desk { OnDesk }
 import ./parts { TurnMeter }
 import ./pass_dialog { PassOne }
-import ./timed_desk { timed_desk }
 import ./verse_card { VerseCard }
 import ./wording
 
 // An offer that isn't known to be current draws nothing, but keeps a half-written note. That
 // happens in a background tab too, which doesn't ask the server. `children` is its tick.
-pub view OfferCard(desk: timed_desk, item: OnDesk, now: Moment, children: view()) {
-  live is_current = desk.is_current(item)
+pub view OfferCard(item: OnDesk, now: Moment, is_current: Bool, children: view()) {
   live offer = item.offer
   live decision = calls.deciding_on(@offer)
   var is_passing = false
   var note = ""
 
   task withdraw_questions {
-    run while not @is_current
+    run while not is_current
 
     ask_to_buy.stop()
     ask_to_extend.stop()
@@ -61,8 +59,8 @@ pub view OfferCard(desk: timed_desk, item: OnDesk, now: Moment, children: view()
 
   if @is_passing {
     <PassOne
-      desk={desk}
-      item={item}
+      offer={@offer}
+      is_current={is_current}
       draft={edit @note}
       on.pass={
         await Server.desk.pass(@decision.seen, value)
@@ -71,7 +69,7 @@ pub view OfferCard(desk: timed_desk, item: OnDesk, now: Moment, children: view()
       on.close={@is_passing = false}
     />
   }
-  if not @is_current { return }
+  if not is_current { return }
   <article class="offer" aria-label={@offer.title}>
     <VerseCard
       title={@offer.title}

@@ -2,26 +2,25 @@
 import calls
 import widgets/toasts
 import ../../share/batch { some_turn_has_ended }
-import ../../src/desk { OnDesk }
+import ../../src/desk { Offer, OnDesk }
 import ../../src/journey { Note }
 import ./timed_desk { TurnId, timed_desk }
 import ./waiting { RequestDialog }
 import ./wording
 
 // The card makes the decision and keeps the note, since both outlast this dialog.
-pub view PassOne(desk: timed_desk, item: OnDesk, edit draft: Text, on.pass: Note, on.close) {
+pub view PassOne(offer: Offer, is_current: Bool, edit draft: Text, on.pass: Note, on.close) {
   <PassDialog
-    desk={desk}
-    items={[copy item]}
     phrases={for_one}
-    is_waiting={Server.desk.pass.pending.any(call => call.args.seen.value.id == item.offer.id)}
+    has_current={is_current}
+    is_waiting={Server.desk.pass.pending.any(call => call.args.seen.value.id == offer.id)}
     draft={edit @draft}
     on.pass={await on.pass(value)}
     on.close={on.close()}
   >
     <hgroup>
       <h2>
-        if desk.is_current(item) { "Pass on “{item.offer.title}”?" } else { "Pass on this verse?" }
+        if is_current { "Pass on “{offer.title}”?" } else { "Pass on this verse?" }
       </h2>
       <p>"Your turn ends at once, and you won't be able to see the verse or buy it."</p>
     </hgroup>
@@ -47,9 +46,8 @@ pub view PassSeveral(desk: timed_desk, items: List<OnDesk>, on.passed, on.close)
   }
 
   <PassDialog
-    desk={desk}
-    items={items}
     phrases={for_several}
+    has_current={items.any(item => desk.is_current(item))}
     is_waiting={not Server.desk.pass_several.pending.is_empty()}
     draft={edit @draft}
     on.pass={await pass(value)}
@@ -92,9 +90,8 @@ const for_several = Phrases {
 // This is hidden while none of its offers is current, unless the pass is on its way. The draft is
 // the caller's, so a half-written note comes back with the dialog. `children` asks the question.
 view PassDialog(
-  desk: timed_desk,
-  items: List<OnDesk>,
   phrases: Phrases,
+  has_current: Bool,
   is_waiting: Bool,
   edit draft: Text,
   children: view(),
@@ -103,7 +100,7 @@ view PassDialog(
 ) {
   fn pass(note: Note) { await on.pass(note) }
 
-  if not is_waiting and not items.any(item => desk.is_current(item)) { return }
+  if not has_current and not is_waiting { return }
   <RequestDialog label={phrases.label} is_waiting={is_waiting} on.close={on.close()}>
     <form on.submit={await pass(form)}>
       children()
